@@ -1,0 +1,12 @@
+// Farmers' accounts.
+import ./pins { PinHash }
+
+// What a farmer keys in to say who they are. Codes are random, so that a slip of the thumb or a
+// guess is very unlikely to name someone else on the same phone.
+pub type Account = Int where 10_000_000 <= it <= 99_999_999
+
+pub fn random_account() -> Account { 10_000_000 + Random.below(90_000_000) }
+
+pub type Name = Text where not it.is_blank() and it.size <= 400, "must have 1 to 400 bytes"
+
+pub data Farmer { name: Name, pin_hash: PinHash }

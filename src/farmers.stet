@@ -1,0 +1,34 @@
+// The routes by which agents look after farmers' accounts.
+import error
+import json { Json }
+import server/http { Request, Response }
+import server/verbs { Verbs }
+import ./accounts { Account, Farmer, Name }
+import ./callers { Agent }
+import ./pins { Pin }
+import ./state { database }
+
+pub fn add_routes(edit router: http.Router<Text>) {
+  router.with(http.Options { sensitive: true }, group => { group.write("POST /farmers", enroll) })
+}
+
+data NewFarmer is Json { name: Name, pin: Pin }
+data Enrolled is Json { account: Account }
+
+fn enroll(agent: Agent, request: Request, new: NewFarmer) -> Response {
+  // The hash needs the account's code, and can't be made inside a change.
+  account = unused_account()
+  pin_hash = pins.hash(account, new.pin)
+  database.write(request, agent.caller, (state, _) => {
+    if state.farmers.has(account) { fail error.unavailable("two enrollments drew the same code") }
+    state.farmers.insert(account, Farmer { name: new.name, pin_hash })
+    http.json_of(201, Enrolled { account })
+  })
+}
+
+fn unused_account() -> Account {
+  loop {
+    account = accounts.random_account()
+    if not database.state().farmers.has(account) { return account }
+  }
+}

@@ -1,0 +1,43 @@
+// A service that ties farmers' accounts to shared and recycled phone numbers, and decides how much
+// each call may unlock. NOTES.md lists the rules that must always hold.
+
+import cores
+import settings
+import system
+import server/config
+import server/http
+import server/saved_state
+import ./callers
+import ./farmers
+import ./pins
+import ./state { database }
+
+fn add_routes(edit router: http.Router<Text>) {
+  farmers.add_routes(edit router)
+  router.health("/healthz", () => true)
+}
+
+fn main() {
+  system.private_file_modes()  // so that this machine's other users can't read what it saves
+  host = settings.host("HOST") else "127.0.0.1"
+  port = settings.port("PORT") else 8080
+  tokens = callers.Tokens.from_settings()
+  hasher = pins.Hasher.from_settings()
+  http_config = http.Config { max_body: 65_536 }
+
+  // Check the settings first, since opening the data may upgrade it, and that can't be undone.
+  http_config.validate(host)
+  with saved_state.Store = database.open(), settings.Given = settings.give(hasher) {
+    cores.each(config.core_count(port), _ => {
+      http.serve(
+        host,
+        port,
+        http_config,
+        request => tokens.identify(request),
+        http.coded_errors,
+        add_routes,
+        store: database.upkeep(),
+      )
+    })
+  }
+}
