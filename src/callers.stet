@@ -58,3 +58,14 @@ pub Agent is verbs.Caller<Text> {
     Agent { caller: by }
   }
 }
+
+// An agent, or someone in the office.
+pub check Staff { pub caller: SignedIn<Text> }
+
+pub Staff is verbs.Caller<Text> {
+  checks = ["staff"]
+  fn admit(take by: SignedIn<Text>, _given: (), edit _tx: NoDatabase) -> Staff {
+    check_kind(by, [:agent, :office])
+    Staff { caller: by }
+  }
+}

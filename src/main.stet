@@ -9,11 +9,15 @@ import server/http
 import server/saved_state
 import ./callers
 import ./farmers
+import ./fieldwork
+import ./history
 import ./pins
 import ./state { database }
 
 fn add_routes(edit router: http.Router<Text>) {
   farmers.add_routes(edit router)
+  fieldwork.add_routes(edit router)
+  history.add_routes(edit router)
   router.health("/healthz", () => true)
 }
 

@@ -33,3 +33,19 @@ pub fn enroll(name: Str, pin: Str = "1234") -> Person {
   reply = agent().post("/farmers", json.object().put("name", name).put("pin", pin).finish())
   Person { account: reply.int_at("account"), pin }
 }
+
+// The number that most scenes are about, and another.
+pub const phone = "0712345678"
+pub const other_phone = "0110000001"
+
+pub fn link(person: Person, role: Str, number: Str = phone, since: Str? = none) -> Reply {
+  body = json.object().put("number", number).put("account", person.account).put("role", role)
+  agent().post("/links", body.put("since", since).finish())
+}
+
+// Enrolls a farmer, and links them to `phone`.
+pub fn linked(name: Str, role: Str = "owner", pin: Str = "1234") -> Person {
+  person = enroll(name, pin)
+  expect link(person, role).status() == 201
+  person
+}

@@ -1,0 +1,26 @@
+// The routes by which staff look up what's known about a number.
+import json { Json }
+import server/http { Request }
+import server/verbs { Verbs }
+import ./accounts { Account }
+import ./callers { Staff }
+import ./links { Role }
+import ./pages { Page, Wanted }
+import ./phones
+import ./state { database }
+
+pub fn add_routes(edit router: http.Router<Text>) {
+  router.read("GET /numbers/:number/links", list_links)
+}
+
+data LinkView is Json { account: Account, name: Text, role: Role, since: Moment }
+
+fn list_links(_: Staff, request: Request, number: Str, wanted: Wanted) -> Page<LinkView> {
+  phone = phones.from_request(number)
+  pages.reply(database.read(request, state => {
+    state.links.all().under(phone).page(wanted.from, wanted.limit, ((_, account), link) => {
+      farmer = state.farmers.get(account) else panic("a linked account is never removed")
+      LinkView { account, name: farmer.name, role: link.role, since: link.since }
+    })
+  }))
+}
