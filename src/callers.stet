@@ -49,6 +49,16 @@ fn check_kind(caller: SignedIn<Text>, allowed: [Kind]) {
   if not allowed.any(kind => Int(kind) == caller.role) { fail error.forbidden() }
 }
 
+pub check Gateway { pub caller: SignedIn<Text> }
+
+pub Gateway is verbs.Caller<Text> {
+  checks = ["gateway"]
+  fn admit(take by: SignedIn<Text>, _given: (), edit _tx: NoDatabase) -> Gateway {
+    check_kind(by, [:gateway])
+    Gateway { caller: by }
+  }
+}
+
 pub check Agent { pub caller: SignedIn<Text> }
 
 pub Agent is verbs.Caller<Text> {

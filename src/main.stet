@@ -7,7 +7,9 @@ import system
 import server/config
 import server/http
 import server/saved_state
+import server/saved_state_disk
 import ./callers
+import ./calling
 import ./farmers
 import ./fieldwork
 import ./history
@@ -18,6 +20,7 @@ fn add_routes(edit router: http.Router<Text>) {
   farmers.add_routes(edit router)
   fieldwork.add_routes(edit router)
   history.add_routes(edit router)
+  calling.add_routes(edit router)
   router.health("/healthz", () => true)
 }
 
@@ -31,7 +34,7 @@ fn main() {
 
   // Check the settings first, since opening the data may upgrade it, and that can't be undone.
   http_config.validate(host)
-  with saved_state.Store = database.open(), settings.Given = settings.give(hasher) {
+  with saved_state.Store = saved_state_disk.open(database), settings.Given = settings.give(hasher) {
     cores.each(config.core_count(port), _ => {
       http.serve(
         host,

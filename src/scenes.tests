@@ -49,3 +49,15 @@ pub fn linked(name: Str, role: Str = "owner", pin: Str = "1234") -> Person {
   expect link(person, role).status() == 201
   person
 }
+
+pub fn Person.with_pin(self, pin: Str) -> Person { Person { account: @account, pin } }
+
+// Opens a session as this person, or as someone who doesn't say who they are.
+pub fn call(person: Person?, number: Str = phone) -> Reply {
+  body = json.object().put("number", number).put("account", person?.account).put("pin", person?.pin)
+  gateway().post("/sessions", body.finish())
+}
+
+pub fn access(person: Person, number: Str = phone) -> Text {
+  call(person, number).text_at("access")
+}

@@ -1,0 +1,44 @@
+// The routes that a gateway uses during a farmer's call.
+import error
+import json { Json }
+import server/http { Request, Response }
+import server/verbs { Verbs }
+import ./accounts { Account }
+import ./callers { Gateway }
+import ./phones
+import ./pins { Pin }
+import ./sessions { Access, Outcome, Session }
+import ./sign_in { Attempt }
+import ./state { database }
+
+pub fn add_routes(edit router: http.Router<Text>) {
+  router.with(http.Options { sensitive: true }, group => group.write("POST /sessions", open))
+}
+
+data Call is Json { number: Text, account: Account?, pin: Pin? }
+data Opened is Json { id: Text, access: Access }
+
+// Returns none for a caller who doesn't say who they are.
+fn Call.attempt(self) -> Attempt? {
+  match (@account, @pin) {
+    (some(account), some(pin)) => Attempt { account, pin_hash: pins.hash(account, pin) }
+    (none, none) => none
+    else => fail error.bad_request("Send both an account and a PIN, or neither.")
+  }
+}
+
+// Every outcome is a 201, since a change that ends in a 4xx isn't saved.
+fn open(gateway: Gateway, request: Request, call: Call) -> Response {
+  number = phones.from_request(call.number)
+  attempt = call.attempt()
+  database.write(request, gateway.caller, (state, tx) => {
+    outcome: Outcome = match attempt {
+      some(keyed_in) => sign_in.try_pin(state, number, keyed_in)
+      none => :anonymous
+    }
+
+    id = tx.new_id()
+    state.sessions.insert((number, tx.now, id), Session { gateway: tx.user_id, outcome })
+    http.json_of(201, Opened { id, access: outcome.access() })
+  })
+}

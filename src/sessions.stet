@@ -1,0 +1,24 @@
+// What a call was allowed when it signed in.
+import ./accounts { Account }
+import ./phones { Number }
+
+pub type Access = full | general_advice | see_agent
+
+// What a right PIN opened, and through which link.
+pub data Grant { account: Account, link_id: Text }
+
+pub type Outcome = anonymous | not_linked | wrong_pin(Account) | unlocked(Grant)
+
+// A caller is told only this, and not why, so that nobody can find out who once used a number.
+pub fn Outcome.access(self) -> Access {
+  match self {
+    :unlocked(_) => :full
+    :anonymous | :wrong_pin(_) => :general_advice
+    :not_linked => :see_agent
+  }
+}
+
+// The number that called, when it did, and the session's id.
+pub type SessionKey = (Number, Moment, Text)
+
+pub data Session { gateway: Text, outcome: Outcome }
