@@ -33,7 +33,7 @@ fn open(gateway: Gateway, request: Request, call: Call) -> Response {
   attempt = call.attempt()
   database.write(request, gateway.caller, (state, tx) => {
     outcome: Outcome = match attempt {
-      some(keyed_in) => sign_in.try_pin(state, number, keyed_in)
+      some(keyed_in) => sign_in.try_pin(edit state, number, keyed_in, tx.now)
       none => :anonymous
     }
 

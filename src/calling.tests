@@ -1,5 +1,8 @@
-import server/scenarios
-import ./scenes { access, agent, call, enroll, gateway, linked, office, other_phone, with_server }
+import tasks
+import server/scenarios { day, move_clock, power_loss, start }
+import ./scenes {
+  access, agent, call, enroll, gateway, link, linked, office, other_phone, phone, with_server,
+}
 
 with scenarios
 
@@ -22,5 +25,60 @@ test "only a gateway opens a session, and it sends an account and a PIN together
 
     expect gateway().post("/sessions", `{"number":"0712345678","pin":"1234"}`).status() == 400
     expect gateway().post("/sessions", `{"number":"0712345678","account":12345678}`).status() == 400
+  })
+}
+
+test "five wrong PINs lock one farmer out of one phone, even through a power loss" {
+  with_server(() => {
+    (wanjiku, otieno) = (linked("Wanjiku"), linked("Otieno", "household"))
+    _ = link(wanjiku, "borrower", other_phone)
+    for _ in 0..4 { expect access(wanjiku.with_pin("0000")) == "general_advice" }
+    expect access(otieno) == "full"  // This doesn't win the guesser more tries.
+    expect access(wanjiku.with_pin("0000")) == "see_agent"
+
+    power_loss()
+    start([])
+    expect access(wanjiku) == "see_agent"
+    expect access(otieno) == "full"
+    expect access(wanjiku, other_phone) == "full"
+    expect call(none).text_at("access") == "general_advice"
+  })
+}
+
+test "the right PIN starts the count again" {
+  with_server(() => {
+    wanjiku = linked("Wanjiku")
+    for _ in 0..2 {
+      for _ in 0..4 { _ = call(wanjiku.with_pin("0000")) }
+      expect access(wanjiku) == "full"
+    }
+  })
+}
+
+test "guesses made at once get no more tries, and don't disturb a housemate" {
+  with_server(() => {
+    (guesser, otieno) = (linked("Wanjiku").with_pin("0000"), linked("Otieno", "household"))
+    answers = simulate(only: [], () => {
+      tasks.map_index(8, i => access(if i == 4 { otieno } else { guesser }))
+    })
+
+    expect answers[4] == "full"
+    expect answers.count(answer => answer == "general_advice") == 4
+    expect answers.count(answer => answer == "see_agent") == 3
+  })
+}
+
+test "only a farmer's own sign-ins end their silence" {
+  with_server(() => {
+    (wanjiku, otieno) = (linked("Wanjiku"), linked("Otieno", "household"))
+    move_clock(day * 100)
+    _ = call(none)
+    expect access(wanjiku.with_pin("0000")) == "general_advice"
+    expect access(otieno) == "full"
+
+    move_clock(day * 100)
+    expect access(wanjiku) == "see_agent"
+    expect access(otieno) == "full"
+    expect agent().get("/numbers/{phone}/links").contains(`"standing":"silent"`)
   })
 }

@@ -42,7 +42,7 @@ pub fn start_link(
     fail error.conflict("This number already has an owner.", code: "has_owner")
   }
 
-  state.links.put((number, account), Link { id: tx.new_id(), role, since })
+  state.links.put((number, account), Link { id: tx.new_id(), role, since, last_heard: tx.now })
 }
 
 fn has_owner(state: State, number: Number) -> Bool {

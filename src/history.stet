@@ -4,7 +4,7 @@ import server/http { Request }
 import server/verbs { Verbs }
 import ./accounts { Account }
 import ./callers { Staff }
-import ./links { Role }
+import ./links { Role, Standing }
 import ./pages { Page, Wanted }
 import ./phones
 import ./state { database }
@@ -13,14 +13,31 @@ pub fn add_routes(edit router: http.Router<Text>) {
   router.read("GET /numbers/:number/links", list_links)
 }
 
-data LinkView is Json { account: Account, name: Text, role: Role, since: Moment }
+data LinkView is Json {
+  account: Account,
+  name: Text,
+  role: Role,
+  since: Moment,
+  standing: Standing,
+  last_heard: Moment,
+  wrong_pins: Int,
+}
 
 fn list_links(_: Staff, request: Request, number: Str, wanted: Wanted) -> Page<LinkView> {
   phone = phones.from_request(number)
+  now = Clock.now()
   pages.reply(database.read(request, state => {
     state.links.all().under(phone).page(wanted.from, wanted.limit, ((_, account), link) => {
       farmer = state.farmers.get(account) else panic("a linked account is never removed")
-      LinkView { account, name: farmer.name, role: link.role, since: link.since }
+      LinkView {
+        account,
+        name: farmer.name,
+        role: link.role,
+        since: link.since,
+        standing: link.standing(now),
+        last_heard: link.last_heard,
+        wrong_pins: link.wrong_pins,
+      }
     })
   }))
 }

@@ -1,5 +1,41 @@
-// The link between one farmer and one number.
+// The link between one farmer and one number, and whether it still holds.
 
-pub type Role = owner | household | borrower
+const day = 24h
 
-pub data Link { id: Text, role: Role, since: Moment }
+// The looser someone's tie to a phone, the sooner their silence suggests that they've lost it.
+pub table Role | quiet_after: Duration | lapses_after: Duration {
+  owner        | day * 90              | day * 180
+  household    | day * 60              | day * 120
+  borrower     | day * 15              | day * 30
+}
+
+const pin_tries = 5
+
+// Wrong PINs after a silence are what a number's new holder would enter.
+const pin_tries_when_quiet = 2
+
+pub data Link {
+  id: Text,
+  role: Role,
+  since: Moment,
+  // When this farmer last gave the right PIN here, or an agent vouched for them. No other call
+  // ends a silence, since a stranger could have made it.
+  last_heard: Moment,
+  wrong_pins: Size = 0,  // since `last_heard`
+}
+
+pub type Standing = holds | silent | locked
+
+pub fn Link.standing(self, now: Moment) -> Standing {
+  claim if result is :holds { @wrong_pins < 5 and now - @last_heard < 24h * 180 }
+
+  silence = now - @last_heard
+  if silence >= @role.lapses_after { return :silent }
+  tries = if silence >= @role.quiet_after { pin_tries_when_quiet } else { pin_tries }
+  if @wrong_pins >= tries { :locked } else { :holds }
+}
+
+pub fn Link.confirm(edit self, now: Moment) {
+  @last_heard = now
+  @wrong_pins = 0
+}

@@ -1,5 +1,6 @@
 // What a call was allowed when it signed in.
 import ./accounts { Account }
+import ./links { Standing }
 import ./phones { Number }
 
 pub type Access = full | general_advice | see_agent
@@ -7,14 +8,19 @@ pub type Access = full | general_advice | see_agent
 // What a right PIN opened, and through which link.
 pub data Grant { account: Account, link_id: Text }
 
-pub type Outcome = anonymous | not_linked | wrong_pin(Account) | unlocked(Grant)
+pub type Outcome =
+  | anonymous
+  | not_linked
+  | refused(Account, Standing)
+  | wrong_pin(Account)
+  | unlocked(Grant)
 
 // A caller is told only this, and not why, so that nobody can find out who once used a number.
 pub fn Outcome.access(self) -> Access {
   match self {
     :unlocked(_) => :full
     :anonymous | :wrong_pin(_) => :general_advice
-    :not_linked => :see_agent
+    :not_linked | :refused(_, _) => :see_agent
   }
 }
 

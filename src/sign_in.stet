@@ -9,13 +9,41 @@ import ./state { State }
 // What a caller keyed in.
 pub data Attempt { account: Account, pin_hash: PinHash }
 
-pub fn try_pin(state: State, number: Number, attempt: Attempt) -> Outcome {
-  account = attempt.account
-  link = state.links.get((number, account)) else return :not_linked
-  farmer = state.farmers.get(account) else panic("a linked account is never removed")
-  if sha256.constant_time_eq(attempt.pin_hash, farmer.pin_hash) {
-    :unlocked(Grant { account, link_id: link.id })
-  } else {
-    :wrong_pin(account)
+pub fn try_pin(edit state: State, number: Number, attempt: Attempt, now: Moment) -> Outcome {
+  // Nobody else's link changes, and nor do this farmer's links to other phones.
+  claim state.links.differs_only_at(old state.links, (number, attempt.account))
+  claim identical(state, State { ..old state, links: state.links })
+
+  // The right PIN on a link that holds always unlocks, and nothing else does.
+  claim (result is :unlocked(_))
+    == ((old state).links.row((number, attempt.account))?.standing(now) == :holds
+      and (old state).farmers.row(attempt.account)?.pin_hash == attempt.pin_hash)
+  claim if result is :unlocked(grant) { grant.account == attempt.account }
+
+  // Each wrong guess is counted, and after five no guess works.
+  spec guesses = wrong_pins(old state, number, attempt.account)
+  claim if result is :unlocked(_) { guesses < 5 }
+  claim if result is not :unlocked(_) {
+    was_tried = (old state).links.row((number, attempt.account))?.standing(now) == :holds
+    wrong_pins(state, number, attempt.account) == guesses + if was_tried { 1 } else { 0 }
   }
+
+  account = attempt.account
+  var link = state.links.get((number, account)) else return :not_linked
+
+  // The PIN isn't looked at unless the link holds, so that a refusal can't confirm a guess.
+  standing = link.standing(now)
+  if standing is not :holds { return :refused(account, standing) }
+
+  farmer = state.farmers.get(account) else panic("a linked account is never removed")
+  is_right = sha256.constant_time_eq(attempt.pin_hash, farmer.pin_hash)
+  if is_right { link.confirm(now) } else { link.wrong_pins += 1 }
+  state.links.put((number, account), link)
+
+  if is_right { return :unlocked(Grant { account, link_id: link.id }) }
+  if link.standing(now) is :locked { :refused(account, :locked) } else { :wrong_pin(account) }
+}
+
+spec fn wrong_pins(state: State, number: Number, account: Account) -> Int {
+  state.links.row((number, account))?.wrong_pins else 0
 }

@@ -1,0 +1,23 @@
+fn standing_after(role: Role, silence: Duration, wrong_pins: Size) -> Standing {
+  start = Moment.epoch()
+  Link { id: "", role, since: start, last_heard: start, wrong_pins }.standing(start + silence)
+}
+
+test "each role goes quiet, and then lapses, on its own day" {
+  (role, quiet, lapse) = each(
+    (Role.owner, day * 90, day * 180),
+    (Role.household, day * 60, day * 120),
+    (Role.borrower, day * 15, day * 30),
+  )
+
+  expect standing_after(role, quiet - 1ms, wrong_pins: 4) == :holds
+  expect standing_after(role, quiet - 1ms, wrong_pins: 5) == :locked
+  expect standing_after(role, quiet, wrong_pins: 2) == :locked
+  expect standing_after(role, lapse - 1ms, wrong_pins: 1) == :holds
+  expect standing_after(role, lapse, wrong_pins: 0) == :silent
+}
+
+test "a clock that's set back neither ends a link nor adds tries" {
+  expect standing_after(:borrower, -day * 400, wrong_pins: 4) == :holds
+  expect standing_after(:borrower, -day * 400, wrong_pins: 5) == :locked
+}
