@@ -6,11 +6,14 @@ import server/saved_state { Tx }
 import server/verbs { Verbs }
 import ./accounts { Account }
 import ./callers { Agent }
-import ./links { Link, Role }
+import ./links { Finding, Link, Role, Visit }
 import ./phones { Number }
 import ./state { State, database }
 
-pub fn add_routes(edit router: http.Router<Text>) { router.write("POST /links", add_link) }
+pub fn add_routes(edit router: http.Router<Text>) {
+  router.write("POST /links", add_link)
+  router.write("POST /visits", add_visit)
+}
 
 data NewLink is Json { number: Text, account: Account, role: Role, since: Moment? }
 
@@ -32,19 +35,65 @@ pub fn start_link(
 ) {
   if since > tx.now { fail error.bad_request("A link can't begin in the future.") }
   if not state.farmers.has(account) { fail error.not_found() }
-  if state.links.has((number, account)) {
-    fail error.conflict("End this farmer's link first.", code: "already_linked")
+
+  var link = Link { id: tx.new_id(), role, since, last_heard: tx.now }
+  if state.links.get((number, account)) is some(previous) {
+    if not previous.standing(tx.now).is_over() {
+      fail error.conflict("End this farmer's link first.", code: "already_linked")
+    }
+
+    if previous.ended_at is some(end) and since < end {
+      fail error.conflict("This farmer's last link ended after that date.", code: "overlaps")
+    }
+
+    link.past = previous.past + [previous.as_past()]
   }
 
   // Someone who says that they own another's number may be its new holder, so the agent has to
   // find out what became of the first owner.
-  if role is :owner and has_owner(state, number) {
+  if role is :owner and has_owner(state, number, tx.now) {
     fail error.conflict("This number already has an owner.", code: "has_owner")
   }
 
-  state.links.put((number, account), Link { id: tx.new_id(), role, since, last_heard: tx.now })
+  state.links.put((number, account), link)
+  log_visit(edit state, edit tx, number, account, :linked)
 }
 
-fn has_owner(state: State, number: Number) -> Bool {
-  state.links.all().under(number).any(row => row.value().role is :owner)
+fn has_owner(state: State, number: Number, now: Moment) -> Bool {
+  state.links.all().under(number).any(row => {
+    row.value().role is :owner and not row.value().standing(now).is_over()
+  })
+}
+
+data NewVisit is Json { number: Text, account: Account, still_uses: Bool }
+
+fn add_visit(agent: Agent, request: Request, new: NewVisit) -> Response {
+  number = phones.from_request(new.number)
+  database.write(request, agent.caller, (state, tx) => {
+    visit_farmer(edit state, edit tx, number, new.account, new.still_uses)
+    http.empty(201)
+  })
+}
+
+// Confirms a link, which ends a silence or a lock, or else ends it.
+pub fn visit_farmer(
+  edit state: State,
+  edit tx: Tx,
+  number: Number,
+  account: Account,
+  still_uses: Bool,
+) {
+  var link = error.found(state.links.get((number, account)))
+  if link.standing(tx.now).is_over() {
+    fail error.conflict("This link is over. Make a new one if it's needed.", code: "link_over")
+  }
+
+  if still_uses { link.confirm(tx.now) } else { link.ended_at = tx.now }
+  state.links.put((number, account), link)
+  log_visit(edit state, edit tx, number, account, if still_uses { :confirmed } else { :ended })
+}
+
+fn log_visit(edit state: State, edit tx: Tx, number: Number, account: Account, finding: Finding) {
+  visit = Visit { at: tx.now, agent: tx.user_id, account, finding }
+  state.visits.insert((number, tx.new_id()), visit)
 }

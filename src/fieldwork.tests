@@ -1,7 +1,8 @@
 import tasks
-import server/scenarios { kill, start }
+import server/scenarios { day, kill, move_clock, start }
 import ./scenes {
-  Person, agent, enroll, gateway, link, linked, office, other_phone, phone, with_server,
+  Person, access, agent, call, enroll, gateway, link, linked, office, other_phone, phone, visit,
+  with_server,
 }
 
 with scenarios
@@ -36,5 +37,43 @@ test "when two farmers claim a number at once, only one becomes its owner" {
     people = [enroll("Wanjiku"), enroll("Otieno")]
     statuses = simulate(only: [], () => tasks.map_index(2, i => link(people[i], "owner").status()))
     expect statuses.sorted() == [201, 409]
+  })
+}
+
+test "a visit ends a lock or a silence, for that farmer alone" {
+  with_server(() => {
+    (wanjiku, otieno) = (linked("Wanjiku"), linked("Otieno", "household"))
+    for _ in 0..5 { _ = call(wanjiku.with_pin("0000")) }
+    expect visit(wanjiku, still_uses: true).status() == 201
+    expect access(wanjiku) == "full"
+
+    move_clock(day * 200)
+    expect access(wanjiku) == "see_agent"
+    _ = visit(wanjiku, still_uses: true)
+    expect access(wanjiku) == "full" and access(otieno) == "see_agent"
+  })
+}
+
+test "a link that an agent ends stays on record, and frees the number for another owner" {
+  with_server(() => {
+    wanjiku = linked("Wanjiku")
+    expect visit(wanjiku, still_uses: false).status() == 201
+    expect access(wanjiku) == "see_agent"
+    expect visit(wanjiku, still_uses: true).text_at("error") == "link_over"
+    expect link(wanjiku, "borrower", since: "2026-01-01T00:00:00Z").text_at("error") == "overlaps"
+
+    expect link(wanjiku, "borrower").status() == 201
+    expect access(wanjiku) == "full"
+    listed = agent().get("/numbers/{phone}/links")
+    expect listed.text_at("items.0.role") == "borrower"
+    expect listed.text_at("items.0.past.0.role") == "owner"
+
+    visits = office().get("/numbers/{phone}/visits")
+    expect visits.int_at("items.size") == 3
+    expect visits.text_at("items.1.finding") == "ended"
+    expect visits.text_at("items.1.agent") == "agent:amina"
+    expect visits.text_at("items.1.at") == listed.text_at("items.0.past.0.ended_at")
+
+    expect link(enroll("Otieno"), "owner").status() == 201
   })
 }

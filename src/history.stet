@@ -4,13 +4,14 @@ import server/http { Request }
 import server/verbs { Verbs }
 import ./accounts { Account }
 import ./callers { Staff }
-import ./links { Role, Standing }
+import ./links { PastLink, Role, Standing, Visit }
 import ./pages { Page, Wanted }
 import ./phones
 import ./state { database }
 
 pub fn add_routes(edit router: http.Router<Text>) {
   router.read("GET /numbers/:number/links", list_links)
+  router.read("GET /numbers/:number/visits", list_visits)
 }
 
 data LinkView is Json {
@@ -21,6 +22,8 @@ data LinkView is Json {
   standing: Standing,
   last_heard: Moment,
   wrong_pins: Int,
+  ended_at: Moment?,
+  past: List<PastLink>,
 }
 
 fn list_links(_: Staff, request: Request, number: Str, wanted: Wanted) -> Page<LinkView> {
@@ -37,7 +40,16 @@ fn list_links(_: Staff, request: Request, number: Str, wanted: Wanted) -> Page<L
         standing: link.standing(now),
         last_heard: link.last_heard,
         wrong_pins: link.wrong_pins,
+        ended_at: link.ended_at,
+        past: link.past,
       }
     })
+  }))
+}
+
+fn list_visits(_: Staff, request: Request, number: Str, wanted: Wanted) -> Page<Visit> {
+  phone = phones.from_request(number)
+  pages.reply(database.read(request, state => {
+    state.visits.all().under(phone).page(wanted.from, wanted.limit, (_, visit) => some(copy visit))
   }))
 }

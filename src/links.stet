@@ -1,4 +1,6 @@
 // The link between one farmer and one number, and whether it still holds.
+import json { Json }
+import ./accounts { Account }
 
 const day = 24h
 
@@ -14,6 +16,9 @@ const pin_tries = 5
 // Wrong PINs after a silence are what a number's new holder would enter.
 const pin_tries_when_quiet = 2
 
+// A link that the same farmer once had to the same number.
+pub data PastLink { role: Role, since: Moment, ended_at: Moment? }
+
 pub data Link {
   id: Text,
   role: Role,
@@ -21,13 +26,22 @@ pub data Link {
   // When this farmer last gave the right PIN here, or an agent vouched for them. No other call
   // ends a silence, since a stranger could have made it.
   last_heard: Moment,
-  wrong_pins: Size = 0,  // since `last_heard`
+  wrong_pins: Size = 0,      // since `last_heard`
+  ended_at: Moment? = none,  // when an agent found that the farmer had stopped using the number
+  past: List<PastLink> = [],
 }
 
-pub type Standing = holds | silent | locked
+pub type Standing = holds | ended | silent | locked
+
+// An agent's visit can restore any link but these.
+pub fn Standing.is_over(self) -> Bool { self is :ended }
 
 pub fn Link.standing(self, now: Moment) -> Standing {
-  claim if result is :holds { @wrong_pins < 5 and now - @last_heard < 24h * 180 }
+  claim if result is :holds {
+    @ended_at is none and @wrong_pins < 5 and now - @last_heard < 24h * 180
+  }
+
+  if @ended_at is not none { return :ended }
 
   silence = now - @last_heard
   if silence >= @role.lapses_after { return :silent }
@@ -39,3 +53,12 @@ pub fn Link.confirm(edit self, now: Moment) {
   @last_heard = now
   @wrong_pins = 0
 }
+
+pub fn Link.as_past(self) -> PastLink {
+  PastLink { role: @role, since: @since, ended_at: @ended_at }
+}
+
+// What an agent's visit did to a link.
+pub type Finding = linked | confirmed | ended
+
+pub data Visit is Json { at: Moment, agent: Text, account: Account, finding: Finding }

@@ -43,6 +43,11 @@ pub fn link(person: Person, role: Str, number: Str = phone, since: Str? = none) 
   agent().post("/links", body.put("since", since).finish())
 }
 
+pub fn visit(person: Person, still_uses: Bool) -> Reply {
+  body = json.object().put("number", phone).put("account", person.account)
+  agent().post("/visits", body.put("still_uses", still_uses).finish())
+}
+
 // Enrolls a farmer, and links them to `phone`.
 pub fn linked(name: Str, role: Str = "owner", pin: Str = "1234") -> Person {
   person = enroll(name, pin)

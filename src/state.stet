@@ -2,13 +2,14 @@
 import server/saved_state { Tx }
 import server/store
 import ./accounts { Account, Farmer }
-import ./links { Link }
+import ./links { Link, Visit }
 import ./phones { Number }
 import ./sessions { Session, SessionKey }
 
 pub type State {
   pub farmers: store.Table<Account, Farmer> = store.Table(),
   pub links: store.Table<(Number, Account), Link> = store.Table(),
+  pub visits: store.Table<(Number, Text), Visit, store.OnDisk> = store.Table(),
   pub sessions: store.Table<SessionKey, Session, store.OnDisk, SessionIndexes> = store.Table(),
 }
 
@@ -24,16 +25,26 @@ pub const database = saved_state.Database<State>.new()
 
 pub State is saved_state.Stored {
   fn rules(before: State, after: State, edit tx: Tx) {
-    State { farmers, links, sessions } = after
+    State { farmers, links, visits, sessions } = after
 
     // Otherwise a code could be issued again, and bring the old account's rows with it.
     accounts_stay = farmers.all_changes(before.farmers, (_, _, farmer) => farmer is not none)
     kept_accounts = tx.keeps_rule("an account is never removed", accounts_stay)
     proved require kept_accounts
 
-    links_stay = links.all_changes(before.links, (_, _, link) => link is not none)
+    links_stay = links.all_changes(before.links, (_, old_link, new_link) => {
+      was = old_link else return true
+      link = new_link else return false
+      if link.role == was.role and link.since == was.since and link.past == was.past { return true }
+      link.past == was.past + [was.as_past()]
+    })
+
     kept_links = tx.keeps_rule("a link is never forgotten", links_stay)
     proved require kept_links
+
+    visits_stay = visits.all_old_rows(before.visits, _ => false)
+    kept_visits = tx.keeps_rule("a visit is never forgotten", visits_stay)
+    proved require kept_visits
 
     // A notice may come at any time, and has to find them all.
     sessions_stay = sessions.all_old_rows(before.sessions, _ => false)
