@@ -1,4 +1,5 @@
 // Farmers' accounts.
+import server/private_rows { Private }
 import ./pins { PinHash }
 
 // What a farmer keys in to say who they are. Codes are random, so that a slip of the thumb or a
@@ -7,6 +8,14 @@ pub type Account = Int where 10_000_000 <= it <= 99_999_999
 
 pub fn random_account() -> Account { 10_000_000 + Random.below(90_000_000) }
 
+// The owner of an account's private rows.
+pub fn owner(account: Account) -> Text { "{account}" }
+
 pub type Name = Text where not it.is_blank() and it.size <= 400, "must have 1 to 400 bytes"
 
-pub data Farmer { name: Name, pin_hash: PinHash }
+pub data Farmer { name: Private<Name>, pin_hash: PinHash }
+
+pub type RecordText = Text where 1 <= it.size <= 4_000
+
+// `session_id` tells which records a stranger may have written, once a notice identifies sessions.
+pub data Record { at: Moment, session_id: Text, text: RecordText }

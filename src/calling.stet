@@ -1,8 +1,9 @@
-// The routes that a gateway uses during a farmer's call.
+// The routes by which a gateway begins and ends a farmer's call.
 import error
 import json { Json }
 import server/http { Request, Response }
 import server/verbs { Verbs }
+import ./access
 import ./accounts { Account }
 import ./callers { Gateway }
 import ./phones
@@ -13,6 +14,7 @@ import ./state { database }
 
 pub fn add_routes(edit router: http.Router<Text>) {
   router.with(http.Options { sensitive: true }, group => group.write("POST /sessions", open))
+  router.write("DELETE /sessions/:id", close)
 }
 
 data Call is Json { number: Text, account: Account?, pin: Pin? }
@@ -40,5 +42,14 @@ fn open(gateway: Gateway, request: Request, call: Call) -> Response {
     id = tx.new_id()
     state.sessions.insert((number, tx.now, id), Session { gateway: tx.user_id, outcome })
     http.json_of(201, Opened { id, access: outcome.access() })
+  })
+}
+
+fn close(gateway: Gateway, request: Request, id: Str) -> Response {
+  database.write(request, gateway.caller, (state, tx) => {
+    tx.allow_when_full()
+    (key, _) = access.find_session(state, gateway, id)
+    _ = state.sessions.update(key, session => { session.is_closed = true })
+    http.empty(204)
   })
 }

@@ -2,6 +2,7 @@
 import error
 import json { Json }
 import server/http { Request, Response }
+import server/private_rows { Private }
 import server/verbs { Verbs }
 import ./accounts { Account, Farmer, Name }
 import ./callers { Agent }
@@ -21,7 +22,8 @@ fn enroll(agent: Agent, request: Request, new: NewFarmer) -> Response {
   pin_hash = pins.hash(account, new.pin)
   database.write(request, agent.caller, (state, _) => {
     if state.farmers.has(account) { fail error.unavailable("two enrollments drew the same code") }
-    state.farmers.insert(account, Farmer { name: new.name, pin_hash })
+    name = Private(accounts.owner(account), new.name)
+    state.farmers.insert(account, Farmer { name, pin_hash })
     http.json_of(201, Enrolled { account })
   })
 }

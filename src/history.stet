@@ -2,6 +2,7 @@
 import json { Json }
 import server/http { Request }
 import server/verbs { Verbs }
+import ./access
 import ./accounts { Account }
 import ./callers { Staff }
 import ./links { PastLink, Role, Standing, Visit }
@@ -26,7 +27,7 @@ data LinkView is Json {
   past: List<PastLink>,
 }
 
-fn list_links(_: Staff, request: Request, number: Str, wanted: Wanted) -> Page<LinkView> {
+fn list_links(staff: Staff, request: Request, number: Str, wanted: Wanted) -> Page<LinkView> {
   phone = phones.from_request(number)
   now = Clock.now()
   pages.reply(database.read(request, state => {
@@ -34,7 +35,7 @@ fn list_links(_: Staff, request: Request, number: Str, wanted: Wanted) -> Page<L
       farmer = state.farmers.get(account) else panic("a linked account is never removed")
       LinkView {
         account,
-        name: farmer.name,
+        name: access.name_for_staff(staff, farmer),
         role: link.role,
         since: link.since,
         standing: link.standing(now),

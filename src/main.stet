@@ -6,21 +6,28 @@ import settings
 import system
 import server/config
 import server/http
+import server/private_rows
 import server/saved_state
 import server/saved_state_disk
+import ./access
 import ./callers
 import ./calling
 import ./farmers
 import ./fieldwork
 import ./history
 import ./pins
+import ./records
 import ./state { database }
+
+// Names and records are stored as private rows, and only these two can look inside them.
+claim never uses private_rows.read_as except [access.viewer_for, access.name_for_staff]
 
 fn add_routes(edit router: http.Router<Text>) {
   farmers.add_routes(edit router)
   fieldwork.add_routes(edit router)
   history.add_routes(edit router)
   calling.add_routes(edit router)
+  records.add_routes(edit router)
   router.health("/healthz", () => true)
 }
 

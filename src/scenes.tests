@@ -66,3 +66,19 @@ pub fn call(person: Person?, number: Str = phone) -> Reply {
 pub fn access(person: Person, number: Str = phone) -> Text {
   call(person, number).text_at("access")
 }
+
+// Opens a session, and returns its path.
+pub fn session(person: Person?, number: Str = phone) -> Text {
+  "/sessions/{call(person, number).text_at("id")}"
+}
+
+pub fn add_record(session_path: Str, text: Str) -> Reply {
+  gateway().post("{session_path}/records", json.object().put("text", text).finish())
+}
+
+// Returns whether every route that takes full access refuses this session.
+pub fn is_shut(session_path: Str) -> Bool {
+  gateway().get("{session_path}/farmer").status() == 403
+    and gateway().get("{session_path}/records").status() == 403
+    and add_record(session_path, "Sold the cow").status() == 403
+}

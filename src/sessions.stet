@@ -27,4 +27,11 @@ pub fn Outcome.access(self) -> Access {
 // The number that called, when it did, and the session's id.
 pub type SessionKey = (Number, Moment, Text)
 
-pub data Session { gateway: Text, outcome: Outcome }
+pub data Session { gateway: Text, outcome: Outcome, is_closed: Bool = false }
+
+// For a call whose end the gateway never reports.
+const lifetime = 30m
+
+pub fn Session.is_live(self, opened_at: Moment, now: Moment) -> Bool {
+  not @is_closed and now < opened_at + lifetime
+}

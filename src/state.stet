@@ -1,13 +1,15 @@
 // The stored data, and the rules that every change to it follows.
+import server/private_rows { Private }
 import server/saved_state { Tx }
 import server/store
-import ./accounts { Account, Farmer }
+import ./accounts { Account, Farmer, Record }
 import ./links { Link, Visit }
 import ./phones { Number }
 import ./sessions { Session, SessionKey }
 
 pub type State {
   pub farmers: store.Table<Account, Farmer> = store.Table(),
+  pub records: store.Table<(Account, Text), Private<Record>, store.OnDisk> = store.Table(),
   pub links: store.Table<(Number, Account), Link> = store.Table(),
   pub visits: store.Table<(Number, Text), Visit, store.OnDisk> = store.Table(),
   pub sessions: store.Table<SessionKey, Session, store.OnDisk, SessionIndexes> = store.Table(),
@@ -25,7 +27,7 @@ pub const database = saved_state.Database<State>.new()
 
 pub State is saved_state.Stored {
   fn rules(before: State, after: State, edit tx: Tx) {
-    State { farmers, links, visits, sessions } = after
+    State { farmers, records, links, visits, sessions } = after
 
     // Otherwise a code could be issued again, and bring the old account's rows with it.
     accounts_stay = farmers.all_changes(before.farmers, (_, _, farmer) => farmer is not none)
@@ -47,8 +49,21 @@ pub State is saved_state.Stored {
     proved require kept_visits
 
     // A notice may come at any time, and has to find them all.
-    sessions_stay = sessions.all_old_rows(before.sessions, _ => false)
+    sessions_stay = sessions.all_changes(before.sessions, (_, was, session) => {
+      was is none or session?.outcome == was?.outcome
+    })
+
     kept_sessions = tx.keeps_rule("a session is never forgotten", sessions_stay)
     proved require kept_sessions
+
+    within_quota = records.all_changes(before.records, ((account, _), _, _) => {
+      records.count_under(account) <= 10_000
+    })
+
+    tx.guard_rule(
+      "a farmer has at most 10,000 records",
+      within_quota,
+      message: "This account has too many records.",
+    )
   }
 }

@@ -1,0 +1,52 @@
+// The only way from a session to a farmer's name and records.
+import error
+import server/private_rows { Private, Reader }
+import ./accounts { Account, Farmer, Name }
+import ./callers { Gateway, Staff }
+import ./sessions { Session, SessionKey }
+import ./state { State }
+
+// Another gateway's session gets 404, as if it didn't exist.
+pub fn find_session(state: State, gateway: Gateway, id: Str) -> (SessionKey, Session) {
+  (key, session) = error.found(state.sessions.find(it => it.id, id))
+  if session.gateway != gateway.caller.id { fail error.not_found() }
+  (key, session)
+}
+
+// Returns the account that a session may use now, if any. The link is looked at again on each use,
+// so whatever stops it from holding also shuts out the calls that are under way.
+pub fn open_account(state: State, key: SessionKey, session: Session, now: Moment) -> Account? {
+  claim if result is some(account) {
+    session.outcome is :unlocked(grant)
+      and grant.account == account
+      and session.is_live(key.1, now)
+      and state.links.row((key.0, account)) is some(link)
+      and link.id == grant.link_id
+      and link.standing(now) is :holds
+  }
+
+  (number, opened_at, _) = key
+  :unlocked(grant) = session.outcome else return none
+  link = try state.links.get((number, grant.account))
+  if not session.is_live(opened_at, now) or link.id != grant.link_id { return none }
+  if link.standing(now) is :holds { grant.account } else { none }
+}
+
+pub check Viewer { pub account: Account, reader: Reader }
+
+pub fn viewer_for(state: State, gateway: Gateway, id: Str, now: Moment) -> Viewer {
+  claim if succeeds { open_account returned some(result.account) }
+
+  (key, session) = find_session(state, gateway, id)
+  account = open_account(state, key, session, now) else fail error.forbidden(code: "no_full_access")
+  Viewer { account, reader: private_rows.read_as(accounts.owner(account)) }
+}
+
+pub fn Viewer.read<T>(self, row: Private<T>) -> read T {
+  row.read(@reader) else panic("a session is only shown its own account's rows")
+}
+
+// Staff see names, so that they can find a farmer, but never records.
+pub fn name_for_staff(_: Staff, farmer: Farmer) -> Name {
+  farmer.name.read(private_rows.read_as(farmer.name.owner)) else panic("that's the name's owner")
+}
