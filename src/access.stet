@@ -22,14 +22,21 @@ pub fn open_account(state: State, key: SessionKey, session: Session, now: Moment
       and session.is_live(key.1, now)
       and state.links.row((key.0, account)) is some(link)
       and link.id == grant.link_id
-      and link.standing(now) is :holds
+      and state.standing(key.0, link, now) is :holds
+  }
+
+  // Whatever the rules on standing become, a number's earlier user is never opened from it.
+  claim if result is some(account) and state.links.row((key.0, account)) is some(link) {
+    every at: Moment {
+      if state.notices.row((key.0, at)) is not none { at < link.user_since }
+    }
   }
 
   (number, opened_at, _) = key
   :unlocked(grant) = session.outcome else return none
   link = try state.links.get((number, grant.account))
   if not session.is_live(opened_at, now) or link.id != grant.link_id { return none }
-  if link.standing(now) is :holds { grant.account } else { none }
+  if state.standing(number, link, now) is :holds { grant.account } else { none }
 }
 
 pub check Viewer { pub account: Account, reader: Reader }

@@ -35,10 +35,13 @@ pub fn start_link(
 ) {
   if since > tx.now { fail error.bad_request("A link can't begin in the future.") }
   if not state.farmers.has(account) { fail error.not_found() }
+  if state.reassignment(number, since) is not none {
+    fail error.conflict("The number has been reassigned since that date.", code: "reassigned")
+  }
 
-  var link = Link { id: tx.new_id(), role, since, last_heard: tx.now }
+  var link = Link { id: tx.new_id(), role, since, user_since: since, last_heard: tx.now }
   if state.links.get((number, account)) is some(previous) {
-    if not previous.standing(tx.now).is_over() {
+    if not state.standing(number, previous, tx.now).is_over() {
       fail error.conflict("End this farmer's link first.", code: "already_linked")
     }
 
@@ -46,6 +49,11 @@ pub fn start_link(
       fail error.conflict("This farmer's last link ended after that date.", code: "overlaps")
     }
 
+    if state.reassignment(number, previous.user_since) is not none {
+      fail error.conflict("This farmer is an earlier user of the number.", code: "reassigned")
+    }
+
+    link.user_since = previous.user_since
     link.past = previous.past + [previous.as_past()]
   }
 
@@ -61,7 +69,7 @@ pub fn start_link(
 
 fn has_owner(state: State, number: Number, now: Moment) -> Bool {
   state.links.all().under(number).any(row => {
-    row.value().role is :owner and not row.value().standing(now).is_over()
+    row.value().role is :owner and not state.standing(number, row.value(), now).is_over()
   })
 }
 
@@ -84,7 +92,7 @@ pub fn visit_farmer(
   still_uses: Bool,
 ) {
   var link = error.found(state.links.get((number, account)))
-  if link.standing(tx.now).is_over() {
+  if state.standing(number, link, tx.now).is_over() {
     fail error.conflict("This link is over. Make a new one if it's needed.", code: "link_over")
   }
 

@@ -24,6 +24,7 @@ data LinkView is Json {
   last_heard: Moment,
   wrong_pins: Int,
   ended_at: Moment?,
+  reassigned_at: Moment?,
   past: List<PastLink>,
 }
 
@@ -38,10 +39,11 @@ fn list_links(staff: Staff, request: Request, number: Str, wanted: Wanted) -> Pa
         name: access.name_for_staff(staff, farmer),
         role: link.role,
         since: link.since,
-        standing: link.standing(now),
+        standing: state.standing(phone, link, now),
         last_heard: link.last_heard,
         wrong_pins: link.wrong_pins,
         ended_at: link.ended_at,
+        reassigned_at: state.reassignment(phone, link.user_since),
         past: link.past,
       }
     })

@@ -23,6 +23,9 @@ pub data Link {
   id: Text,
   role: Role,
   since: Moment,
+  // When this farmer's use of the number began, counting their past links. A notice is compared
+  // with this, so that a change of role before it arrives doesn't hide an earlier user from it.
+  user_since: Moment,
   // When this farmer last gave the right PIN here, or an agent vouched for them. No other call
   // ends a silence, since a stranger could have made it.
   last_heard: Moment,
@@ -31,16 +34,18 @@ pub data Link {
   past: List<PastLink> = [],
 }
 
-pub type Standing = holds | ended | silent | locked
+pub type Standing = holds | reassigned | ended | silent | locked
 
 // An agent's visit can restore any link but these.
-pub fn Standing.is_over(self) -> Bool { self is :ended }
+pub fn Standing.is_over(self) -> Bool { self is :reassigned | :ended }
 
-pub fn Link.standing(self, now: Moment) -> Standing {
+// `State.standing` looks up whether the number was reassigned, and calls this.
+pub fn Link.standing(self, was_reassigned: Bool, now: Moment) -> Standing {
   claim if result is :holds {
     @ended_at is none and @wrong_pins < 5 and now - @last_heard < 24h * 180
   }
 
+  if was_reassigned { return :reassigned }
   if @ended_at is not none { return :ended }
 
   silence = now - @last_heard

@@ -1,6 +1,7 @@
 fn standing_after(role: Role, silence: Duration, wrong_pins: Size) -> Standing {
   start = Moment.epoch()
-  Link { id: "", role, since: start, last_heard: start, wrong_pins }.standing(start + silence)
+  link = Link { id: "", role, since: start, user_since: start, last_heard: start, wrong_pins }
+  link.standing(was_reassigned: false, now: start + silence)
 }
 
 test "each role goes quiet, and then lapses, on its own day" {

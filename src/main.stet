@@ -15,6 +15,7 @@ import ./calling
 import ./farmers
 import ./fieldwork
 import ./history
+import ./notices
 import ./pins
 import ./records
 import ./state { database }
@@ -28,6 +29,7 @@ fn add_routes(edit router: http.Router<Text>) {
   history.add_routes(edit router)
   calling.add_routes(edit router)
   records.add_routes(edit router)
+  notices.add_routes(edit router)
   router.health("/healthz", () => true)
 }
 

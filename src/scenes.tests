@@ -1,7 +1,8 @@
 // Steps that the scenario tests share. They run the real server on a simulated network, disk and
 // clock, which starts on 2027-03-01.
 import json
-import server/scenarios { Reply, TestClient, as_user }
+import time
+import server/scenarios { Reply, TestClient, as_user, checkpoint }
 import ./main
 
 pub fn with_server(scene: fn()) {
@@ -81,4 +82,13 @@ pub fn is_shut(session_path: Str) -> Bool {
   gateway().get("{session_path}/farmer").status() == 403
     and gateway().get("{session_path}/records").status() == 403
     and add_record(session_path, "Sold the cow").status() == 403
+}
+
+// The server's time, as it's written in requests and replies.
+pub fn now() -> Text { time.format(Moment.from_ms(checkpoint().at)) }
+
+// This spells `phone` another way, as a carrier would.
+pub fn report_reassigned(at: Str) -> Reply {
+  body = json.object().put("number", "254712345678").put("reassigned_at", at)
+  office().post("/notices", body.finish())
 }

@@ -15,24 +15,24 @@ pub fn try_pin(edit state: State, number: Number, attempt: Attempt, now: Moment)
   claim identical(state, State { ..old state, links: state.links })
 
   // The right PIN on a link that holds always unlocks, and nothing else does.
+  spec did_hold = (old state).links.row((number, attempt.account)) is some(named)
+    and (old state).standing(number, named, now) is :holds
   claim (result is :unlocked(_))
-    == ((old state).links.row((number, attempt.account))?.standing(now) == :holds
-      and (old state).farmers.row(attempt.account)?.pin_hash == attempt.pin_hash)
+    == (did_hold and (old state).farmers.row(attempt.account)?.pin_hash == attempt.pin_hash)
   claim if result is :unlocked(grant) { grant.account == attempt.account }
 
   // Each wrong guess is counted, and after five no guess works.
   spec guesses = wrong_pins(old state, number, attempt.account)
   claim if result is :unlocked(_) { guesses < 5 }
   claim if result is not :unlocked(_) {
-    was_tried = (old state).links.row((number, attempt.account))?.standing(now) == :holds
-    wrong_pins(state, number, attempt.account) == guesses + if was_tried { 1 } else { 0 }
+    wrong_pins(state, number, attempt.account) == guesses + if did_hold { 1 } else { 0 }
   }
 
   account = attempt.account
   var link = state.links.get((number, account)) else return :not_linked
 
   // The PIN isn't looked at unless the link holds, so that a refusal can't confirm a guess.
-  standing = link.standing(now)
+  standing = state.standing(number, link, now)
   if standing is not :holds { return :refused(account, standing) }
 
   farmer = state.farmers.get(account) else panic("a linked account is never removed")
@@ -41,7 +41,11 @@ pub fn try_pin(edit state: State, number: Number, attempt: Attempt, now: Moment)
   state.links.put((number, account), link)
 
   if is_right { return :unlocked(Grant { account, link_id: link.id }) }
-  if link.standing(now) is :locked { :refused(account, :locked) } else { :wrong_pin(account) }
+  if state.standing(number, link, now) is :locked {
+    :refused(account, :locked)
+  } else {
+    :wrong_pin(account)
+  }
 }
 
 spec fn wrong_pins(state: State, number: Number, account: Account) -> Int {

@@ -3,15 +3,19 @@ import server/private_rows { Private }
 import server/saved_state { Tx }
 import server/store
 import ./accounts { Account, Farmer, Record }
-import ./links { Link, Visit }
+import ./links { Link, Standing, Visit }
 import ./phones { Number }
 import ./sessions { Session, SessionKey }
+
+// A notice's key is its number, and when that was reassigned.
+pub data Notice { id: Text, reported_by: Text, reported_at: Moment }
 
 pub type State {
   pub farmers: store.Table<Account, Farmer> = store.Table(),
   pub records: store.Table<(Account, Text), Private<Record>, store.OnDisk> = store.Table(),
   pub links: store.Table<(Number, Account), Link> = store.Table(),
   pub visits: store.Table<(Number, Text), Visit, store.OnDisk> = store.Table(),
+  pub notices: store.Table<(Number, Moment), Notice> = store.Table(),
   pub sessions: store.Table<SessionKey, Session, store.OnDisk, SessionIndexes> = store.Table(),
 }
 
@@ -25,9 +29,23 @@ SessionIndexes is store.Indexes<SessionKey, Session> {
 
 pub const database = saved_state.Database<State>.new()
 
+// Returns the first reassignment of `number` at or after `since` that has been reported.
+pub fn State.reassignment(self, number: Number, since: Moment) -> Moment? {
+  claim if result is some(at) { at >= since and @notices.row((number, at)) is not none }
+  claim every at: Moment {
+    if at >= since and @notices.row((number, at)) is not none { result is not none }
+  }
+
+  @notices.all().under(number).from((number, since)).keys().first().map(key => key.1)
+}
+
+pub fn State.standing(self, number: Number, link: Link, now: Moment) -> Standing {
+  link.standing(@reassignment(number, link.user_since) is not none, now)
+}
+
 pub State is saved_state.Stored {
   fn rules(before: State, after: State, edit tx: Tx) {
-    State { farmers, records, links, visits, sessions } = after
+    State { farmers, records, links, visits, notices, sessions } = after
 
     // Otherwise a code could be issued again, and bring the old account's rows with it.
     accounts_stay = farmers.all_changes(before.farmers, (_, _, farmer) => farmer is not none)
@@ -47,6 +65,18 @@ pub State is saved_state.Stored {
     visits_stay = visits.all_old_rows(before.visits, _ => false)
     kept_visits = tx.keeps_rule("a visit is never forgotten", visits_stay)
     proved require kept_visits
+
+    notices_stay = notices.all_old_rows(before.notices, _ => false)
+    kept_notices = tx.keeps_rule("a notice is never forgotten", notices_stay)
+    proved require kept_notices
+
+    users_stay = links.all_changes(before.links, (_, old_link, new_link) => {
+      was = old_link else return true
+      new_link?.user_since == was.user_since
+    })
+
+    kept_users = tx.keeps_rule("an earlier user stays one", users_stay)
+    proved require kept_users
 
     // A notice may come at any time, and has to find them all.
     sessions_stay = sessions.all_changes(before.sessions, (_, was, session) => {

@@ -1,0 +1,73 @@
+// Reports that a number has gone to someone else.
+import error
+import json { Json }
+import server/http { Request, Response }
+import server/saved_state { Tx }
+import server/verbs { Verbs }
+import ./callers { Staff }
+import ./pages { Page, Wanted }
+import ./phones { Number }
+import ./state { Notice, State, database }
+
+pub fn add_routes(edit router: http.Router<Text>) {
+  router.write("POST /notices", report)
+  router.read("GET /numbers/:number/notices", list)
+}
+
+// Returns the saved notice, which is the earlier one if this reassignment was already known. No
+// link or session has to change, since their standing is worked out from the notices at each use.
+pub fn save(edit state: State, edit tx: Tx, number: Number, reassigned_at: Moment) -> Notice {
+  claim succeeds == (reassigned_at <= tx.now)
+  claim if succeeds { state.notices.row((number, reassigned_at)) is not none }
+
+  // A mistyped year would otherwise keep everyone off the number until then.
+  if reassigned_at > tx.now {
+    fail error.bad_request("A reassignment can't be in the future.")
+  }
+
+  if state.notices.get((number, reassigned_at)) is some(known) { return known }
+
+  notice = Notice { id: tx.new_id(), reported_by: tx.user_id, reported_at: tx.now }
+  state.notices.insert((number, reassigned_at), notice)
+  notice
+}
+
+data NoticeView is Json {
+  id: Text,
+  number: Text,
+  reassigned_at: Moment,
+  reported_by: Text,
+  reported_at: Moment,
+}
+
+fn view(number: Number, reassigned_at: Moment, notice: Notice) -> NoticeView {
+  NoticeView {
+    id: notice.id,
+    number: phones.international(number),
+    reassigned_at,
+    reported_by: notice.reported_by,
+    reported_at: notice.reported_at,
+  }
+}
+
+data Report is Json { number: Text, reassigned_at: Moment }
+
+fn report(staff: Staff, request: Request, new: Report) -> Response {
+  number = phones.from_request(new.number)
+  database.write(request, staff.caller, (state, tx) => {
+    tx.allow_when_full()
+    notice = save(edit state, edit tx, number, new.reassigned_at)
+    http.json_of(201, view(number, new.reassigned_at, notice))
+  })
+}
+
+fn list(_: Staff, request: Request, number: Str, wanted: Wanted) -> Page<NoticeView> {
+  phone = phones.from_request(number)
+  pages.reply(database.read(request, state => {
+    state.notices.all()
+      .under(phone)
+      .page(wanted.from, wanted.limit, ((_, reassigned_at), notice) => {
+        view(phone, reassigned_at, notice)
+      })
+  }))
+}
