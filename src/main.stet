@@ -12,6 +12,7 @@ import server/saved_state_disk
 import ./access
 import ./callers
 import ./calling
+import ./exposure
 import ./farmers
 import ./fieldwork
 import ./history
@@ -30,6 +31,7 @@ fn add_routes(edit router: http.Router<Text>) {
   calling.add_routes(edit router)
   records.add_routes(edit router)
   notices.add_routes(edit router)
+  exposure.add_routes(edit router)
   router.health("/healthz", () => true)
 }
 

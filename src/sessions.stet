@@ -6,7 +6,7 @@ import ./phones { Number }
 pub type Access = full | general_advice | see_agent
 
 // What a right PIN opened, and through which link.
-pub data Grant { account: Account, link_id: Text }
+pub data Grant { account: Account, link_id: Text, user_since: Moment }
 
 pub type Outcome =
   | anonymous

@@ -40,7 +40,10 @@ pub fn try_pin(edit state: State, number: Number, attempt: Attempt, now: Moment)
   if is_right { link.confirm(now) } else { link.wrong_pins += 1 }
   state.links.put((number, account), link)
 
-  if is_right { return :unlocked(Grant { account, link_id: link.id }) }
+  if is_right {
+    return :unlocked(Grant { account, link_id: link.id, user_since: link.user_since })
+  }
+
   if state.standing(number, link, now) is :locked {
     :refused(account, :locked)
   } else {

@@ -15,11 +15,17 @@ pub type State {
   pub records: store.Table<(Account, Text), Private<Record>, store.OnDisk> = store.Table(),
   pub links: store.Table<(Number, Account), Link> = store.Table(),
   pub visits: store.Table<(Number, Text), Visit, store.OnDisk> = store.Table(),
-  pub notices: store.Table<(Number, Moment), Notice> = store.Table(),
+  pub notices: store.Table<(Number, Moment), Notice, store.InMemory, NoticeIndexes> = store.Table(),
   pub sessions: store.Table<SessionKey, Session, store.OnDisk, SessionIndexes> = store.Table(),
 }
 
 pub State is store.Tables
+
+pub data NoticeIndexes { id: store.Index<Text> }
+
+NoticeIndexes is store.Indexes<(Number, Moment), Notice> {
+  fn add_keys(edit self, _key: (Number, Moment), notice: Notice) { @id.add_unique(notice.id) }
+}
 
 pub data SessionIndexes { id: store.Index<Text> }
 
