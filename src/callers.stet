@@ -69,6 +69,16 @@ pub Agent is verbs.Caller<Text> {
   }
 }
 
+pub check Office { pub caller: SignedIn<Text> }
+
+pub Office is verbs.Caller<Text> {
+  checks = ["office"]
+  fn admit(take by: SignedIn<Text>, _given: (), edit _tx: NoDatabase) -> Office {
+    check_kind(by, [:office])
+    Office { caller: by }
+  }
+}
+
 // An agent, or someone in the office.
 pub check Staff { pub caller: SignedIn<Text> }
 

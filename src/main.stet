@@ -20,6 +20,7 @@ import ./notices
 import ./pins
 import ./records
 import ./state { database }
+import ./uploads
 
 // Names and records are stored as private rows, and only these two can look inside them.
 claim never uses private_rows.read_as except [access.viewer_for, access.name_for_staff]
@@ -32,6 +33,7 @@ fn add_routes(edit router: http.Router<Text>) {
   records.add_routes(edit router)
   notices.add_routes(edit router)
   exposure.add_routes(edit router)
+  uploads.add_routes(edit router)
   router.health("/healthz", () => true)
 }
 
