@@ -32,10 +32,11 @@ pub fn open_account(state: State, key: SessionKey, session: Session, now: Moment
     }
   }
 
-  (number, opened_at, _) = key
+  (number, opened_at, session_id) = key
   :unlocked(grant) = session.outcome else return none
   link = try state.links.get((number, grant.account))
   if not session.is_live(opened_at, now) or link.id != grant.link_id { return none }
+  if session_id < state.farmer(grant.account).pin_id { return none }  // The PIN has changed.
   if state.standing(number, link, now) is :holds { grant.account } else { none }
 }
 

@@ -10,7 +10,10 @@ import ./pins { Pin }
 import ./state { database }
 
 pub fn add_routes(edit router: http.Router<Text>) {
-  router.with(http.Options { sensitive: true }, group => { group.write("POST /farmers", enroll) })
+  router.with(http.Options { sensitive: true }, group => {
+    group.write("POST /farmers", enroll)
+    group.write("POST /farmers/:account/pin", change_pin)
+  })
 }
 
 data NewFarmer is Json { name: Name, pin: Pin }
@@ -20,10 +23,10 @@ fn enroll(agent: Agent, request: Request, new: NewFarmer) -> Response {
   // The hash needs the account's code, and can't be made inside a change.
   account = unused_account()
   pin_hash = pins.hash(account, new.pin)
-  database.write(request, agent.caller, (state, _) => {
+  database.write(request, agent.caller, (state, tx) => {
     if state.farmers.has(account) { fail error.unavailable("two enrollments drew the same code") }
     name = Private(accounts.owner(account), new.name)
-    state.farmers.insert(account, Farmer { name, pin_hash })
+    state.farmers.insert(account, Farmer { name, pin_hash, pin_id: tx.new_id() })
     http.json_of(201, Enrolled { account })
   })
 }
@@ -33,4 +36,18 @@ fn unused_account() -> Account {
     account = accounts.random_account()
     if not database.state().farmers.has(account) { return account }
   }
+}
+
+data NewPin is Json { pin: Pin }
+
+fn change_pin(agent: Agent, request: Request, account: Account, new: NewPin) -> Response {
+  pin_hash = pins.hash(account, new.pin)
+  database.write(request, agent.caller, (state, tx) => {
+    var farmer = error.found(state.farmers.get(account))
+    if pin_hash == farmer.pin_hash { fail error.conflict("Choose another PIN.", code: "same_pin") }
+    farmer.pin_hash = pin_hash
+    farmer.pin_id = tx.new_id()
+    state.farmers.put(account, farmer)
+    http.empty(204)
+  })
 }

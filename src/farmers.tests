@@ -1,5 +1,8 @@
-import server/scenarios { anonymous, checkpoint, count_writes_containing }
-import ./scenes { agent, gateway, office, with_server }
+import server/scenarios { anonymous, checkpoint, count_writes_containing, move_clock }
+import ./scenes {
+  access, agent, choose_pin, gateway, is_shut, link, linked, now, office, report_reassigned,
+  session, with_server,
+}
 
 with scenarios
 
@@ -29,5 +32,33 @@ test "a PIN is neither saved nor logged" {
     expect count_writes_containing("Wanjiku") > 0
     expect count_writes_containing("07315926") == 0
     expect since.places_reached("07315926").is_empty()
+  })
+}
+
+test "a new PIN replaces the old one, and shuts the sessions that it opened" {
+  with_server(() => {
+    wanjiku = linked("Wanjiku")
+    opened = session(wanjiku)
+    expect choose_pin(wanjiku, "5678").status() == 204
+    expect is_shut(opened)
+    expect access(wanjiku) == "general_advice"
+    expect gateway().get("{session(wanjiku.with_pin("5678"))}/farmer").status() == 200
+  })
+}
+
+test "an earlier user is linked again only with a PIN chosen after the report" {
+  with_server(() => {
+    wanjiku = linked("Wanjiku")
+    move_clock(1m)
+    _ = choose_pin(wanjiku, "5678")
+    _ = report_reassigned(now())
+    move_clock(1m)
+    expect choose_pin(wanjiku, "5678").text_at("error") == "same_pin"
+    expect link(wanjiku, "owner").text_at("error") == "needs_new_pin"
+
+    _ = choose_pin(wanjiku, "9012")
+    expect access(wanjiku.with_pin("9012")) == "see_agent"
+    expect link(wanjiku, "owner").status() == 201
+    expect access(wanjiku.with_pin("9012")) == "full"
   })
 }

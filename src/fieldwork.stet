@@ -49,11 +49,13 @@ pub fn start_link(
       fail error.conflict("This farmer's last link ended after that date.", code: "overlaps")
     }
 
-    if state.reassignment(number, previous.user_since) is not none {
-      fail error.conflict("This farmer is an earlier user of the number.", code: "reassigned")
+    if state.reassignment(number, previous.user_since) is none {
+      link.user_since = previous.user_since
+    } else if not state.has_fresh_pin(number, account) {
+      // The number's new holder may have learned the old one.
+      fail error.conflict("An earlier user needs a new PIN first.", code: "needs_new_pin")
     }
 
-    link.user_since = previous.user_since
     link.past = previous.past + [previous.as_past()]
   }
 

@@ -33,7 +33,7 @@ fn list_links(staff: Staff, request: Request, number: Str, wanted: Wanted) -> Pa
   now = Clock.now()
   pages.reply(database.read(request, state => {
     state.links.all().under(phone).page(wanted.from, wanted.limit, ((_, account), link) => {
-      farmer = state.farmers.get(account) else panic("a linked account is never removed")
+      farmer = state.farmer(account)
       LinkView {
         account,
         name: access.name_for_staff(staff, farmer),

@@ -21,7 +21,7 @@ fn show_farmer(gateway: Gateway, request: Request, id: Str) -> FarmerView {
   now = Clock.now()
   database.read(request, state => {
     viewer = access.viewer_for(state, gateway, id, now)
-    farmer = state.farmers.get(viewer.account) else panic("a linked account is never removed")
+    farmer = state.farmer(viewer.account)
     FarmerView { account: viewer.account, name: viewer.read(farmer.name) }
   })
 }

@@ -92,3 +92,7 @@ pub fn report_reassigned(at: Str) -> Reply {
   body = json.object().put("number", "254712345678").put("reassigned_at", at)
   office().post("/notices", body.finish())
 }
+
+pub fn choose_pin(person: Person, pin: Str) -> Reply {
+  agent().post("/farmers/{person.account}/pin", json.object().put("pin", pin).finish())
+}

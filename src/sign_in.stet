@@ -35,7 +35,7 @@ pub fn try_pin(edit state: State, number: Number, attempt: Attempt, now: Moment)
   standing = state.standing(number, link, now)
   if standing is not :holds { return :refused(account, standing) }
 
-  farmer = state.farmers.get(account) else panic("a linked account is never removed")
+  farmer = state.farmer(account)
   is_right = sha256.constant_time_eq(attempt.pin_hash, farmer.pin_hash)
   if is_right { link.confirm(now) } else { link.wrong_pins += 1 }
   state.links.put((number, account), link)

@@ -35,6 +35,11 @@ SessionIndexes is store.Indexes<SessionKey, Session> {
 
 pub const database = saved_state.Database<State>.new()
 
+// For an account that a link or a session names.
+pub fn State.farmer(self, account: Account) -> Farmer {
+  @farmers.get(account) else panic("an account is never removed")
+}
+
 // Returns the first reassignment of `number` at or after `since` that has been reported.
 pub fn State.reassignment(self, number: Number, since: Moment) -> Moment? {
   claim if result is some(at) { at >= since and @notices.row((number, at)) is not none }
@@ -47,6 +52,12 @@ pub fn State.reassignment(self, number: Number, since: Moment) -> Moment? {
 
 pub fn State.standing(self, number: Number, link: Link, now: Moment) -> Standing {
   link.standing(@reassignment(number, link.user_since) is not none, now)
+}
+
+// Returns whether the farmer chose their PIN after every notice about `number`.
+pub fn State.has_fresh_pin(self, number: Number, account: Account) -> Bool {
+  farmer = @farmers.get(account) else return false
+  @notices.all().under(number).values().all(notice => notice.id < farmer.pin_id)
 }
 
 pub State is saved_state.Stored {
@@ -76,12 +87,12 @@ pub State is saved_state.Stored {
     kept_notices = tx.keeps_rule("a notice is never forgotten", notices_stay)
     proved require kept_notices
 
-    users_stay = links.all_changes(before.links, (_, old_link, new_link) => {
+    users_stay = links.all_changes(before.links, ((number, account), old_link, new_link) => {
       was = old_link else return true
-      new_link?.user_since == was.user_since
+      new_link?.user_since == was.user_since or before.has_fresh_pin(number, account)
     })
 
-    kept_users = tx.keeps_rule("an earlier user stays one", users_stay)
+    kept_users = tx.keeps_rule("an earlier user only returns with a new PIN", users_stay)
     proved require kept_users
 
     // A notice may come at any time, and has to find them all.
