@@ -44,6 +44,7 @@ pub check Viewer { pub account: Account, reader: Reader }
 
 pub fn viewer_for(state: State, gateway: Gateway, id: Str, now: Moment) -> Viewer {
   claim if succeeds { open_account returned some(result.account) }
+  claim if succeeds { result.reader.owner == accounts.owner(result.account) }
 
   (key, session) = find_session(state, gateway, id)
   account = open_account(state, key, session, now) else fail error.forbidden(code: "no_full_access")

@@ -19,6 +19,10 @@ pub fn add_routes(edit router: http.Router<Text>) {
 pub fn save(edit state: State, edit tx: Tx, number: Number, reassigned_at: Moment) -> Notice {
   claim succeeds == (reassigned_at <= tx.now)
   claim if succeeds { state.notices.row((number, reassigned_at)) is not none }
+  claim state.notices.differs_only_at(old state.notices, (number, reassigned_at))
+  claim if (old state).notices.row((number, reassigned_at)) is some(earlier) {
+    state.notices.row((number, reassigned_at)) == earlier
+  }
 
   // A mistyped year would otherwise keep everyone off the number until then.
   if reassigned_at > tx.now {

@@ -72,7 +72,12 @@ fn upload(office: Office, request: Request, file: http.Body) -> Response {
   reassignments = parse(file.bytes, Clock.now())
   database.write(request, office.caller, (state, tx) => {
     var late = List<LateNotice>()
+    spec earlier = state.notices
     for Reassignment { number, at } in reassignments {
+      invariant every key: (Number, Moment) {
+        if earlier.row(key) is not none { state.notices.row(key) == earlier.row(key) }
+      }
+
       notice = notices.save(edit state, edit tx, number, at)
       sessions = exposure.sessions_since(state, number, at).count()
       if sessions > 0 {
