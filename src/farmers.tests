@@ -51,7 +51,7 @@ test "an earlier user is linked again only with a PIN chosen after the report" {
     wanjiku = linked("Wanjiku")
     move_clock(1m)
     _ = choose_pin(wanjiku, "5678")
-    _ = report_reassigned(now())
+    notice = report_reassigned(now())
     move_clock(1m)
     expect choose_pin(wanjiku, "5678").text_at("error") == "same_pin"
     expect link(wanjiku, "owner").text_at("error") == "needs_new_pin"
@@ -60,5 +60,8 @@ test "an earlier user is linked again only with a PIN chosen after the report" {
     expect access(wanjiku.with_pin("9012")) == "see_agent"
     expect link(wanjiku, "owner").status() == 201
     expect access(wanjiku.with_pin("9012")) == "full"
+
+    listed = agent().get("/numbers/{scenes.phone}/links")
+    expect listed.text_at("items.0.past.0.reassigned_at") == notice.text_at("reassigned_at")
   })
 }

@@ -5,7 +5,7 @@ import server/verbs { Verbs }
 import ./access
 import ./accounts { Account }
 import ./callers { Staff }
-import ./links { PastLink, Role, Standing, Visit }
+import ./links { Role, Standing, Visit }
 import ./pages { Page, Wanted }
 import ./phones
 import ./state { database }
@@ -25,8 +25,10 @@ data LinkView is Json {
   wrong_pins: Int,
   ended_at: Moment?,
   reassigned_at: Moment?,
-  past: List<PastLink>,
+  past: List<PastLinkView>,
 }
+
+data PastLinkView { role: Role, since: Moment, ended_at: Moment?, reassigned_at: Moment? }
 
 fn list_links(staff: Staff, request: Request, number: Str, wanted: Wanted) -> Page<LinkView> {
   phone = phones.from_request(number)
@@ -44,7 +46,12 @@ fn list_links(staff: Staff, request: Request, number: Str, wanted: Wanted) -> Pa
         wrong_pins: link.wrong_pins,
         ended_at: link.ended_at,
         reassigned_at: state.reassignment(phone, link.user_since),
-        past: link.past,
+        past: link.past.map(past => PastLinkView {
+          role: past.role,
+          since: past.since,
+          ended_at: past.ended_at,
+          reassigned_at: state.reassignment(phone, past.user_since),
+        }),
       }
     })
   }))

@@ -17,7 +17,7 @@ const pin_tries = 5
 const pin_tries_when_quiet = 2
 
 // A link that the same farmer once had to the same number.
-pub data PastLink { role: Role, since: Moment, ended_at: Moment? }
+pub data PastLink { role: Role, since: Moment, user_since: Moment, ended_at: Moment? }
 
 pub data Link {
   id: Text,
@@ -60,7 +60,7 @@ pub fn Link.confirm(edit self, now: Moment) {
 }
 
 pub fn Link.as_past(self) -> PastLink {
-  PastLink { role: @role, since: @since, ended_at: @ended_at }
+  PastLink { role: @role, since: @since, user_since: @user_since, ended_at: @ended_at }
 }
 
 // What an agent's visit did to a link.
