@@ -7,8 +7,15 @@
   named. Someone who knows another's code can still lock that link on purpose, since the service
   can't tell them from its farmer.
 - **How long is a long silence, and how many wrong PINs are too many?** The spec gives no numbers,
-  so ours are guesses.
-- **Who is right when an agent and a carrier disagree?** We take the carrier's word.
+  so ours, in README.md, are guesses. They should be set beside the carriers' recycling periods.
+- **Who is right when an agent and a carrier disagree?** We take the carrier's word, even if an
+  agent confirmed the link after the date in the notice. A notice can't be withdrawn, so after a
+  mistaken one, each farmer needs a new PIN and a new link.
+- **What if a carrier gives only a date?** We ask for a time, so the office has to choose one. The
+  start of the day misses no session, but takes anyone linked later that day for a new holder.
+- **How far are agents trusted?** Fully. Any agent can set any farmer's PIN and link them to any
+  number, and so could reach their records by phone. We also take their word for `since`: a stale
+  number that's linked as of today escapes a notice about last month, so agents should ring it first.
 
 ## Rules that must always hold
 1. Once my old number is reported as reassigned, its new holder never sees my name or records.
@@ -17,3 +24,19 @@
 4. My account opens only with my PIN, and only from a number whose link to me still holds.
 5. Nobody can keep guessing at my PIN.
 6. No link, visit, notice or session is forgotten.
+
+## Other rules
+- A number has one owner at a time. Before linking another, an agent ends the first owner's link or
+  reports a reassignment.
+- To change a role, an agent ends the link and makes another, which can't begin before that end.
+- Neither a link nor a reassignment can be dated in the future, and a link can't be dated at or
+  before a known reassignment of its number.
+- Silence is counted for each link, from its farmer's last right PIN or an agent's last visit.
+  Making a link counts as a visit, whatever its `since`.
+- A notice also lists the sessions opened after it arrived, with `before_notice` false.
+- A notice with the same number and time as an earlier one is that notice, so a file can be sent twice.
+- A session has no full access while its link doesn't hold, and loses it for good if the link is
+  replaced or the PIN changes. Only the gateway that opened it can use it.
+- A new PIN has to differ from the current one, and doesn't unlock a locked link.
+- A request with a PIN that repeats an `idempotency-key` gets 409, and isn't counted again.
+- A name has up to 400 bytes and a record up to 4,000. A farmer has at most 10,000 records.
