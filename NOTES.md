@@ -33,6 +33,7 @@
   before a known reassignment of its number.
 - Silence is counted for each link, from its farmer's last right PIN or an agent's last visit.
   Making a link counts as a visit, whatever its `since`.
+- A session is dated by the server's clock, so a notice's list is only as exact as that clock was.
 - A notice also lists the sessions opened after it arrived, with `before_notice` false.
 - A notice with the same number and time as an earlier one is that notice, so a file can be sent twice.
 - A session has no full access while its link doesn't hold, and loses it for good if the link is

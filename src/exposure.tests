@@ -63,7 +63,9 @@ test "whatever fails, a sign-in that races a notice is identified and shut" {
     wanjiku = linked("Wanjiku")
     move_clock(day)
     reassigned_at = now()
-    replies = simulate(() => {
+
+    // A date that jumps back looks just like a notice from the future. The next test covers that.
+    replies = simulate(except: [:clock_jump], () => {
       tasks.map_index(2, i => if i == 0 { call(wanjiku) } else { report_reassigned(reassigned_at) })
     })
 
@@ -78,5 +80,23 @@ test "whatever fails, a sign-in that races a notice is identified and shut" {
       expect was_full == (found.json_at("items.0.before_notice") == "true")
       expect is_shut("/sessions/{replies[0].text_at("id")}")
     }
+  })
+}
+
+test "a clock that's set back delays a notice, but doesn't undo one" {
+  with_server(() => {
+    wanjiku = linked("Wanjiku")
+    move_clock(day)
+    reassigned_at = now()
+    opened = call(wanjiku).text_at("id")
+    move_clock(-1h)
+    expect report_reassigned(reassigned_at).status() == 400
+
+    move_clock(1h)
+    notice = report_reassigned(reassigned_at)
+    move_clock(-1h)
+    expect identified_by(notice).text_at("items.0.id") == opened
+    expect is_shut("/sessions/{opened}")
+    expect call(wanjiku).text_at("access") == "see_agent"
   })
 }
