@@ -69,9 +69,9 @@ A number may begin with 0, 254 or +254. Times are RFC 3339, with an offset. A li
 ## What's proved, and what isn't
 
 These are proved, assuming that the store works as its library says:
-- Once a reassignment is saved, the check on a session refuses every farmer who was using the
-  session's number by then. That check is the only way into stored names and records, apart from
-  the function that shows staff a name.
+- Once a reassignment is saved, the check on a session refuses every farmer who is on record as
+  using the session's number by then. That check is the only way into stored names and records,
+  apart from the function that shows staff a name.
 - Trying a PIN changes nothing but the named farmer's link to that number, and the right PIN on a
   link that holds always unlocks. So wrong PINs for one account can't lock out another.
 - Nothing else unlocks, where a PIN is judged by its hash. Each wrong try on a link that holds is
