@@ -33,6 +33,46 @@ pub fn start_link(
   role: Role,
   since: Moment,
 ) {
+  spec key = (number, account)
+  spec earlier = (old state).links.row(key)
+  claim state.links.differs_only_at(old state.links, key)
+  claim identical(state, State { ..old state, links: state.links, visits: state.visits })
+
+  // The link is the one that was asked for, and it holds.
+  claim if succeeds {
+    state.links.row(key) is some(made)
+      and made.role == role
+      and made.since == since
+      and state.standing(number, made, tx.now) is :holds
+  }
+
+  // A farmer's use of the number keeps its first date, until a notice has cut them off.
+  spec was_cut_off =
+    earlier is some(was) and (old state).reassignment(number, was.user_since) is not none
+  claim if succeeds {
+    state.links.row(key)?.user_since
+      == if was_cut_off { since } else { earlier?.user_since else since }
+  }
+
+  // The number's new holder can't get in with a PIN that was chosen before any of its notices.
+  claim if succeeds and was_cut_off {
+    state.farmers.row(account) is some(farmer) and every at: Moment {
+      if state.notices.row((number, at)) is some(notice) {
+        notice.id < farmer.pin_id and at < since
+      }
+    }
+  }
+
+  // A farmer who is new to the number, or cut off with a new PIN since, can always share it.
+  claim if state.farmers.row(account) is not none
+      and role is not :owner
+      and since <= tx.now
+      and state.reassignment(number, since) is none
+      and (earlier is none
+        or (was_cut_off and earlier?.ended_at is none and state.has_fresh_pin(number, account))) {
+    succeeds
+  }
+
   if since > tx.now { fail error.bad_request("A link can't begin in the future.") }
   if not state.farmers.has(account) { fail error.not_found() }
   if state.reassignment(number, since) is not none {
@@ -47,6 +87,11 @@ pub fn start_link(
 
     if previous.ended_at is some(end) and since < end {
       fail error.conflict("This farmer's last link ended after that date.", code: "overlaps")
+    }
+
+    // If the clock was set back, the last link may have ended before it began.
+    if since < previous.user_since {
+      fail error.conflict("This farmer's last link began after that date.", code: "overlaps")
     }
 
     if state.reassignment(number, previous.user_since) is none {

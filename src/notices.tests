@@ -64,6 +64,18 @@ test "nothing that an agent did before a late notice keeps an earlier user on th
   })
 }
 
+test "a clock that's set back doesn't let a second link begin before the first" {
+  with_server(() => {
+    wanjiku = linked("Wanjiku")
+    move_clock(-day)
+    _ = visit(wanjiku, still_uses: false)
+    expect link(wanjiku, "borrower").text_at("error") == "overlaps"
+
+    move_clock(day)
+    expect link(wanjiku, "borrower").status() == 201
+  })
+}
+
 test "a link that began at the very moment of the reassignment is an earlier user's" {
   with_server(() => {
     (wanjiku, kiprop) = (enroll("Wanjiku"), enroll("Kiprop"))

@@ -55,7 +55,15 @@ pub fn State.standing(self, number: Number, link: Link, now: Moment) -> Standing
 }
 
 // Returns whether the farmer chose their PIN after every notice about `number`.
+// That's also true of a number with no notice yet, so it doesn't show that there has been one.
 pub fn State.has_fresh_pin(self, number: Number, account: Account) -> Bool {
+  claim if result { @farmers.row(account) is not none }
+  claim if @farmers.row(account) is some(named) {
+    result == every key: (Number, Moment) {
+      if key.0 == number and @notices.row(key) is some(notice) { notice.id < named.pin_id }
+    }
+  }
+
   farmer = @farmers.get(account) else return false
   @notices.all().under(number).values().all(notice => notice.id < farmer.pin_id)
 }
@@ -89,11 +97,27 @@ pub State is saved_state.Stored {
 
     users_stay = links.all_changes(before.links, ((number, account), old_link, new_link) => {
       was = old_link else return true
-      new_link?.user_since == was.user_since or before.has_fresh_pin(number, account)
+      link = new_link else return false
+      if link.user_since == was.user_since { return true }
+
+      // Until a notice has cut the link off, one may still be on its way, and needs the old date.
+      before.reassignment(number, was.user_since) is not none
+        and before.has_fresh_pin(number, account)
+        and link.past == was.past + [was.as_past()]
     })
 
     kept_users = tx.keeps_rule("an earlier user only returns with a new PIN", users_stay)
     proved require kept_users
+
+    // A date that's too late would hide an earlier user from a notice.
+    dated_in_time = links.all_new_values(
+      before.links,
+      link => (link.user_since, link.since),
+      ((user_since, since)) => user_since <= since <= tx.now,
+    )
+
+    kept_dates = tx.keeps_rule("a farmer's use is dated no later than their link", dated_in_time)
+    proved require kept_dates
 
     // A notice may come at any time, and has to find them all.
     sessions_stay = sessions.all_changes(before.sessions, (_, was, session) => {
