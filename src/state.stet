@@ -77,6 +77,14 @@ pub State is saved_state.Stored {
     kept_accounts = tx.keeps_rule("an account is never removed", accounts_stay)
     proved require kept_accounts
 
+    // Otherwise an old PIN could pass for one that was chosen after a notice.
+    pins_are_new = farmers.all_changes(before.farmers, (_, was, farmer) => {
+      was is none or farmer?.pin_id == was?.pin_id or farmer?.pin_hash != was?.pin_hash
+    })
+
+    kept_pins = tx.keeps_rule("only a new PIN gets a new id", pins_are_new)
+    proved require kept_pins
+
     links_stay = links.all_changes(before.links, (_, old_link, new_link) => {
       was = old_link else return true
       link = new_link else return false
@@ -86,6 +94,25 @@ pub State is saved_state.Stored {
 
     kept_links = tx.keeps_rule("a link is never forgotten", links_stay)
     proved require kept_links
+
+    ends_stay = links.all_changes(before.links, (_, old_link, link) => {
+      was = old_link else return true
+      was.ended_at is none or link?.ended_at == was.ended_at or link?.past != was.past
+    })
+
+    kept_ends = tx.keeps_rule("a link that has ended stays ended", ends_stay)
+    proved require kept_ends
+
+    // So nothing that a caller does can end a lock or a silence.
+    agents_restore = links.all_changes(before.links, ((number, _), old_link, new_link) => {
+      link = new_link else return true
+      (old_link is some(was) and before.standing(number, was, tx.now) is :holds)
+        or after.standing(number, link, tx.now) is not :holds
+        or visits.count_under(number) > before.visits.count_under(number)
+    })
+
+    kept_restores = tx.keeps_rule("only a visit makes a link hold", agents_restore)
+    proved require kept_restores
 
     visits_stay = visits.all_old_rows(before.visits, _ => false)
     kept_visits = tx.keeps_rule("a visit is never forgotten", visits_stay)
@@ -120,12 +147,45 @@ pub State is saved_state.Stored {
     proved require kept_dates
 
     // A notice may come at any time, and has to find them all.
-    sessions_stay = sessions.all_changes(before.sessions, (_, was, session) => {
-      was is none or session?.outcome == was?.outcome
+    sessions_stay = sessions.all_changes(before.sessions, (_, old_session, session) => {
+      was = old_session else return true
+      session == was or session == Session { ..was, is_closed: true }
     })
 
-    kept_sessions = tx.keeps_rule("a session is never forgotten", sessions_stay)
+    kept_sessions = tx.keeps_rule("a session only changes by being closed", sessions_stay)
     proved require kept_sessions
+
+    records_stay = records.all_old_rows(before.records, _ => false)
+    kept_records = tx.keeps_rule("a record is never forgotten", records_stay)
+    proved require kept_records
+
+    // A private row's owner decides who can read it.
+    names_are_own = farmers.all_changes(before.farmers, (account, was, farmer) => {
+      farmer?.name.owner == (was?.name.owner else accounts.owner(account))
+    })
+
+    records_are_own = records.all_changes(before.records, ((account, _), _, record) => {
+      record?.owner == accounts.owner(account)
+    })
+
+    kept_owners =
+      tx.keeps_rule("a name or a record belongs to its account", names_are_own and records_are_own)
+    proved require kept_owners
+
+    // These ids are what shuts the sessions that an old PIN or an old link opened. A proof doesn't
+    // know that `tx.new_id()` sorts after the saved ones, so this is only checked.
+    pin_ids_grow = farmers.all_changes(before.farmers, (_, old_farmer, new_farmer) => {
+      (some(was), some(farmer)) = (old_farmer, new_farmer) else return true
+      (farmer.pin_id == was.pin_id and farmer.pin_hash == was.pin_hash)
+        or farmer.pin_id > was.pin_id
+    })
+
+    link_ids_grow = links.all_changes(before.links, (_, old_link, new_link) => {
+      (some(was), some(link)) = (old_link, new_link) else return true
+      (link.id == was.id and link.past == was.past) or link.id > was.id
+    })
+
+    tx.guard_rule("a new PIN or link has a later id", pin_ids_grow and link_ids_grow)
 
     within_quota = records.all_changes(before.records, ((account, _), _, _) => {
       records.count_under(account) <= 10_000

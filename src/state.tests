@@ -1,21 +1,60 @@
 // These tests break each rule in `State.rules` on purpose. The routes never do, so nothing else
 // would notice if a rule were weakened or removed.
-import ./accounts
+import ./accounts { Name }
 
 const phone: Number = 712_345_678
 const wanjiku: Account = 10_000_000
+const otieno: Account = 20_000_000
 const start = Moment.epoch()
 const now = start + 24h
 
+fn farmer_owned_by(account: Account) -> Farmer {
+  Farmer { name: Private<Name>(accounts.owner(account), "Wanjiku"), pin_hash: [], pin_id: "1" }
+}
+
+fn record_owned_by(account: Account, text: Str = "Planted maize") -> Private<Record> {
+  Private(accounts.owner(account), Record { at: start, session_id: "4", text })
+}
+
+fn State.add_visit(edit self, id: Str, number: Number = phone) {
+  @visits.put((number, id), Visit { at: start, agent: "", account: wanjiku, finding: :linked })
+}
+
+fn State.edit_farmer(edit self, make_edit: fn(edit Farmer)) {
+  _ = @farmers.update(wanjiku, make_edit)
+}
+
+fn State.edit_link(edit self, make_edit: fn(edit Link)) {
+  _ = @links.update((phone, wanjiku), make_edit)
+}
+
+fn State.edit_session(edit self, make_edit: fn(edit Session)) {
+  _ = @sessions.update((phone, start, "4"), make_edit)
+}
+
+// The notice has cut Wanjiku off.
 fn one_of_each() -> State {
   var state = State {}
-  name = Private<accounts.Name>(accounts.owner(wanjiku), "Wanjiku")
-  state.farmers.put(wanjiku, Farmer { name, pin_hash: [], pin_id: "1" })
+  state.farmers.put(wanjiku, farmer_owned_by(wanjiku))
   link = Link { id: "2", role: :owner, since: start, user_since: start, last_heard: start }
   state.links.put((phone, wanjiku), link)
-  state.visits.put((phone, "3"), Visit { at: start, agent: "", account: wanjiku, finding: :linked })
+  state.add_visit("3")
   state.sessions.put((phone, start, "4"), Session { gateway: "", outcome: :anonymous })
+  state.records.put((wanjiku, "first"), record_owned_by(wanjiku))
   state.notices.put((phone, start), Notice { id: "5", reported_by: "", reported_at: start })
+  state
+}
+
+fn with_no_notice() -> State {
+  var state = one_of_each()
+  state.notices.remove((phone, start))
+  state
+}
+
+// Her PIN is newer than the notice.
+fn with_new_pin() -> State {
+  var state = one_of_each()
+  state.edit_farmer(farmer => { farmer.pin_id = "6" })
   state
 }
 
@@ -27,38 +66,14 @@ fn broken_rule(before: State, make_edit: fn(edit State)) -> Text? {
   tx.broken_rule.map(rule => "{rule.text()}")
 }
 
-fn is_allowed(make_edit: fn(edit State)) -> Bool { broken_rule(one_of_each(), make_edit) is none }
+fn broken_by(make_edit: fn(edit State)) -> Text? { broken_rule(one_of_each(), make_edit) }
 
-test "nothing is removed" {
-  expect is_allowed(_ => {})
-  expect not is_allowed(state => state.farmers.remove(wanjiku))
-  expect not is_allowed(state => state.links.remove((phone, wanjiku)))
-  expect not is_allowed(state => state.visits.remove((phone, "3")))
-  expect not is_allowed(state => state.sessions.remove((phone, start, "4")))
-  expect not is_allowed(state => state.notices.remove((phone, start)))
-}
-
-fn may_edit_link(make_edit: fn(edit Link)) -> Bool {
-  is_allowed(state => { _ = state.links.update((phone, wanjiku), make_edit) })
-}
-
-test "a link is only replaced if it's kept as a past one" {
-  expect not may_edit_link(link => { link.role = :borrower })
-  expect may_edit_link(link => {
-    link.past.push(link.as_past())
-    link.role = :borrower
-  })
-}
-
-test "an earlier user can't be moved past a notice with their old PIN" {
-  expect not may_edit_link(link => { link.user_since = start + 1h })
-  expect broken_by_link(one_of_each(), link => link.begin_again(now)) == needs_new_pin
-}
-
-const needs_new_pin = "an earlier user only returns with a new PIN"
-
+// Edits Wanjiku's link during a visit.
 fn broken_by_link(before: State, make_edit: fn(edit Link)) -> Text? {
-  broken_rule(before, state => { _ = state.links.update((phone, wanjiku), make_edit) })
+  broken_rule(before, state => {
+    state.edit_link(make_edit)
+    state.add_visit("9")
+  })
 }
 
 fn Link.begin_again(edit self, since: Moment) {
@@ -66,13 +81,59 @@ fn Link.begin_again(edit self, since: Moment) {
   @id = "8"
   @since = since
   @user_since = since
+  @ended_at = none
 }
 
-// Her PIN is newer than the notice.
-fn with_new_pin() -> State {
-  var state = one_of_each()
-  _ = state.farmers.update(wanjiku, farmer => { farmer.pin_id = "6" })
-  state
+const only_closed = "a session only changes by being closed"
+const needs_new_pin = "an earlier user only returns with a new PIN"
+const needs_later_id = "a new PIN or link has a later id"
+
+test "nothing is removed" {
+  expect broken_by(_ => {}) is none
+  expect broken_by(state => state.farmers.remove(wanjiku)) == "an account is never removed"
+  expect broken_by(state => state.links.remove((phone, wanjiku))) == "a link is never forgotten"
+  expect broken_by(state => state.visits.remove((phone, "3"))) == "a visit is never forgotten"
+  expect broken_by(state => state.sessions.remove((phone, start, "4"))) == only_closed
+  expect broken_by(state => state.notices.remove((phone, start))) == "a notice is never forgotten"
+  expect broken_by(state => state.records.remove((wanjiku, "first")))
+    == "a record is never forgotten"
+}
+
+test "a link is only replaced if it's kept as a past one, and with a later id" {
+  expect broken_by_link(one_of_each(), link => { link.role = :borrower })
+    == "a link is never forgotten"
+  for (id, broken) in [("8", none), ("2", some(needs_later_id)), ("1", some(needs_later_id))] {
+    expect broken == broken_by_link(one_of_each(), link => {
+      link.past.push(link.as_past())
+      link.role = :borrower
+      link.id = id
+    })
+  }
+}
+
+test "a link's end is neither cleared nor moved" {
+  var ended = with_no_notice()
+  ended.edit_link(link => { link.ended_at = start })
+  for end in [none, some(now)] {
+    expect broken_by_link(ended, link => { link.ended_at = end })
+      == "a link that has ended stays ended"
+  }
+
+  expect broken_by_link(ended, link => link.begin_again(start)) is none
+}
+
+test "a lock or a silence only ends with a visit" {
+  (wrong_pins, last_heard) = each((5, start), (0, now - 24h * 180))
+  var stopped = with_no_notice()
+  stopped.edit_link(link => { link = Link { ..link, wrong_pins, last_heard } })
+  expect broken_rule(stopped, state => state.edit_link(link => link.confirm(now)))
+    == "only a visit makes a link hold"
+  expect broken_by_link(stopped, link => link.confirm(now)) is none
+}
+
+test "an earlier user can't be moved past a notice with their old PIN" {
+  expect broken_by_link(one_of_each(), link => { link.user_since = start + 1h }) == needs_new_pin
+  expect broken_by_link(one_of_each(), link => link.begin_again(now)) == needs_new_pin
 }
 
 test "an earlier user with a new PIN returns only by a new link" {
@@ -93,18 +154,56 @@ test "a user's date can't move while a notice about them may still come" {
 test "a farmer's use isn't dated after their link, or in the future" {
   (since, user_since) = each((start, start + 1ms), (now + 1ms, start))
   link = Link { id: "8", role: :owner, since, user_since, last_heard: now }
-  expect broken_rule(one_of_each(), state => state.links.put((phone + 1, wanjiku), link))
-    == "a farmer's use is dated no later than their link"
+  expect "a farmer's use is dated no later than their link" == broken_by(state => {
+    state.links.put((phone + 1, wanjiku), link)
+    state.add_visit("9", phone + 1)
+  })
 }
 
-fn add_records(edit state: State, count: Int) {
-  record = Record { at: start, session_id: "4", text: "Planted maize" }
-  for i in 0..count {
-    state.records.put((wanjiku, "{i}"), Private(accounts.owner(wanjiku), record))
+fn broken_by_pin(pin_hash: List<u8>, pin_id: Str) -> Text? {
+  broken_by(state => state.edit_farmer(farmer => {
+    farmer = Farmer { ..farmer, pin_hash, pin_id }
+  }))
+}
+
+test "a PIN and its id change together" {
+  expect broken_by_pin([7], "6") is none
+  expect broken_by_pin([], "6") == "only a new PIN gets a new id"
+  expect broken_by_pin([7], "1") == needs_later_id
+  expect broken_by_pin([7], "0") == needs_later_id
+}
+
+test "a session can be closed, but not reopened or given to another gateway or outcome" {
+  expect broken_by(state => state.edit_session(it => { it.is_closed = true })) is none
+  expect broken_by(state => state.edit_session(it => { it.gateway = "voice" })) == only_closed
+  expect broken_by(state => state.edit_session(it => { it.outcome = :not_linked })) == only_closed
+
+  var closed = one_of_each()
+  closed.edit_session(it => { it.is_closed = true })
+  expect broken_rule(closed, state => state.edit_session(it => { it.is_closed = false }))
+    == only_closed
+}
+
+test "a record isn't rewritten, and neither it nor a name is filed under another account" {
+  expect broken_by(state => state.records.put((wanjiku, "first"), record_owned_by(wanjiku, "Sold")))
+    == "a record is never forgotten"
+
+  misfiled = "a name or a record belongs to its account"
+  expect broken_by(state => state.records.put((otieno, "1"), record_owned_by(wanjiku))) == misfiled
+  expect broken_by(state => state.farmers.put(otieno, farmer_owned_by(wanjiku))) == misfiled
+  expect broken_by(state => state.farmers.put(wanjiku, farmer_owned_by(otieno))) == misfiled
+  expect broken_by(state => state.farmers.put(otieno, farmer_owned_by(otieno))) is none
+}
+
+// She has one already.
+fn add_records_up_to(edit state: State, count: Int) {
+  for i in 1..count {
+    state.records.put((wanjiku, "{i}"), record_owned_by(wanjiku))
   }
 }
 
 test "a farmer has at most 10,000 records" {
-  expect is_allowed(state => add_records(edit state, 10_000))
-  expect not is_allowed(state => add_records(edit state, 10_001))
+  expect broken_by(state => add_records_up_to(edit state, 10_000)) is none
+  expect broken_by(state => add_records_up_to(edit state, 10_001))
+    == "This account has too many records."
 }
