@@ -8,7 +8,17 @@ import ./state { State }
 
 // Another gateway's session gets 404, as if it didn't exist.
 pub fn find_session(state: State, gateway: Gateway, id: Str) -> (SessionKey, Session) {
+  claim if succeeds {
+    (found_key, found) = result
+    found_key.2 == id
+      and found.gateway == gateway.caller.id
+      and state.sessions.row(found_key) == found
+  }
+
   (key, session) = error.found(state.sessions.find(it => it.id, id))
+
+  // A proof doesn't know what's in an index on disk.
+  if key.2 != id { panic("sessions are indexed by their own ids") }
   if session.gateway != gateway.caller.id { fail error.not_found() }
   (key, session)
 }
@@ -23,6 +33,22 @@ pub fn open_account(state: State, key: SessionKey, session: Session, now: Moment
       and state.links.row((key.0, account)) is some(link)
       and link.id == grant.link_id
       and state.standing(key.0, link, now) is :holds
+  }
+
+  // A new PIN shuts the sessions that were opened before it.
+  claim if result is some(account) {
+    state.farmers.row(account) is some(farmer) and key.2 >= farmer.pin_id
+  }
+
+  // Nothing else shuts a session.
+  claim if session.outcome is :unlocked(grant)
+      and session.is_live(key.1, now)
+      and state.links.row((key.0, grant.account)) is some(link)
+      and link.id == grant.link_id
+      and state.standing(key.0, link, now) is :holds
+      and state.farmers.row(grant.account) is some(farmer)
+      and key.2 >= farmer.pin_id {
+    result == grant.account
   }
 
   // Whatever the rules on standing become, a number's earlier user is never opened from it.
@@ -44,6 +70,18 @@ pub check Viewer { pub account: Account, reader: Reader }
 
 pub fn viewer_for(state: State, gateway: Gateway, id: Str, now: Moment) -> Viewer {
   claim if succeeds { open_account returned some(result.account) }
+
+  // It's asked about this gateway's session with this id, as that's saved now.
+  claim before open_account(asked, key, session, at) {
+    identical(asked, state)
+      and key.2 == id
+      and state.sessions.row(key) == session
+      and session.gateway == gateway.caller.id
+      and at == now
+  }
+
+  // A session that's found, and that opens an account, is let in.
+  claim if fails { find_session failed _ or open_account returned none }
   claim if succeeds { result.reader.owner == accounts.owner(result.account) }
 
   (key, session) = find_session(state, gateway, id)

@@ -11,6 +11,10 @@ pub fn random_account() -> Account { 10_000_000 + Random.below(90_000_000) }
 // The owner of an account's private rows.
 pub fn owner(account: Account) -> Text { "{account}" }
 
+pub proof fn no_two_accounts_share_an_owner(a: Account, b: Account) {
+  claim if owner(a) == owner(b) { a == b }
+}
+
 pub type Name = Text where not it.is_blank() and it.size <= 400, "must have 1 to 400 bytes"
 
 // Each PIN gets an id when it's chosen. Ids sort in the order that they were made, whatever the

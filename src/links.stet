@@ -45,6 +45,20 @@ pub fn Link.standing(self, was_reassigned: Bool, now: Moment) -> Standing {
     @ended_at is none and @wrong_pins < 5 and now - @last_heard < 24h * 180
   }
 
+  // These are README.md's limits. Within them, a link always holds.
+  spec lapse_days = match @role {
+    :owner => 180
+    :household => 120
+    :borrower => 30
+  }
+
+  claim (result is :holds)
+    == (not was_reassigned
+      and @ended_at is none
+      and now - @last_heard < 24h * lapse_days
+      and @wrong_pins < if now - @last_heard < 12h * lapse_days { 5 } else { 2 })
+  claim result.is_over() == (was_reassigned or @ended_at is not none)
+
   if was_reassigned { return :reassigned }
   if @ended_at is not none { return :ended }
 

@@ -17,6 +17,8 @@ pub type Outcome =
 
 // A caller is told only this, and not why, so that nobody can find out who once used a number.
 pub fn Outcome.access(self) -> Access {
+  claim (result is :full) == (self is :unlocked(_))
+
   match self {
     :unlocked(_) => :full
     :anonymous | :wrong_pin(_) => :general_advice
@@ -33,5 +35,7 @@ pub data Session { gateway: Text, outcome: Outcome, is_closed: Bool = false }
 const lifetime = 30m
 
 pub fn Session.is_live(self, opened_at: Moment, now: Moment) -> Bool {
+  claim result == (not @is_closed and now < opened_at + 30m)
+
   not @is_closed and now < opened_at + lifetime
 }
