@@ -28,7 +28,8 @@
 ## Other rules
 - A number has one owner at a time. Before linking another, an agent ends the first owner's link or
   reports a reassignment.
-- To change a role, an agent ends the link and makes another, which can't begin before that end.
+- To change a role, an agent ends the link and makes another, which can't begin before that end,
+  or before the farmer began to use the number.
 - Neither a link nor a reassignment can be dated in the future, and a link can't be dated at or
   before a known reassignment of its number.
 - Silence is counted for each link, from its farmer's last right PIN or an agent's last visit.
@@ -40,4 +41,6 @@
   replaced or the PIN changes. Only the gateway that opened it can use it.
 - A new PIN has to differ from the current one, and doesn't unlock a locked link.
 - A request with a PIN that repeats an `idempotency-key` gets 409, and isn't counted again.
+- A request to add a record that repeats an `idempotency-key` gets its first reply only while the
+  session has full access. After that it gets 403, though the record was saved.
 - A name has up to 400 bytes and a record up to 4,000. A farmer has at most 10,000 records.

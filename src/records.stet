@@ -43,8 +43,12 @@ fn list(gateway: Gateway, request: Request, id: Str, wanted: Wanted) -> Page<Rec
 data NewRecord is Json { text: RecordText }
 data Added is Json { id: Text }
 
-// A repeated request gets the stored reply even after a notice, so that has nothing private in it.
 fn add(gateway: Gateway, request: Request, id: Str, new: NewRecord) -> Response {
+  // A request that repeats an idempotency key skips the change, and its status tells whether its
+  // text is the same as the first one's. So a session that's shut mustn't get that far.
+  now = Clock.now()
+  database.read(request, state => { _ = access.viewer_for(state, gateway, id, now) })
+
   database.write(request, gateway.caller, (state, tx) => {
     account = access.viewer_for(state, gateway, id, tx.now).account
     record_id = tx.new_id()

@@ -66,3 +66,19 @@ test "a session ends with its link, and a new link doesn't revive it" {
     expect is_shut(opened)
   })
 }
+
+test "a repeated request saves one record, and is refused once its session is shut" {
+  with_server(() => {
+    wanjiku = linked("Wanjiku")
+    opened = session(wanjiku)
+    repeating = gateway().with_header("idempotency-key", "one")
+    (path, body) = ("{opened}/records", `{"text":"Planted maize"}`)
+    first = repeating.post(path, body)
+    expect first.status() == 201 and repeating.post(path, body).body == first.body
+    expect gateway().get(path).int_at("items.size") == 1
+
+    _ = scenes.report_reassigned(scenes.now())
+    expect repeating.post(path, body).status() == 403
+    expect repeating.post(path, `{"text":"Sold the cow"}`).status() == 403
+  })
+}
