@@ -66,6 +66,8 @@ pub fn open_account(state: State, key: SessionKey, session: Session, now: Moment
   if state.standing(number, link, now) is :holds { grant.account } else { none }
 }
 
+fn no_full_access() -> error.Error { error.forbidden(code: "no_full_access") }
+
 pub check Viewer { pub account: Account, reader: Reader }
 
 pub fn viewer_for(state: State, gateway: Gateway, id: Str, now: Moment) -> Viewer {
@@ -80,12 +82,26 @@ pub fn viewer_for(state: State, gateway: Gateway, id: Str, now: Moment) -> Viewe
       and at == now
   }
 
+  // So the viewer never used that session's number at or before a reported reassignment.
+  claim if succeeds {
+    any find_session returned ((number, _, _), _) {
+      state.links.row((number, result.account)) is some(link) and every at: Moment {
+        if state.notices.row((number, at)) is not none { at < link.user_since }
+      }
+    }
+  }
+
+  // A refusal is always one of these two, so it tells nothing more.
+  claim if fails error.Error(refusal) {
+    identical(refusal, error.not_found()) or identical(refusal, no_full_access())
+  }
+
   // A session that's found, and that opens an account, is let in.
   claim if fails { find_session failed _ or open_account returned none }
   claim if succeeds { result.reader.owner == accounts.owner(result.account) }
 
   (key, session) = find_session(state, gateway, id)
-  account = open_account(state, key, session, now) else fail error.forbidden(code: "no_full_access")
+  account = open_account(state, key, session, now) else fail no_full_access()
   Viewer { account, reader: private_rows.read_as(accounts.owner(account)) }
 }
 

@@ -18,6 +18,7 @@ import ./fieldwork
 import ./history
 import ./notices
 import ./pins
+import ./privacy
 import ./records
 import ./state { database }
 import ./uploads
