@@ -2,15 +2,16 @@
 import error
 import json { Json }
 import server/http { Request, Response }
+import server/saved_state { Tx }
 import server/verbs { Verbs }
 import ./access
 import ./accounts { Account }
 import ./callers { Gateway }
-import ./phones
+import ./phones { Number }
 import ./pins { Pin }
 import ./sessions { Access, Outcome, Session }
 import ./sign_in { Attempt }
-import ./state { database }
+import ./state { State, database }
 
 pub fn add_routes(edit router: http.Router<Text>) {
   router.with(http.Options { sensitive: true }, group => group.write("POST /sessions", open))
@@ -31,18 +32,52 @@ fn Call.attempt(self) -> Attempt? {
 
 // Every outcome is a 201, since a change that ends in a 4xx isn't saved.
 fn open(gateway: Gateway, request: Request, call: Call) -> Response {
+  // The only answer is the one that the change returns, about the number that called.
+  claim if succeeds {
+    any saved_state.Database<State>.write returned sent { identical(sent, result) }
+  }
+
+  claim before http.json_of<Opened>(status, opened) {
+    status == 201 and open_session returned opened
+  }
+
+  claim before open_session(_, _, calling, _) { phones.parse(call.number) == calling }
+
   number = phones.from_request(call.number)
   attempt = call.attempt()
   database.write(request, gateway.caller, (state, tx) => {
-    outcome: Outcome = match attempt {
-      some(keyed_in) => sign_in.try_pin(edit state, number, keyed_in, tx.now)
-      none => :anonymous
+    claim if succeeds {
+      any http.json_of<Opened>(_, _) returned reply { identical(reply, result) }
     }
 
-    id = tx.new_id()
-    state.sessions.insert((number, tx.now, id), Session { gateway: tx.user_id, outcome })
-    http.json_of(201, Opened { id, access: outcome.access() })
+    http.json_of(201, open_session(edit state, edit tx, number, attempt))
   })
+}
+
+fn open_session(edit state: State, edit tx: Tx, number: Number, attempt: Attempt?) -> Opened {
+  // Whatever its outcome, the sign-in is saved where a notice about this number will look for it.
+  claim state.sessions.differs_only_at(old state.sessions, (number, tx.now, result.id))
+  claim state.sessions.row((number, tx.now, result.id)) is some(saved)
+    and saved.outcome.access() == result.access
+    and saved.gateway == tx.user_id
+    and not saved.is_closed
+    and if attempt is some(keyed_in) {
+      sign_in.try_pin(_, number, keyed_in, tx.now) returned saved.outcome
+    } else {
+      saved.outcome is :anonymous
+    }
+
+  // A call tries one PIN at most.
+  claim sign_in.try_pin.calls.size <= 1
+
+  outcome: Outcome = match attempt {
+    some(keyed_in) => sign_in.try_pin(edit state, number, keyed_in, tx.now)
+    none => :anonymous
+  }
+
+  id = tx.new_id()
+  state.sessions.insert((number, tx.now, id), Session { gateway: tx.user_id, outcome })
+  Opened { id, access: outcome.access() }
 }
 
 fn close(gateway: Gateway, request: Request, id: Str) -> Response {

@@ -9,7 +9,8 @@ import ./callers { Staff }
 import ./pages { Page, Wanted }
 import ./phones { Number }
 import ./sessions { Access, Session, SessionKey }
-import ./state { State, database }
+import ./sign_in { Attempt }
+import ./state { Notice, State, database }
 
 pub fn add_routes(edit router: http.Router<Text>) { router.read("GET /notices/:id/sessions", list) }
 
@@ -53,8 +54,38 @@ proof fn keys_go_by_time(number: Number, at: Moment, key: SessionKey) {
 
 // Returns the earlier user's account that a session unlocked, if it did.
 pub fn exposed_account(session: Session, reassigned_at: Moment) -> Account? {
+  claim match session.outcome {
+    :unlocked(opened) if opened.user_since <= reassigned_at => result == opened.account
+    else => result is none
+  }
+
   :unlocked(grant) = session.outcome else return none
   if grant.user_since <= reassigned_at { grant.account } else { none }
+}
+
+// A late notice flags just the sign-ins that it would have refused, had it come in time. Nothing
+// calls this proof.
+pub fn late_notice_flags_what_it_would_have_refused(
+  edit state: State,
+  number: Number,
+  attempt: Attempt,
+  now: Moment,
+  reassigned_at: Moment,
+  notice: Notice,
+) -> Bool fails nothing {
+  claim result
+
+  var warned = copy state
+
+  // allow(lost-edit): `warned` is only there to be compared with
+  warned.notices.put((number, reassigned_at), notice)
+
+  // allow(lost-edit): as above
+  had_it_come = sign_in.try_pin(edit warned, number, attempt, now)
+  outcome = sign_in.try_pin(edit state, number, attempt, now)
+  was_wrongly_let_in = outcome is :unlocked(_) and had_it_come is not :unlocked(_)
+  flagged = exposed_account(Session { gateway: "", outcome }, reassigned_at)
+  if was_wrongly_let_in { flagged == attempt.account } else { flagged is none }
 }
 
 data SessionView {
@@ -68,17 +99,37 @@ data SessionView {
 SessionView is Json { writes_null = true }
 
 fn list(_: Staff, request: Request, id: Str, wanted: Wanted) -> Page<SessionView> {
-  pages.reply(database.read(request, state => {
-    ((number, reassigned_at), notice) = error.found(state.notices.find(it => it.id, id))
-    sessions_since(state, number, reassigned_at).page(wanted.from, wanted.limit, (key, session) => {
-      (_, opened_at, session_id) = key
-      SessionView {
-        id: session_id,
-        opened_at,
-        access: session.outcome.access(),
-        before_notice: session_id < notice.id,  // Ids sort in the order that they were made.
-        exposed_account: exposed_account(session, reassigned_at),
+  database.read(request, state => page_of_sessions(state, id, wanted))
+}
+
+fn page_of_sessions(state: State, id: Str, wanted: Wanted) -> Page<SessionView> {
+  // The search is for the number and the time of the notice with this id.
+  claim before sessions_since(searched, of, since) {
+    identical(searched, state) and state.notices.row((of, since))?.id == id
+  }
+
+  // Each item is one of the sessions that it found.
+  claim if succeeds {
+    any sessions_since(_, of, since) returned _ {
+      every item in result.items {
+        item.opened_at >= since
+          and state.sessions.row((of, item.opened_at, item.id)) is some(saved)
+          and item.access == saved.outcome.access()
+          and item.exposed_account == exposed_account(saved, since)
       }
-    })
+    }
+  }
+
+  ((number, reassigned_at), notice) = error.found(state.notices.find(it => it.id, id))
+  found = sessions_since(state, number, reassigned_at)
+  pages.reply(found.page(wanted.from, wanted.limit, (key, session) => {
+    (_, opened_at, session_id) = key
+    SessionView {
+      id: session_id,
+      opened_at,
+      access: session.outcome.access(),
+      before_notice: session_id < notice.id,  // Ids sort in the order that they were made.
+      exposed_account: exposed_account(session, reassigned_at),
+    }
   }))
 }

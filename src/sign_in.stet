@@ -21,6 +21,13 @@ pub fn try_pin(edit state: State, number: Number, attempt: Attempt, now: Moment)
     == (did_hold and (old state).farmers.row(attempt.account)?.pin_hash == attempt.pin_hash)
   claim if result is :unlocked(grant) { grant.account == attempt.account }
 
+  // The grant has that link's own date, by which a late notice tells whether it was exposed.
+  claim if result is :unlocked(grant) {
+    (old state).links.row((number, attempt.account)) is some(used)
+      and grant.link_id == used.id
+      and grant.user_since == used.user_since
+  }
+
   // Each wrong guess is counted, and after five no guess works.
   spec guesses = wrong_pins(old state, number, attempt.account)
   claim if result is :unlocked(_) { guesses < 5 }

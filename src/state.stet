@@ -155,6 +155,21 @@ pub State is saved_state.Stored {
     kept_sessions = tx.keeps_rule("a session only changes by being closed", sessions_stay)
     proved require kept_sessions
 
+    // A notice goes by a session's time, and by its grant to tell whom it exposed.
+    sessions_are_true = sessions.all_changes(before.sessions, ((number, at, _), was, session) => {
+      if was is not none { return true }
+      if at != tx.now { return false }
+      some(:unlocked(grant)) = session?.outcome else return true
+      link = before.links.get((number, grant.account)) else return false
+      before.standing(number, link, at) is :holds
+        and grant.link_id == link.id
+        and grant.user_since == link.user_since
+    })
+
+    kept_grants =
+      tx.keeps_rule("a new session has the time, and a link that holds", sessions_are_true)
+    proved require kept_grants
+
     records_stay = records.all_old_rows(before.records, _ => false)
     kept_records = tx.keeps_rule("a record is never forgotten", records_stay)
     proved require kept_records

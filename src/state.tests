@@ -1,6 +1,7 @@
 // These tests break each rule in `State.rules` on purpose. The routes never do, so nothing else
 // would notice if a rule were weakened or removed.
 import ./accounts { Name }
+import ./sessions { Grant }
 
 const phone: Number = 712_345_678
 const wanjiku: Account = 10_000_000
@@ -182,6 +183,22 @@ test "a session can be closed, but not reopened or given to another gateway or o
   closed.edit_session(it => { it.is_closed = true })
   expect broken_rule(closed, state => state.edit_session(it => { it.is_closed = false }))
     == only_closed
+}
+
+fn broken_by_session(before: State, at: Moment, grant: Grant, number: Number = phone) -> Text? {
+  session = Session { gateway: "", outcome: :unlocked(grant) }
+  broken_rule(before, state => state.sessions.put((number, at, "9"), session))
+}
+
+test "a session is dated when it's opened, and only unlocks by its own number's link" {
+  untrue = "a new session has the time, and a link that holds"
+  grant = Grant { account: wanjiku, link_id: "2", user_since: start }
+  expect broken_by_session(with_no_notice(), now, grant) is none
+  expect broken_by_session(with_no_notice(), now - 1ms, grant) == untrue
+  expect broken_by_session(with_no_notice(), now, grant, phone + 1) == untrue
+  expect broken_by_session(with_no_notice(), now, Grant { ..grant, link_id: "8" }) == untrue
+  expect broken_by_session(with_no_notice(), now, Grant { ..grant, user_since: now }) == untrue
+  expect broken_by_session(one_of_each(), now, grant) == untrue
 }
 
 test "a record isn't rewritten, and neither it nor a name is filed under another account" {
