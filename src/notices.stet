@@ -57,8 +57,19 @@ fn view(number: Number, reassigned_at: Moment, notice: Notice) -> NoticeView {
 data Report is Json { number: Text, reassigned_at: Moment }
 
 fn report(staff: Staff, request: Request, new: Report) -> Response {
+  // The only answer is the one that the change returns, about the number and time that were sent.
+  claim if succeeds {
+    any saved_state.Database<State>.write returned sent { identical(sent, result) }
+  }
+
+  claim before save(_, _, reported, at) {
+    phones.parse(new.number) == reported and at == new.reassigned_at
+  }
+
   number = phones.from_request(new.number)
   database.write(request, staff.caller, (state, tx) => {
+    claim if succeeds { save returned _ }
+
     tx.allow_when_full()
     notice = save(edit state, edit tx, number, new.reassigned_at)
     http.json_of(201, view(number, new.reassigned_at, notice))

@@ -4,12 +4,13 @@ import error
 import json { Json }
 import time
 import server/http { Request, Response }
+import server/saved_state { Tx }
 import server/verbs { Verbs }
 import ./callers { Office }
 import ./exposure
 import ./notices
 import ./phones { Number }
-import ./state { database }
+import ./state { State, database }
 
 // A file is saved in one change, which every sign-in waits for.
 const max_rows = 10_000
@@ -69,22 +70,54 @@ data LateNotice { id: Text, number: Text, sessions: Int }
 data Uploaded is Json { rows: Int, late: List<LateNotice> }
 
 fn upload(office: Office, request: Request, file: http.Body) -> Response {
+  // The only answer is the one that the change returns, about all that was read from the file.
+  claim if succeeds {
+    any saved_state.Database<State>.write returned sent { identical(sent, result) }
+  }
+
+  claim before save_all(_, _, rows) { parse(file.bytes, _) returned rows }
+
   reassignments = parse(file.bytes, Clock.now())
   database.write(request, office.caller, (state, tx) => {
-    var late = List<LateNotice>()
-    spec earlier = state.notices
-    for Reassignment { number, at } in reassignments {
-      invariant every key: (Number, Moment) {
-        if earlier.row(key) is not none { state.notices.row(key) == earlier.row(key) }
-      }
+    claim if succeeds { save_all returned _ }
 
-      notice = notices.save(edit state, edit tx, number, at)
-      sessions = exposure.sessions_since(state, number, at).count()
-      if sessions > 0 {
-        late.push(LateNotice { id: notice.id, number: phones.international(number), sessions })
-      }
-    }
-
+    late = save_all(edit state, edit tx, reassignments)
     http.json_of(201, Uploaded { rows: reassignments.size, late })
   })
+}
+
+fn save_all(edit state: State, edit tx: Tx, rows: [Reassignment]) -> List<LateNotice> {
+  // Every row is saved, unless one is in the future.
+  claim succeeds == every row in rows { row.at <= tx.now }
+  claim if succeeds {
+    every row in rows { state.notices.row((row.number, row.at)) is not none }
+  }
+
+  // Nothing else is saved, and no notice is changed.
+  claim identical(state, State { ..old state, notices: state.notices })
+  claim every key: (Number, Moment) {
+    state.notices.row(key) == (old state).notices.row(key)
+      or ((old state).notices.row(key) is none and any row in rows { key == (row.number, row.at) })
+  }
+
+  var late = List<LateNotice>()
+  spec earlier = state.notices
+  for done, Reassignment { number, at } in rows {
+    invariant every row in rows[..done] {
+      row.at <= tx.now and state.notices.row((row.number, row.at)) is not none
+    }
+
+    invariant every key: (Number, Moment) {
+      state.notices.row(key) == earlier.row(key)
+        or (earlier.row(key) is none and any row in rows { key == (row.number, row.at) })
+    }
+
+    notice = notices.save(edit state, edit tx, number, at)
+    sessions = exposure.sessions_since(state, number, at).count()
+    if sessions > 0 {
+      late.push(LateNotice { id: notice.id, number: phones.international(number), sessions })
+    }
+  }
+
+  late
 }

@@ -56,3 +56,44 @@ test "a file without its header is refused, even if that leaves no rows" {
     }
   })
 }
+
+test "a file that could hide a row is refused" {
+  row = "{phone},2027-01-01T00:00:00Z"
+  file = each(
+    "number,reassigned_at,remark\r{row},a\r{row},b\r",
+    "number,reassigned_at,remark\n{row},\"a\n{row},b\n",
+    "number,reassigned_at,number\n{row},{phone}\n",
+    "number,reassigned_at\n{row},{row}\n",
+  )
+
+  expect parse(file, Clock.now()) fails error.Error { status: 400, .. }
+}
+
+type Spelling = local | national | international
+data Line { number: Number, seconds: u16, spelling: Spelling, is_in_kenya: Bool, has_gap: Bool }
+
+test "every row is read, in order, however the file is written" (
+  lines: List<Line>,
+  has_bom: Bool,
+  has_cr: Bool,
+) {
+  end = if has_cr { "\r\n" } else { "\n" }
+  var file = "{if has_bom { "\u{feff}" } else { "" }}remark,reassigned_at,number"
+  for line in lines {
+    prefix = match line.spelling {
+      :local => "0"
+      :national => "254"
+      :international => "+254"
+    }
+
+    on_the_wall = Moment.from_seconds(line.seconds) + if line.is_in_kenya { 3h } else { 0h }
+    written = "{on_the_wall}".replace("Z", if line.is_in_kenya { "+03:00" } else { "Z" })
+    if line.has_gap { file.add("{end},,{end}") }
+    file.add("{end}\"idle,{end}resold\",{written},{prefix}{line.number}")
+  }
+
+  expect parse(file, Clock.now()) == lines.map(line => Reassignment {
+    number: line.number,
+    at: Moment.from_seconds(line.seconds),
+  })
+}
