@@ -1,145 +1,337 @@
 // Runs generated stories on the real server, and on a plain model of README.md's rules. The model
 // calls none of the server's code. It counts whole days, and orders events by their step.
 import server/scenarios { day, kill, move_clock, start }
-import ./scenes { Person, office, with_server }
+import ./scenes { Person, gateway, office, with_server }
 
 with scenarios
 
-// Three farmers who share one phone.
+// Three farmers who share one phone. At first only the owner uses the second.
 table Who   | quiet_days: Int | lapse_days: Int {
   owner     | 90              | 180
   household | 60              | 120
   borrower  | 15              | 30
 }
 
+table Phone | number: Str  | for_carrier: Str {
+  first     | "0712345678" | "+254712345678"
+  second    | "0110000001" | "+254110000001"
+}
+
 type Few = Int where 1 <= it <= 6
 
 type Step =
-  | sign_in(Who)
-  | guess(Who, times: Few)
-  | link(Who)
-  | visit(Who, still_uses: Bool)
+  | sign_in(Who, Phone)
+  | guess(Who, Phone, times: Few)
+  | stranger(Phone)
+  | hang_up
+  | link(Who, Phone, steps_back: Few?)
+  | visit(Who, Phone, still_uses: Bool)
   | new_pin(Who)
-  | notice(steps_late: Few)
+  | notice(Phone, steps_late: Few)
+  | upload(first_late: Few, second_late: Few)
+  // These two are pairs of the others, which would seldom be drawn in that order.
+  | leave_and_link(Who, Phone)
+  | new_pin_and_link(Who, Phone, steps_back: Few?)
   | wait(half_months: Few)
   | crash
 
 type Story = List<Step> where it.size <= 30
 
-data User {
-  person: Person,
-  first_step: Int = -100,  // when they began to use the number
-  heard_on: Int = 0,
+// A step takes four minutes, so a session's half hour is over at the eighth step after it.
+const steps_in_a_session = 8
+
+data Farmer { person: Person, records: Int = 0 }
+
+// One farmer's use of one phone.
+data Use {
+  first_step: Int,
+  heard_on: Int,
   wrong_pins: Int = 0,
-  has_left: Bool = false,
+  left_at_step: Int? = none,
   is_cut_off: Bool = false,
-  needs_pin: Bool = false,
 }
 
-data Opened { id: Text, step: Int }
+data Opened {
+  id: Text,
+  phone: Phone,
+  step: Int,
+  access: Text,
+  who: Who?,  // whose account it unlocked
+  user_since_step: Int,
+  is_over: Bool = false,
+}
 
-data Model { users: List<User>, today: Int = 0, sessions: List<Opened> = [] }
+data Reported { id: Text, phone: Phone, step: Int, sessions_before: Int }
 
-fn Model.holds(self, who: Who) -> Bool {
-  user = @users[Int(who)]
-  silence = @today - user.heard_on
-  not user.has_left
-    and not user.is_cut_off
+data Model {
+  farmers: List<Farmer>,
+  links: Map<(Who, Phone), Use> = Map(),
+  needs_pin: Set<(Who, Phone)> = Set(),
+  sessions: List<Opened> = [],
+  notices: List<Reported> = [],
+  began: List<Moment> = [],  // a time before all that each step did
+  step: Int = 0,
+  today: Int = 0,
+}
+
+fn Model.person(self, who: Who) -> Person { @farmers[Int(who)].person }
+
+fn Model.holds(self, who: Who, phone: Phone) -> Bool {
+  use = @links.get((who, phone)) else return false
+  silence = @today - use.heard_on
+  use.left_at_step is none
+    and not use.is_cut_off
     and silence < who.lapse_days
-    and user.wrong_pins < if silence < who.quiet_days { 5 } else { 2 }
+    and use.wrong_pins < if silence < who.quiet_days { 5 } else { 2 }
 }
 
-fn Model.hear_from(edit self, who: Who) {
-  @users[Int(who)].heard_on = @today
-  @users[Int(who)].wrong_pins = 0
+fn Model.hear_from(edit self, who: Who, phone: Phone) {
+  @links[(who, phone)].heard_on = @today
+  @links[(who, phone)].wrong_pins = 0
 }
 
-fn Model.call(edit self, who: Who, step: Int, knows_pin: Bool) {
-  person = @users[Int(who)].person
-  reply = scenes.call(if knows_pin { person } else { person.with_pin("0000") })
-  if @holds(who) {
-    if knows_pin { @hear_from(who) } else { @users[Int(who)].wrong_pins += 1 }
+fn Model.end_sessions(edit self, is_ended: fn(Opened) -> Bool) {
+  for edit session in @sessions {
+    if is_ended(session) { session.is_over = true }
+  }
+}
+
+fn Model.call(edit self, who: Who, phone: Phone, knows_pin: Bool) {
+  person = @person(who)
+  reply = scenes.call(if knows_pin { person } else { person.with_pin("0000") }, phone.number)
+  if @holds(who, phone) {
+    if knows_pin { @hear_from(who, phone) } else { @links[(who, phone)].wrong_pins += 1 }
   }
 
-  access = if not @holds(who) { "see_agent" } else if knows_pin { "full" } else { "general_advice" }
+  holds = @holds(who, phone)
+  access = if not holds { "see_agent" } else if knows_pin { "full" } else { "general_advice" }
+  @note_session(reply, phone, access, if access == "full" { who } else { none })
+}
+
+fn Model.note_session(edit self, reply: scenarios.Reply, phone: Phone, access: Str, who: Who?) {
   expect reply.text_at("access") == access
-
-  id = reply.text_at("id")
-  shown = scenes.gateway().get("/sessions/{id}/farmer")
-  for other in Who.all {
-    expect shown.contains("the {other}") == (access == "full" and other == who)
-  }
-
-  @sessions.push(Opened { id, step })
+  user_since_step = if who is some(user) { @links[(user, phone)].first_step } else { 0 }
+  session = Opened { id: reply.text_at("id"), phone, step: @step, access, who, user_since_step }
+  @sessions.push(session)
+  @try_session(session)
 }
 
-fn Model.link(edit self, who: Who, step: Int) {
-  edit user = @users[Int(who)]
-  is_allowed = if user.is_cut_off { not user.needs_pin } else { user.has_left }
-  expect scenes.link(user.person, who.name).status() == if is_allowed { 201 } else { 409 }
+// Uses each route that takes full access.
+fn Model.try_session(edit self, session: Opened) {
+  path = "/sessions/{session.id}"
+  is_live = not session.is_over and @step - session.step < steps_in_a_session
+  if session.who is some(who) and is_live and @holds(who, session.phone) {
+    expect gateway().get("{path}/farmer").text_at("name") == "the {who}"
+    expect scenes.add_record(path, "by the {who}").status() == 201
+    @farmers[Int(who)].records += 1
+
+    listed = gateway().get("{path}/records?limit=1000")
+    expect listed.int_at("items.size") == @farmers[Int(who)].records
+    for other in Who.all { expect listed.contains("by the {other}") == (other == who) }
+  } else {
+    expect scenes.is_shut(path)
+  }
+}
+
+fn Model.hang_up(edit self) {
+  last = @sessions.find_last_where(session => session.who is not none) else return
+  expect gateway().delete("/sessions/{@sessions[last].id}").status() == 204
+  @sessions[last].is_over = true
+}
+
+fn Model.link(edit self, who: Who, phone: Phone, steps_back: Few?) {
+  // A backdated link begins after the notices about its step, and before all that the step did.
+  from_step = max(@step - (steps_back else 0), 0)
+  since: Text? = if steps_back is none { none } else { "{@began[from_step] + 1s}" }
+
+  var first_step = from_step
+  var is_allowed = @notices.all(notice => notice.phone != phone or notice.step <= from_step)
+  if @links.get((who, phone)) is some(last) {
+    if not last.is_cut_off { first_step = last.first_step }
+    if last.is_cut_off and @needs_pin.has((who, phone)) { is_allowed = false }
+    match last.left_at_step {
+      some(left) => if since is not none and from_step <= left { is_allowed = false }
+      none => if not last.is_cut_off { is_allowed = false }
+    }
+  }
+
+  reply = scenes.link(@person(who), who.name, phone.number, since)
+  expect reply.status() == if is_allowed { 201 } else { 409 }
   if not is_allowed { return }
-  if user.is_cut_off { user.first_step = step }
-  user.is_cut_off = false
-  user.has_left = false
-  @hear_from(who)
+  @links[(who, phone)] = Use { first_step, heard_on: @today }
+  @end_sessions(session => session.who == who and session.phone == phone)
 }
 
-fn Model.visit(edit self, who: Who, still_uses: Bool) {
-  edit user = @users[Int(who)]
-  is_over = user.has_left or user.is_cut_off
-  expect scenes.visit(user.person, still_uses).status() == if is_over { 409 } else { 201 }
-  if is_over { return }
-  if still_uses { @hear_from(who) } else { user.has_left = true }
-}
-
-fn Model.notice(edit self, step: Int, at: Str) {
-  id = scenes.report_reassigned(at).text_at("id")
-  for edit user in @users {
-    user.needs_pin = true
-    if user.first_step < step { user.is_cut_off = true }
+fn Model.visit(edit self, who: Who, phone: Phone, still_uses: Bool) {
+  status = scenes.visit(@person(who), still_uses, phone.number).status()
+  use = @links.get((who, phone)) else {
+    expect status == 404
+    return
   }
 
-  since = @sessions.filter(session => session.step >= step)
-  found = office().get("/notices/{id}/sessions?limit=1000")
-  expect found.int_at("items.size") == since.size
-  for i, session in since { expect found.text_at("items.{i}.id") == session.id }
+  is_over = use.left_at_step is not none or use.is_cut_off
+  expect status == if is_over { 409 } else { 201 }
+  if is_over { return }
+  if still_uses { @hear_from(who, phone) } else { @links[(who, phone)].left_at_step = @step }
 }
 
-test "the server agrees with the model" (story: Story) {
-  with_server(() => {
-    users = Who.all.map(who => User { person: scenes.linked("the {who}", who.name) })
-    var model = Model { users }, began = List<Moment>()
-    for index, step in story {
-      move_clock(1m)
-      began.push(Moment.from_ms(scenarios.checkpoint().at))
-      move_clock(1m)
-      match step {
-        :sign_in(who) => model.call(who, index, knows_pin: true)
-        :guess(who, times) => for _ in 0..times { model.call(who, index, knows_pin: false) }
-        :link(who) => model.link(who, index)
-        :visit(who, still_uses) => model.visit(who, still_uses)
-        :new_pin(who) => {
-          edit user = model.users[Int(who)]
-          user.person.pin = "{5000 + index}"
-          user.needs_pin = false
-          expect scenes.choose_pin(user.person, user.person.pin).status() == 204
-        }
-        :notice(steps_late) => {
-          // The milliseconds keep two notices about one step from being the same notice.
-          first = max(index + 1 - steps_late, 0)
-          model.notice(first, "{began[first] + 1ms * index}")
-        }
-        :wait(half_months) => {
-          move_clock(day * 15 * half_months)
-          model.today += 15 * half_months
-        }
-        :crash => {
-          kill()
-          start([])
-        }
-      }
+fn Model.new_pin(edit self, who: Who) {
+  pin = "{5000 + @step}"
+  expect scenes.choose_pin(@person(who), pin).status() == 204
+  @farmers[Int(who)].person.pin = pin
+  @needs_pin.retain(((farmer, _)) => farmer != who)
+  @end_sessions(session => session.who == who)
+}
+
+// Returns the step that a reassignment came just before, and its time. The milliseconds keep two
+// notices about one step from being the same notice.
+fn Model.reassigned(self, steps_late: Few) -> (Int, Text) {
+  step = max(@step + 1 - steps_late, 0)
+  (step, "{@began[step] + 1ms * @step}")
+}
+
+fn Model.note_notice(edit self, id: Str, phone: Phone, step: Int) {
+  for who in Who.all {
+    @needs_pin.add((who, phone))
+    if edit @links.get((who, phone)) is some(use) and use.first_step < step {
+      use.is_cut_off = true
+    }
+  }
+
+  notice = Reported { id, phone, step, sessions_before: @sessions.size }
+  @notices.push(notice)
+  @compare_list(notice)
+}
+
+fn Model.compare_list(self, notice: Reported) {
+  found = office().get("/notices/{notice.id}/sessions?limit=1000")
+  var count = 0
+  for i, session in @sessions {
+    if session.phone != notice.phone or session.step < notice.step { continue }
+    exposed = match session.who {
+      some(who) if session.user_since_step < notice.step => "{@person(who).account}"
+      else => "null"
     }
 
-    for who in Who.all { model.call(who, story.size, knows_pin: true) }
+    item = "items.{count}"
+    expect found.text_at("{item}.id") == session.id
+    expect found.text_at("{item}.access") == session.access
+    expect found.json_at("{item}.before_notice") == "{i < notice.sessions_before}"
+    expect found.json_at("{item}.exposed_account") == exposed
+    count += 1
+  }
+
+  expect found.int_at("items.size") == count
+}
+
+fn Model.upload(edit self, steps_late: [Few]) {
+  rows = Phone.all.map(phone => "{phone.for_carrier},{@reassigned(steps_late[Int(phone)]).1}\n")
+  reply = office().post("/notices/upload", "number,reassigned_at\n{rows.join("")}", :text)
+  expect reply.int_at("rows") == 2
+
+  var late = 0
+  for phone in Phone.all {
+    (step, at) = @reassigned(steps_late[Int(phone)])
+    saved = office().get("/numbers/{phone.number}/notices")
+    times =
+      List.filled_by(saved.int_at("items.size"), i => saved.text_at("items.{i}.reassigned_at"))
+    index = times.find(at) else panic("a row is lost")
+    id = saved.text_at("items.{index}.id")
+    @note_notice(id, phone, step)
+
+    sessions = @sessions.count(session => session.phone == phone and session.step >= step)
+    if sessions == 0 { continue }
+    expect reply.text_at("late.{late}.id") == id
+    expect reply.text_at("late.{late}.number") == phone.for_carrier
+    expect reply.int_at("late.{late}.sessions") == sessions
+    late += 1
+  }
+
+  expect reply.int_at("late.size") == late
+}
+
+fn Model.take_step(edit self, step: Step) {
+  match step {
+    :sign_in(who, phone) => @call(who, phone, knows_pin: true)
+    :guess(who, phone, times) => for _ in 0..times { @call(who, phone, knows_pin: false) }
+    :stranger(phone) =>
+      @note_session(scenes.call(none, phone.number), phone, "general_advice", none)
+    :hang_up => @hang_up()
+    :link(who, phone, steps_back) => @link(who, phone, steps_back)
+    :visit(who, phone, still_uses) => @visit(who, phone, still_uses)
+    :new_pin(who) => @new_pin(who)
+    :notice(phone, steps_late) => {
+      (first, at) = @reassigned(steps_late)
+      @note_notice(scenes.report_reassigned(at, phone.for_carrier).text_at("id"), phone, first)
+    }
+    :upload(first_late, second_late) => @upload([first_late, second_late])
+    :leave_and_link(who, phone) => {
+      @visit(who, phone, still_uses: false)
+      @link(who, phone, none)
+    }
+    :new_pin_and_link(who, phone, steps_back) => {
+      @new_pin(who)
+      @link(who, phone, steps_back)
+    }
+    :wait(half_months) => {
+      move_clock(day * 15 * half_months)
+      @today += 15 * half_months
+      @end_sessions(_ => true)
+    }
+    :crash => {
+      kill()
+      start([])
+    }
+  }
+}
+
+fn play(story: [Step]) {
+  with_server(() => {
+    var model = Model { farmers: Who.all.map(who => Farmer { person: scenes.enroll("the {who}") }) }
+    for (who, phone) in Who.all.map(who => (who, Phone.first)) + [(Who.owner, Phone.second)] {
+      expect scenes.link(model.person(who), who.name, phone.number).status() == 201
+      model.links[(who, phone)] = Use { first_step: -100, heard_on: 0 }
+    }
+
+    // So that there are calls under way from the start.
+    opening = Who.all.map(who => Step.sign_in(who, :first))
+    for step in opening + story {
+      move_clock(2m)
+      model.began.push(Moment.from_ms(scenarios.checkpoint().at))
+      move_clock(2m)
+      model.take_step(step)
+      for session in copy model.sessions {
+        is_recent = model.step - session.step <= steps_in_a_session
+        if session.who is not none and is_recent { model.try_session(session) }
+      }
+
+      model.step += 1
+    }
+
+    for who in Who.all {
+      for phone in Phone.all { model.call(who, phone, knows_pin: true) }
+    }
+
+    for notice in model.notices { model.compare_list(notice) }
   })
+}
+
+test "the server agrees with the model" (story: Story) { play(story) }
+
+test "the server agrees with the model about a farmer who is cut off twice" {
+  play([
+    :link(:borrower, :second, steps_back: 2),
+    :sign_in(:borrower, :second),
+    :leave_and_link(:borrower, :second),
+    :sign_in(:borrower, :second),
+    :upload(first_late: 1, second_late: 3),
+    :link(:borrower, :second, steps_back: none),
+    :new_pin_and_link(:borrower, :second, steps_back: 6),
+    :link(:borrower, :second, steps_back: 2),
+    :sign_in(:borrower, :second),
+    :notice(:second, steps_late: 6),
+    :notice(:second, steps_late: 5),
+    :link(:borrower, :second, steps_back: none),
+    :new_pin_and_link(:borrower, :second, steps_back: none),
+  ])
 }

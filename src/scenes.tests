@@ -44,8 +44,8 @@ pub fn link(person: Person, role: Str, number: Str = phone, since: Str? = none) 
   agent().post("/links", body.put("since", since).finish())
 }
 
-pub fn visit(person: Person, still_uses: Bool) -> Reply {
-  body = json.object().put("number", phone).put("account", person.account)
+pub fn visit(person: Person, still_uses: Bool, number: Str = phone) -> Reply {
+  body = json.object().put("number", number).put("account", person.account)
   agent().post("/visits", body.put("still_uses", still_uses).finish())
 }
 
@@ -87,9 +87,9 @@ pub fn is_shut(session_path: Str) -> Bool {
 // The server's time, as it's written in requests and replies.
 pub fn now() -> Text { time.format(Moment.from_ms(checkpoint().at)) }
 
-// This spells `phone` another way, as a carrier would.
-pub fn report_reassigned(at: Str) -> Reply {
-  body = json.object().put("number", "254712345678").put("reassigned_at", at)
+// By default this spells `phone` another way, as a carrier would.
+pub fn report_reassigned(at: Str, number: Str = "254712345678") -> Reply {
+  body = json.object().put("number", number).put("reassigned_at", at)
   office().post("/notices", body.finish())
 }
 
