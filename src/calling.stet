@@ -41,7 +41,9 @@ fn open(gateway: Gateway, request: Request, call: Call) -> Response {
     status == 201 and open_session returned opened
   }
 
-  claim before open_session(_, _, calling, _) { phones.parse(call.number) == calling }
+  claim before open_session(_, _, calling, keyed_in) {
+    phones.parse(call.number) == calling and keyed_in?.account == call.account
+  }
 
   number = phones.from_request(call.number)
   attempt = call.attempt()
@@ -67,8 +69,13 @@ fn open_session(edit state: State, edit tx: Tx, number: Number, attempt: Attempt
       saved.outcome is :anonymous
     }
 
-  // A call tries one PIN at most.
+  // A call tries one PIN at most, and leaves alone every link but the one that it names.
   claim sign_in.try_pin.calls.size <= 1
+  claim identical(state, State { ..old state, links: state.links, sessions: state.sessions })
+  claim every key: (Number, Account) {
+    (key.0 == number and attempt?.account == key.1)
+      or state.links.row(key) == (old state).links.row(key)
+  }
 
   outcome: Outcome = match attempt {
     some(keyed_in) => sign_in.try_pin(edit state, number, keyed_in, tx.now)

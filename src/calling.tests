@@ -45,6 +45,24 @@ test "five wrong PINs lock one farmer out of one phone, even through a power los
   })
 }
 
+// This is where rule 2 in NOTES.md stops. Not counting these would let anyone keep guessing.
+test "wrong PINs under my code lock me out whoever keys them in, until an agent visits" {
+  with_server(() => {
+    (wanjiku, otieno) = (linked("Wanjiku", pin: "1111"), linked("Otieno", "household", "2222"))
+    under_way = scenes.session(wanjiku)
+    for _ in 0..20 { _ = call(otieno.with_pin("0000")) }
+    expect gateway().get("{under_way}/farmer").status() == 200
+    expect access(wanjiku) == "full"
+
+    for _ in 0..5 { _ = call(wanjiku.with_pin(otieno.pin)) }
+    expect scenes.is_shut(under_way)
+    expect access(wanjiku) == "see_agent"
+
+    _ = scenes.visit(wanjiku, still_uses: true)
+    expect access(wanjiku) == "full"
+  })
+}
+
 test "the right PIN starts the count again" {
   with_server(() => {
     wanjiku = linked("Wanjiku")

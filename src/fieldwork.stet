@@ -63,6 +63,9 @@ pub fn start_link(
     }
   }
 
+  // An owner is only linked once every earlier owner's link is over.
+  claim if succeeds and role is :owner { has_owner(_, number, tx.now) returned false }
+
   // A farmer who is new to the number, or cut off with a new PIN since, can always share it.
   claim if state.farmers.row(account) is not none
       and role is not :owner
@@ -115,6 +118,16 @@ pub fn start_link(
 }
 
 fn has_owner(state: State, number: Number, now: Moment) -> Bool {
+  claim if not result {
+    every key: (Number, Account) {
+      if key.0 == number and state.links.row(key) is some(link) and link.role is :owner {
+        link.ended_at is not none or any at: Moment {
+          at >= link.user_since and state.notices.row((number, at)) is not none
+        }
+      }
+    }
+  }
+
   state.links.all().under(number).any(row => {
     row.value().role is :owner and not state.standing(number, row.value(), now).is_over()
   })
