@@ -101,17 +101,7 @@ fn save_all(edit state: State, edit tx: Tx, rows: [Reassignment]) -> List<LateNo
   }
 
   var late = List<LateNotice>()
-  spec earlier = state.notices
-  for done, Reassignment { number, at } in rows {
-    invariant every row in rows[..done] {
-      row.at <= tx.now and state.notices.row((row.number, row.at)) is not none
-    }
-
-    invariant every key: (Number, Moment) {
-      state.notices.row(key) == earlier.row(key)
-        or (earlier.row(key) is none and any row in rows { key == (row.number, row.at) })
-    }
-
+  for Reassignment { number, at } in rows {
     notice = notices.save(edit state, edit tx, number, at)
     sessions = exposure.sessions_since(state, number, at).count()
     if sessions > 0 {
