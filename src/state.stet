@@ -51,6 +51,13 @@ pub fn State.reassignment(self, number: Number, since: Moment) -> Moment? {
 }
 
 pub fn State.standing(self, number: Number, link: Link, now: Moment) -> Standing {
+  claim if result is :holds { link.standing(false, now) is :holds }
+  claim if result is not :holds and link.standing(false, now) is :holds {
+    any at: Moment {
+      at >= link.user_since and @notices.row((number, at)) is not none
+    }
+  }
+
   link.standing(@reassignment(number, link.user_since) is not none, now)
 }
 
