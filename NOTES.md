@@ -4,13 +4,16 @@
 - **How does a caller say who they are?** A menu of names would show them to a stranger, and a
   menu of digits would let one slip of the thumb count against someone else. So a farmer keys in a
   random eight-digit account code, and then a PIN. A wrong PIN counts against the account that was
-  named. Someone who knows another's code can still lock that link on purpose, since the service
-  can't tell them from its farmer.
+  named. Someone who knows another's code can still lock that link, since the service can't tell
+  them from its farmer. **That falls short of rule 2,** but not counting those PINs would break
+  rule 5. Is it acceptable, or should a lock end by itself after a time?
 - **How long is a long silence, and how many wrong PINs are too many?** The spec gives no numbers,
   so ours, in README.md, are guesses. They should be set beside the carriers' recycling periods.
 - **Who is right when an agent and a carrier disagree?** We take the carrier's word, even if an
   agent confirmed the link after the date in the notice. A notice can't be withdrawn, so after a
   mistaken one, each farmer needs a new PIN and a new link.
+- **May a farmer go back to an old PIN?** Only the current one is kept, so two changes bring back
+  a PIN that a number's new holder may know. Refusing that would take a history of PINs.
 - **What if a carrier gives only a date?** We ask for a time, so the office has to choose one. The
   start of the day misses no session, but takes anyone linked later that day for a new holder.
 - **How far are agents trusted?** Fully. Any agent can set any farmer's PIN and link them to any
@@ -23,7 +26,7 @@
 3. A late notice identifies every session opened on its number since the reassignment, and no other.
 4. My account opens only with my PIN, and only from a number whose link to me still holds.
 5. Nobody can keep guessing at my PIN.
-6. No link, visit, notice or session is forgotten.
+6. No link, visit, notice, session or record is forgotten.
 
 ## Other rules
 - A number has one owner at a time. Before linking another, an agent ends the first owner's link or

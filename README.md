@@ -68,21 +68,65 @@ A number may begin with 0, 254 or +254. Times are RFC 3339, with an offset. A li
 
 ## What's proved, and what isn't
 
-These are proved, assuming that the store works as its library says:
-- Once a reassignment is saved, the check on a session refuses every farmer who is on record as
-  using the session's number by then. That check is the only way into stored names and records,
-  apart from the function that shows staff a name.
-- Trying a PIN changes nothing but the named farmer's link to that number, and the right PIN on a
-  link that holds always unlocks. So wrong PINs for one account can't lock out another.
-- Nothing else unlocks, where a PIN is judged by its hash. Each wrong try on a link that holds is
-  counted, and none works after five in a row.
-- The search for a number's sessions since a time finds all of them, and no others.
-- No route removes an account, a link, a visit, a notice or a session. No route changes the date
-  that marks a farmer as an earlier user, unless their PIN passes the test for being newer than
-  the number's notices. These are also checked on every change.
+NOTES.md lists the six rules. The proofs assume that the store works as its library says: for
+instance, that a change is saved before its reply is sent, and that later ids sort after earlier ones.
 
-The rest is only tested: that the routes give those functions the right values and send their
-answers, that test of a PIN's age, the limits on silence, `exposed_account`, paging, hashing, reading
-numbers and CSV, and who may call each route. The tests include generated stories that are compared
-with a plain model, calls at the same time, crashes and a full disk. The quota on records is checked
-on every change.
+**1. A new holder never sees an earlier user's name or records.**
+- *Proved:* Once a reassignment is saved, no session from that number is let into the account of
+  anyone who is on record as using it by then. That check is the only way to read a stored name or
+  record, apart from the function that shows staff a name.
+- *Proved:* No route moves the date of a farmer's first use of a number until a notice has cut them
+  off, and then only by a new link, with a PIN that was set after all of the number's notices.
+- *Proved:* Whether a PIN unlocks, and whether a session that's been found is let in, don't depend
+  on anyone's name or records. A session is refused in one of two fixed ways. The name that it's
+  shown doesn't depend on anyone else's, a page lists only the ids of its own account's records, and
+  a new record is filed under that account. A request to add one passes the check even if it's a repeat.
+- *Where that stops:* It goes by the dates on record, so it takes an agent's word for `since`. A PIN
+  is new if it differs from the one just before, so two changes can bring back an old one. Whole
+  replies, with their statuses, cursors and repeats, are only tested, by comparing two servers that
+  differ in an earlier user's name or records. Nothing checks how long a reply takes.
+
+**2. Someone else's wrong PINs never lock me out.**
+- *Proved:* A sign-in changes no link but that of the account code that was keyed in, on the number
+  that called. The right PIN on a link that holds always unlocks. So wrong PINs under one code never
+  lock out another.
+- *Where that stops:* **Wrong PINs that someone else keys in under my code do lock me out.** The
+  service can't tell them from mine. Five in a row, or two after a quiet spell, lock my link to that
+  phone and shut my calls on it, until an agent visits. A test shows this, and it's the first open
+  question in NOTES.md.
+
+**3. A late notice identifies exactly the sessions since the reassignment.**
+- *Proved:* Each sign-in that gets an `access` is saved under the number that called, at the time of
+  its change. A report that's accepted is saved, and so is every row that was read from an accepted
+  upload.
+- *Proved:* The search for a notice's number and time finds all of the sessions since, and no others,
+  and each item on a page is one of those. `exposed_account` marks just the sign-ins that unlocked an
+  account, and wouldn't have if the notice had already come.
+- *Where that stops:* Sessions are dated by the server's clock. Reading numbers and CSV, that the
+  pages leave no session out, `before_notice` and an upload's `late` are only tested.
+
+**4. My account opens only with my PIN, from a link that holds.**
+- *Proved:* Nothing else unlocks, and a link holds exactly as the table above says. A session that's
+  let in is this gateway's, with this id. One that's been found is let in exactly if it unlocked the
+  account, is still open and under 30 minutes old, its link is the same and still holds, and it's no
+  older than the PIN. An owner is only linked once every earlier owner's link is over.
+- *Where that stops:* A PIN is judged by its hash. Hashing, finding a good session by its id, and
+  who may call each route are only tested.
+
+**5. Nobody can keep guessing at my PIN.**
+- *Proved:* A sign-in tries one PIN at most. Each wrong try on a link that holds is counted, and none
+  works after five in a row. No route makes a link hold without recording a visit to its number.
+- *Where that stops:* The count is for one link, and starts again with the right PIN or a visit. So
+  a guesser gets four more tries each time that I sign in. Agents are trusted, and aren't limited.
+
+**6. Nothing is forgotten.**
+- *Proved* for every route, and also checked on every change: No account, link, visit, notice,
+  session or record is removed. No visit, notice or record is rewritten. A session only changes by
+  being closed, and a link's end stays on record. A name or a record is saved as its own account's.
+
+**Checked at run time, and not proved:** that a new PIN or link has a later id than the one that it
+replaces, which is what shuts the old one's sessions, and the quota on records. Each read of a name
+or a record also checks whose it is.
+
+The tests include generated stories on two numbers, which are compared with a plain model, as well
+as calls at the same time, crashes, a full disk, and a bad change for each rule on the stored data.
