@@ -65,3 +65,19 @@ test "an earlier user is linked again only with a PIN chosen after the report" {
     expect listed.text_at("items.0.past.0.reassigned_at") == notice.text_at("reassigned_at")
   })
 }
+
+test "a PIN that a number's new holder may know doesn't come back" {
+  with_server(() => {
+    wanjiku = linked("Wanjiku", pin: "1234")
+    move_clock(1m)
+    _ = report_reassigned(now())
+    move_clock(1m)
+    expect choose_pin(wanjiku, "5678").status() == 204
+    expect link(wanjiku, "borrower").status() == 201
+
+    going_back = choose_pin(wanjiku, "1234")
+    expect is_shut(session(wanjiku.with_pin("1234")))
+    expect going_back.text_at("error") == "same_pin"
+    expect access(wanjiku.with_pin("5678")) == "full"
+  })
+}
