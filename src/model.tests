@@ -27,11 +27,13 @@ type Step =
   | link(Who, Phone, steps_back: Few?)
   | visit(Who, Phone, still_uses: Bool)
   | new_pin(Who)
+  | old_pin(Who, changes_back: Few)
   | notice(Phone, steps_late: Few)
   | upload(first_late: Few, second_late: Few)
-  // These two are pairs of the others, which would seldom be drawn in that order.
+  // These are pairs of the others, which would seldom be drawn in that order.
   | leave_and_link(Who, Phone)
   | new_pin_and_link(Who, Phone, steps_back: Few?)
+  | new_pin_and_old(Who, changes_back: Few)
   | wait(half_months: Few)
   | crash
 
@@ -40,7 +42,7 @@ type Story = List<Step> where it.size <= 30
 // A step takes four minutes, so a session's half hour is over at the eighth step after it.
 const steps_in_a_session = 8
 
-data Farmer { person: Person, records: Int = 0 }
+data Farmer { person: Person, records: Int = 0, old_pins: List<Text> = [] }
 
 // One farmer's use of one phone.
 data Use {
@@ -178,9 +180,18 @@ fn Model.visit(edit self, who: Who, phone: Phone, still_uses: Bool) {
 fn Model.new_pin(edit self, who: Who) {
   pin = "{5000 + @step}"
   expect scenes.choose_pin(@person(who), pin).status() == 204
+  @farmers[Int(who)].old_pins.push(@person(who).pin)
   @farmers[Int(who)].person.pin = pin
   @needs_pin.retain(((farmer, _)) => farmer != who)
   @end_sessions(session => session.who == who)
+}
+
+// Whoever has learned a PIN may still know it, so it's never chosen again.
+fn Model.old_pin(edit self, who: Who, changes_back: Few) {
+  (person, old_pins) = (@person(who), @farmers[Int(who)].old_pins)
+  pin = old_pins.last_items(changes_back).first() else person.pin
+  reply = scenes.choose_pin(person, pin)
+  expect reply.status() == 409 and reply.text_at("error") == "same_pin"
 }
 
 // Returns the step that a reassignment came just before, and its time. The milliseconds keep two
@@ -260,6 +271,7 @@ fn Model.take_step(edit self, step: Step) {
     :link(who, phone, steps_back) => @link(who, phone, steps_back)
     :visit(who, phone, still_uses) => @visit(who, phone, still_uses)
     :new_pin(who) => @new_pin(who)
+    :old_pin(who, changes_back) => @old_pin(who, changes_back)
     :notice(phone, steps_late) => {
       (first, at) = @reassigned(steps_late)
       @note_notice(scenes.report_reassigned(at, phone.for_carrier).text_at("id"), phone, first)
@@ -272,6 +284,10 @@ fn Model.take_step(edit self, step: Step) {
     :new_pin_and_link(who, phone, steps_back) => {
       @new_pin(who)
       @link(who, phone, steps_back)
+    }
+    :new_pin_and_old(who, changes_back) => {
+      @new_pin(who)
+      @old_pin(who, changes_back)
     }
     :wait(half_months) => {
       move_clock(day * 15 * half_months)
