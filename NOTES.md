@@ -12,8 +12,6 @@
 - **Who is right when an agent and a carrier disagree?** We take the carrier's word, even if an
   agent confirmed the link after the date in the notice. A notice can't be withdrawn, so after a
   mistaken one, each farmer needs a new PIN and a new link.
-- **May a farmer go back to an old PIN?** Only the current one is kept, so two changes bring back
-  a PIN that a number's new holder may know. Refusing that would take a history of PINs.
 - **What if a carrier gives only a date?** We ask for a time, so the office has to choose one. The
   start of the day misses no session, but takes anyone linked later that day for a new holder.
 - **How far are agents trusted?** Fully. Any agent can set any farmer's PIN and link them to any
@@ -42,7 +40,8 @@
 - A notice with the same number and time as an earlier one is that notice, so a file can be sent twice.
 - A session has no full access while its link doesn't hold, and loses it for good if the link is
   replaced or the PIN changes. Only the gateway that opened it can use it.
-- A new PIN has to differ from the current one, and doesn't unlock a locked link.
+- A new PIN has to differ from every one that the farmer has had, and doesn't unlock a locked link.
+  Data that was saved before past PINs were kept has only the current one.
 - A request with a PIN that repeats an `idempotency-key` gets 409, and isn't counted again.
 - A request to add a record that repeats an `idempotency-key` gets its first reply only while the
   session has full access. After that it gets 403, though the record was saved.

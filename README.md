@@ -76,13 +76,13 @@ instance, that a change is saved before its reply is sent, and that later ids so
   anyone who is on record as using it by then. That check is the only way to read a stored name or
   record, apart from the function that shows staff a name.
 - *Proved:* No route moves the date of a farmer's first use of a number until a notice has cut them
-  off, and then only by a new link, with a PIN that was set after all of the number's notices.
+  off, and then only by a new link, with a PIN that was set after all of the number's notices. No
+  route brings back a PIN that the farmer has replaced.
 - *Proved:* Whether a PIN unlocks, and whether a session that's been found is let in, don't depend
   on anyone's name or records. A session is refused in one of two fixed ways. The name that it's
   shown doesn't depend on anyone else's, a page lists only the ids of its own account's records, and
   a new record is filed under that account. A request to add one passes the check even if it's a repeat.
-- *Where that stops:* It goes by the dates on record, so it takes an agent's word for `since`. A PIN
-  is new if it differs from the one just before, so two changes can bring back an old one. Whole
+- *Where that stops:* It goes by the dates on record, so it takes an agent's word for `since`. Whole
   replies, with their statuses, cursors and repeats, are only tested, by comparing two servers that
   differ in an earlier user's name or records. Nothing checks how long a reply takes.
 

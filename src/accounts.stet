@@ -19,7 +19,12 @@ pub type Name = Text where not it.is_blank() and it.size <= 400, "must have 1 to
 
 // Each PIN gets an id when it's chosen. Ids sort in the order that they were made, whatever the
 // clock does, so this tells whether a session or a notice is older than the PIN.
-pub data Farmer { name: Private<Name>, pin_hash: PinHash, pin_id: Text }
+pub data Farmer {
+  name: Private<Name>,
+  pin_hash: PinHash,
+  pin_id: Text,
+  past_pins: List<PinHash> = [],
+}
 
 pub type RecordText = Text where 1 <= it.size <= 4_000
 

@@ -44,7 +44,11 @@ fn change_pin(agent: Agent, request: Request, account: Account, new: NewPin) -> 
   pin_hash = pins.hash(account, new.pin)
   database.write(request, agent.caller, (state, tx) => {
     var farmer = error.found(state.farmers.get(account))
-    if pin_hash == farmer.pin_hash { fail error.conflict("Choose another PIN.", code: "same_pin") }
+    if pin_hash == farmer.pin_hash or farmer.past_pins.has(pin_hash) {
+      fail error.conflict("Choose a PIN that this farmer hasn't had.", code: "same_pin")
+    }
+
+    farmer.past_pins.push(farmer.pin_hash)
     farmer.pin_hash = pin_hash
     farmer.pin_id = tx.new_id()
     state.farmers.put(account, farmer)

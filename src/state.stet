@@ -92,6 +92,16 @@ pub State is saved_state.Stored {
     kept_pins = tx.keeps_rule("only a new PIN gets a new id", pins_are_new)
     proved require kept_pins
 
+    // Whoever learned a PIN, such as a number's new holder, may still know it.
+    pins_stay_past = farmers.all_changes(before.farmers, (_, old_farmer, new_farmer) => {
+      (some(was), some(farmer)) = (old_farmer, new_farmer) else return true
+      if farmer.pin_hash == was.pin_hash { return farmer.past_pins == was.past_pins }
+      farmer.past_pins == was.past_pins + [was.pin_hash] and not was.past_pins.has(farmer.pin_hash)
+    })
+
+    kept_past_pins = tx.keeps_rule("a PIN that was replaced never comes back", pins_stay_past)
+    proved require kept_past_pins
+
     links_stay = links.all_changes(before.links, (_, old_link, new_link) => {
       was = old_link else return true
       link = new_link else return false

@@ -161,10 +161,14 @@ test "a farmer's use isn't dated after their link, or in the future" {
   })
 }
 
+fn Farmer.set_pin(edit self, pin_hash: List<u8>, pin_id: Str) {
+  if pin_hash != @pin_hash { @past_pins.push(@pin_hash) }
+  @pin_hash = pin_hash
+  @pin_id = pin_id
+}
+
 fn broken_by_pin(pin_hash: List<u8>, pin_id: Str) -> Text? {
-  broken_by(state => state.edit_farmer(farmer => {
-    farmer = Farmer { ..farmer, pin_hash, pin_id }
-  }))
+  broken_by(state => state.edit_farmer(farmer => farmer.set_pin(pin_hash, pin_id)))
 }
 
 test "a PIN and its id change together" {
@@ -172,6 +176,18 @@ test "a PIN and its id change together" {
   expect broken_by_pin([], "6") == "only a new PIN gets a new id"
   expect broken_by_pin([7], "1") == needs_later_id
   expect broken_by_pin([7], "0") == needs_later_id
+}
+
+test "a PIN that was replaced is neither chosen again nor forgotten" {
+  comes_back = "a PIN that was replaced never comes back"
+  var changed = one_of_each()
+  changed.edit_farmer(farmer => farmer.set_pin([7], "6"))
+  expect broken_rule(changed, state => state.edit_farmer(it => it.set_pin([8], "7"))) is none
+  expect broken_rule(changed, state => state.edit_farmer(it => it.set_pin([], "7"))) == comes_back
+  expect broken_rule(changed, state => state.edit_farmer(it => it.past_pins.clear())) == comes_back
+  expect comes_back == broken_rule(changed, state => state.edit_farmer(farmer => {
+    farmer = Farmer { ..farmer, pin_hash: [8], pin_id: "7" }
+  }))
 }
 
 test "a session can be closed, but not reopened or given to another gateway or outcome" {
