@@ -5,6 +5,8 @@ import time
 import server/scenarios { Reply, TestClient, as_user, checkpoint }
 import ./main
 
+pub const pin_key = "a-key-that-is-only-used-in-these-tests"
+
 pub fn with_server(scene: fn()) {
   scenarios.run(
     main.main,
@@ -12,7 +14,7 @@ pub fn with_server(scene: fn()) {
       "GATEWAY_TOKENS=ussd:{token("ussd")},voice:{token("voice")}",
       "AGENT_TOKENS=amina:{token("amina")}",
       "OFFICE_TOKENS=baraka:{token("baraka")}",
-      "PIN_KEY=a-key-that-is-only-used-in-these-tests",
+      "PIN_KEY={pin_key}",
     ],
     scene,
   )
