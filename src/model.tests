@@ -36,6 +36,7 @@ type Step =
   | new_pin_and_old(Who, changes_back: Few)
   | wait(half_months: Few)
   | crash
+  | wrong_key(Who, Phone)
 
 type Story = List<Step> where it.size <= 30
 
@@ -261,6 +262,18 @@ fn Model.upload(edit self, steps_late: [Few]) {
   expect reply.int_at("late.size") == late
 }
 
+// Nothing is judged or saved under another key, so the story goes on as if this hadn't happened.
+fn Model.use_wrong_key(self, who: Who, phone: Phone) {
+  kill()
+  since = scenarios.checkpoint()
+  start(["PIN_KEY={scenes.pin_key}-{@step}"])
+  person = @person(who)
+  expect scenes.call(person, phone.number).end is not :status(201)
+  expect scenes.choose_pin(person, person.pin).end is not :status(204)
+  expect since.exit_codes() == [2]
+  start(["PIN_KEY={scenes.pin_key}"])
+}
+
 fn Model.take_step(edit self, step: Step) {
   match step {
     :sign_in(who, phone) => @call(who, phone, knows_pin: true)
@@ -298,6 +311,7 @@ fn Model.take_step(edit self, step: Step) {
       kill()
       start([])
     }
+    :wrong_key(who, phone) => @use_wrong_key(who, phone)
   }
 }
 
