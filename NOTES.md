@@ -41,7 +41,8 @@
 - A session has no full access while its link doesn't hold, and loses it for good if the link is
   replaced or the PIN changes. Only the gateway that opened it can use it.
 - A new PIN has to differ from every one that the farmer has had, and doesn't unlock a locked link.
-  Data that was saved before past PINs were kept has only the current one.
+  PINs that were replaced before past ones were kept, or under a lost `PIN_KEY`, aren't recognized.
+- Data that has no record of its `PIN_KEY` takes the key that it's next started with.
 - A request with a PIN that repeats an `idempotency-key` gets 409, and isn't counted again.
 - A request to add a record that repeats an `idempotency-key` gets its first reply only while the
   session has full access. After that it gets 403, though the record was saved.

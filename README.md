@@ -12,8 +12,9 @@ reassigned, and decides how much each call may unlock.
     tmp/main &
 
 Each list of tokens is `name:token,name:token`, and is read at the start. **Keep `PIN_KEY`,** apart
-from the data, since no saved PIN works without it. `HOST`, `PORT` and `DATA` default to 127.0.0.1,
-8080 and data/.
+from the data, since no saved PIN works without it. The server refuses to start with any other. If
+it's lost, start once with a new one and `REPLACE_PIN_KEY=yes`, and have agents give every farmer a
+new PIN. `HOST`, `PORT` and `DATA` default to 127.0.0.1, 8080 and data/.
 
 An agent enrolls a farmer, someone calls as her, and then a late notice arrives:
 

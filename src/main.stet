@@ -3,10 +3,12 @@
 
 import cores
 import settings
+import sha256
 import system
 import server/config
 import server/http
 import server/private_rows
+import server/rules
 import server/saved_state
 import server/saved_state_disk
 import ./access
@@ -38,17 +40,35 @@ fn add_routes(edit router: http.Router<Text>) {
   router.health("/healthz", () => true)
 }
 
+// Under any other key, farmers' right PINs would be counted as wrong ones, and lock them out.
+fn check_pin_key(may_replace: Bool) {
+  fingerprint = pins.key_fingerprint()
+  if database.state().key_fingerprint is some(saved) {
+    if sha256.constant_time_eq(saved, fingerprint) { return }
+    if not may_replace {
+      fail config.invalid("PIN_KEY", "it isn't the key that the saved PINs were hashed with")
+    }
+  }
+
+  database.change(rules.no_caller(), (state, tx) => {
+    tx.allow_when_full()
+    state.key_fingerprint = fingerprint
+  })
+}
+
 fn main() {
   system.private_file_modes()  // so that this machine's other users can't read what it saves
   host = settings.host("HOST") else "127.0.0.1"
   port = settings.port("PORT") else 8080
   tokens = callers.Tokens.from_settings()
   hasher = pins.Hasher.from_settings()
+  may_replace_key = settings.bool("REPLACE_PIN_KEY") else false
   http_config = http.Config { max_body: 65_536 }
 
   // Check the settings first, since opening the data may upgrade it, and that can't be undone.
   http_config.validate(host)
   with saved_state.Store = saved_state_disk.open(database), settings.Given = settings.give(hasher) {
+    check_pin_key(may_replace_key)
     cores.each(config.core_count(port), _ => {
       http.serve(
         host,

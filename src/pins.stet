@@ -20,8 +20,12 @@ pub fn Hasher.from_settings() -> Hasher {
 }
 
 // The account is hashed too, so that the data doesn't show which farmers have the same PIN.
-pub fn hash(account: Account, pin: Pin) -> PinHash {
-  message: keys.Message = "pin {account} {pin}"
+pub fn hash(account: Account, pin: Pin) -> PinHash { sign("pin {account} {pin}") }
+
+// Tells one key from another, without giving it away.
+pub fn key_fingerprint() -> List<u8> { sign("fingerprint") }
+
+fn sign(message: keys.Message) -> List<u8> {
   :ok(digest) = Keys.sign(settings.Given<Hasher>.get().key, message)
     else fail error.unavailable("couldn't hash a PIN")
   digest

@@ -17,6 +17,8 @@ pub type State {
   pub visits: store.Table<(Number, Text), Visit, store.OnDisk> = store.Table(),
   pub notices: store.Table<(Number, Moment), Notice, store.InMemory, NoticeIndexes> = store.Table(),
   pub sessions: store.Table<SessionKey, Session, store.OnDisk, SessionIndexes> = store.Table(),
+  // Of the key that the PINs were hashed with. It's saved at the first start.
+  pub key_fingerprint: List<u8>? = none,
 }
 
 pub State is store.Tables
@@ -77,7 +79,7 @@ pub fn State.has_fresh_pin(self, number: Number, account: Account) -> Bool {
 
 pub State is saved_state.Stored {
   fn rules(before: State, after: State, edit tx: Tx) {
-    State { farmers, records, links, visits, notices, sessions } = after
+    State { farmers, records, links, visits, notices, sessions, key_fingerprint: _ } = after
 
     // Otherwise a code could be issued again, and bring the old account's rows with it.
     accounts_stay = farmers.all_changes(before.farmers, (_, _, farmer) => farmer is not none)
