@@ -117,6 +117,8 @@ instance, that a change is saved before its reply is sent, and that later ids so
 **5. Nobody can keep guessing at my PIN.**
 - *Proved:* A sign-in tries one PIN at most. Each wrong try on a link that holds is counted, and none
   works after five in a row. No route makes a link hold without recording a visit to its number.
+  Nor does any lower its count of wrong PINs or shorten its silence, unless it records such a visit,
+  or a sign-in that unlocked that link.
 - *Where that stops:* The count is for one link, and starts again with the right PIN or a visit. So
   a guesser gets four more tries each time that I sign in. Agents are trusted, and aren't limited.
 

@@ -69,6 +69,14 @@ fn open_session(edit state: State, edit tx: Tx, number: Number, attempt: Attempt
       saved.outcome is :anonymous
     }
 
+  // A wrong guess at a link that holds is still counted when the change is saved.
+  claim if attempt is some(keyed_in)
+      and (old state).links.row((number, keyed_in.account)) is some(named)
+      and (old state).standing(number, named, tx.now) is :holds
+      and result.access is not :full {
+    state.links.row((number, keyed_in.account))?.wrong_pins == named.wrong_pins + 1
+  }
+
   // A call tries one PIN at most, and leaves alone every link but the one that it names.
   claim sign_in.try_pin.calls.size <= 1
   claim identical(state, State { ..old state, links: state.links, sessions: state.sessions })

@@ -133,6 +133,21 @@ pub State is saved_state.Stored {
     kept_restores = tx.keeps_rule("only a visit makes a link hold", agents_restore)
     proved require kept_restores
 
+    // Otherwise a guesser could keep a link from ever locking, and a stranger from falling silent.
+    counts_run_on = links.all_changes(before.links, ((number, account), old_link, new_link) => {
+      (some(was), some(link)) = (old_link, new_link) else return true
+      (link.wrong_pins >= was.wrong_pins and link.last_heard == was.last_heard)
+        or visits.count_under(number) > before.visits.count_under(number)
+        or not sessions.all_changes(before.sessions, ((from, _, _), earlier, session) => {
+          some(:unlocked(grant)) = session?.outcome else return true
+          earlier is not none or from != number or grant.account != account
+        })
+    })
+
+    kept_counts =
+      tx.keeps_rule("only the right PIN or a visit starts a link's counts again", counts_run_on)
+    proved require kept_counts
+
     visits_stay = visits.all_old_rows(before.visits, _ => false)
     kept_visits = tx.keeps_rule("a visit is never forgotten", visits_stay)
     proved require kept_visits

@@ -1,9 +1,10 @@
 // These tests break each rule in `State.rules` on purpose. The routes never do, so nothing else
 // would notice if a rule were weakened or removed.
 import ./accounts { Name }
-import ./sessions { Grant }
+import ./sessions { Grant, Outcome }
 
 const phone: Number = 712_345_678
+const other_phone: Number = 110_000_001
 const wanjiku: Account = 10_000_000
 const otieno: Account = 20_000_000
 const start = Moment.epoch()
@@ -130,6 +131,28 @@ test "a lock or a silence only ends with a visit" {
   expect broken_rule(stopped, state => state.edit_link(link => link.confirm(now)))
     == "only a visit makes a link hold"
   expect broken_by_link(stopped, link => link.confirm(now)) is none
+}
+
+test "wrong PINs and silence are only forgotten at a visit, or at that farmer's own sign-in" {
+  restarts = "only the right PIN or a visit starts a link's counts again"
+  var guessed = with_no_notice()
+  guessed.edit_link(link => { link.wrong_pins = 4 })
+  expect broken_rule(guessed, state => state.edit_link(it => { it.wrong_pins = 3 })) == restarts
+  expect broken_rule(guessed, state => state.edit_link(it => { it.last_heard = now })) == restarts
+  expect broken_by_link(guessed, link => link.confirm(now)) is none
+
+  grant = Grant { account: wanjiku, link_id: "2", user_since: start }
+  (number, outcome, broken) = each<(Number, Outcome, Text?)>(
+    (phone, Outcome.unlocked(grant), none),
+    (phone, Outcome.wrong_pin(wanjiku), some(restarts)),
+    (phone, Outcome.unlocked(Grant { ..grant, account: otieno }), some(restarts)),
+    (other_phone, Outcome.unlocked(grant), some(restarts)),
+  )
+
+  expect broken == broken_rule(guessed, state => {
+    state.edit_link(link => link.confirm(now))
+    state.sessions.put((number, now, "9"), Session { gateway: "", outcome })
+  })
 }
 
 test "an earlier user can't be moved past a notice with their old PIN" {
