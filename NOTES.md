@@ -7,6 +7,13 @@
   named. Someone who knows another's code can still lock that link, since the service can't tell
   them from its farmer. **That falls short of rule 2,** but not counting those PINs would break
   rule 5. Is it acceptable, or should a lock end by itself after a time?
+- **Should wrong PINs add up across a farmer's sign-ins?** The right PIN clears the count, so a
+  housemate who knows her code gets four guesses each time that she calls. If she calls daily, they
+  have about one chance in seven of finding a four-digit PIN in a year. **That falls short of
+  rule 5.** A total that only a new PIN clears would stop them, but would lock more honest farmers.
+- **Should wrong PINs from before a silence count against its lower limit?** They do. A borrower who
+  mistypes twice, and comes back 15 days later with the right PIN, is sent to an agent. We could
+  instead count only those that are keyed in once the link has gone quiet.
 - **How long is a long silence, and how many wrong PINs are too many?** The spec gives no numbers,
   so ours, in README.md, are guesses. They should be set beside the carriers' recycling periods.
 - **Who is right when an agent and a carrier disagree?** We take the carrier's word, even if an
@@ -17,6 +24,12 @@
 - **How far are agents trusted?** Fully. Any agent can set any farmer's PIN and link them to any
   number, and so could reach their records by phone. We also take their word for `since`: a stale
   number that's linked as of today escapes a notice about last month, so agents should ring it first.
+  Leaving `since` out means today. Should it be required?
+- **How many notices will carriers send?** Each is kept in memory for good, even if nobody here has
+  used its number. If they send whole national lists, notices should move to disk.
+- **Can the server's clock be trusted?** A session that's opened while it's behind can be missing
+  from a notice's list. We could instead refuse sign-ins while the clock is earlier than the last
+  change, but one jump forward would then stop the service.
 
 ## Rules that must always hold
 1. Once my old number is reported as reassigned, its new holder never sees my name or records.
@@ -35,7 +48,6 @@
   before a known reassignment of its number.
 - Silence is counted for each link, from its farmer's last right PIN or an agent's last visit.
   Making a link counts as a visit, whatever its `since`.
-- A session is dated by the server's clock, so a notice's list is only as exact as that clock was.
 - A notice also lists the sessions opened after it arrived, with `before_notice` false.
 - A notice with the same number and time as an earlier one is that notice, so a file can be sent twice.
 - A session has no full access while its link doesn't hold, and loses it for good if the link is
@@ -43,7 +55,8 @@
 - A new PIN has to differ from every one that the farmer has had, and doesn't unlock a locked link.
   PINs that were replaced before past ones were kept, or under a lost `PIN_KEY`, aren't recognized.
 - Data that has no record of its `PIN_KEY` takes the key that it's next started with.
-- A request with a PIN that repeats an `idempotency-key` gets 409, and isn't counted again.
+- A sign-in, an enrollment or a PIN change that repeats an `idempotency-key` gets 409 instead of its
+  first reply, and isn't done or counted again.
 - A request to add a record that repeats an `idempotency-key` gets its first reply only while the
   session has full access. After that it gets 403, though the record was saved.
 - A name has up to 400 bytes and a record up to 4,000. A farmer has at most 10,000 records.

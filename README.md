@@ -16,6 +16,9 @@ from the data, since no saved PIN works without it. The server refuses to start 
 it's lost, start once with a new one and `REPLACE_PIN_KEY=yes`, and have agents give every farmer a
 new PIN. `HOST`, `PORT` and `DATA` default to 127.0.0.1, 8080 and data/.
 
+Notices are kept in memory, and a `STET_MEMORY` of 128M holds about 900,000. Once it's full, uploads
+get 507 while sign-ins go on, so raise it and send the file again.
+
 An agent enrolls a farmer, someone calls as her, and then a late notice arrives:
 
     as() { curl -s -H "authorization: Bearer $1" "127.0.0.1:8080$2" "${@:3}"; echo; }
@@ -65,20 +68,23 @@ A number may begin with 0, 254 or +254. Times are RFC 3339, with an offset. A li
 | The number is reassigned at or after the time that the farmer began using it | `reassigned` | A new PIN, and then a new link |
 | An agent finds that they no longer use it | `ended` | A new link |
 | They haven't signed in on it for 180 days (owner), 120 (household) or 30 (borrower) | `silent` | An agent's visit |
-| It has had 5 wrong PINs in a row, or 2 once half of that time has passed | `locked` | An agent's visit |
+| It has had 5 wrong PINs in a row, or it has had 2 and half of that time has passed | `locked` | An agent's visit |
 
 ## What's proved, and what isn't
 
 NOTES.md lists the six rules. The proofs assume that the store works as its library says: for
 instance, that a change is saved before its reply is sent, and that later ids sort after earlier ones.
+They also trust the server's clock. While that's set back, new sessions are dated too early for a
+notice to find, and a session or a link that had run out of time can work again.
 
 **1. A new holder never sees an earlier user's name or records.**
 - *Proved:* Once a reassignment is saved, no session from that number is let into the account of
-  anyone who is on record as using it by then. That check is the only way to read a stored name or
-  record, apart from the function that shows staff a name.
+  anyone who is on record as using it by then, unless they were cut off and linked again as below.
+  That check is the only way to read a stored name or record, apart from the function that shows
+  staff a name.
 - *Proved:* No route moves the date of a farmer's first use of a number until a notice has cut them
-  off, and then only by a new link, with a PIN that was set after all of the number's notices. No
-  route brings back a PIN that the farmer has replaced.
+  off, and then only by a new link, with a PIN that was set after every notice that had come about
+  the number. No route brings back a PIN that the farmer has replaced.
 - *Proved:* Whether a PIN unlocks, and whether a session that's been found is let in, don't depend
   on anyone's name or records. A session is refused in one of two fixed ways. The name that it's
   shown doesn't depend on anyone else's, a page lists only the ids of its own account's records, and
@@ -92,9 +98,9 @@ instance, that a change is saved before its reply is sent, and that later ids so
   that called. The right PIN on a link that holds always unlocks. So wrong PINs under one code never
   lock out another.
 - *Where that stops:* **Wrong PINs that someone else keys in under my code do lock me out.** The
-  service can't tell them from mine. Five in a row, or two after a quiet spell, lock my link to that
-  phone and shut my calls on it, until an agent visits. A test shows this, and it's the first open
-  question in NOTES.md.
+  service can't tell them from mine. Five in a row, or two at any time in a long silence, lock my
+  link to that phone and shut my calls on it, until an agent visits. A test shows this, and it's the
+  first open question in NOTES.md.
 
 **3. A late notice identifies exactly the sessions since the reassignment.**
 - *Proved:* Each sign-in that gets an `access` is saved under the number that called, at the time of
@@ -103,16 +109,18 @@ instance, that a change is saved before its reply is sent, and that later ids so
 - *Proved:* The search for a notice's number and time finds all of the sessions since, and no others,
   and each item on a page is one of those. `exposed_account` marks just the sign-ins that unlocked an
   account, and wouldn't have if the notice had already come.
-- *Where that stops:* Sessions are dated by the server's clock. Reading numbers and CSV, that the
-  pages leave no session out, `before_notice` and an upload's `late` are only tested.
+- *Where that stops:* Reading numbers and CSV, that the pages leave no session out, `before_notice`
+  and an upload's `late` are only tested.
 
 **4. My account opens only with my PIN, from a link that holds.**
 - *Proved:* Nothing else unlocks, and a link holds exactly as the table above says. A session that's
   let in is this gateway's, with this id. One that's been found is let in exactly if it unlocked the
   account, is still open and under 30 minutes old, its link is the same and still holds, and it's no
   older than the PIN. An owner is only linked once every earlier owner's link is over.
-- *Where that stops:* A PIN is judged by its hash. Hashing, finding a good session by its id, and
-  who may call each route are only tested.
+- *Where that stops:* The proofs go by what's saved, and judge a PIN by its hash. It's only tested
+  that a visit ends or confirms its link, that the right PIN ends a silence, that a hang-up and a new
+  PIN are saved, and that a read is judged at the time that it's made. So are hashing, the check on
+  `PIN_KEY`, finding a good session by its id, and who may call each route.
 
 **5. Nobody can keep guessing at my PIN.**
 - *Proved:* A sign-in tries one PIN at most. Each wrong try on a link that holds is counted, and none
@@ -120,7 +128,7 @@ instance, that a change is saved before its reply is sent, and that later ids so
   Nor does any lower its count of wrong PINs or shorten its silence, unless it records such a visit,
   or a sign-in that unlocked that link.
 - *Where that stops:* The count is for one link, and starts again with the right PIN or a visit. So
-  a guesser gets four more tries each time that I sign in. Agents are trusted, and aren't limited.
+  **a guesser gets four more tries each time that I sign in.** Agents are trusted, and aren't limited.
 
 **6. Nothing is forgotten.**
 - *Proved* for every route, and also checked on every change: No account, link, visit, notice,
