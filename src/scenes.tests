@@ -98,3 +98,17 @@ pub fn report_reassigned(at: Str, number: Str = "254712345678") -> Reply {
 pub fn choose_pin(person: Person, pin: Str) -> Reply {
   agent().post("/farmers/{person.account}/pin", json.object().put("pin", pin).finish())
 }
+
+// A farmer's item in a number's list of links, without its names and dates.
+pub data Listed is json.Json { standing: Text, wrong_pins: Int, total_wrong_pins: Int }
+
+pub fn listed(person: Person, number: Str = phone) -> Listed {
+  reply = agent().get("/numbers/{number}/links")
+  for i in 0..reply.int_at("items.size") {
+    if reply.int_at("items.{i}.account") == person.account {
+      return json.decode<Listed>(reply.json_at("items.{i}"))
+    }
+  }
+
+  panic("that farmer has no link to the number")
+}
