@@ -18,10 +18,12 @@ table Phone | number: Str  | for_carrier: Str {
 }
 
 type Few = Int where 1 <= it <= 6
+type Couple = Int where 0 <= it <= 2
 
 type Step =
   | sign_in(Who, Phone)
   | guess(Who, Phone, times: Few)
+  | keep_guessing(Who, Phone, short_by: Couple)
   | stranger(Phone)
   | hang_up
   | link(Who, Phone, steps_back: Few?)
@@ -69,6 +71,7 @@ data Reported { id: Text, phone: Phone, step: Int, sessions_before: Int }
 data Model {
   farmers: List<Farmer>,
   links: Map<(Who, Phone), Use> = Map(),
+  guesses: Map<(Who, Phone, Text), Int> = Map(),  // how many wrong ones each PIN has had
   needs_pin: Set<(Who, Phone)> = Set(),
   sessions: List<Opened> = [],
   notices: List<Reported> = [],
@@ -79,18 +82,31 @@ data Model {
 
 fn Model.person(self, who: Who) -> Person { @farmers[Int(who)].person }
 
-fn Model.holds(self, who: Who, phone: Phone) -> Bool {
-  use = @links.get((who, phone)) else return false
-  silence = @today - use.heard_on
-  use.left_at_step is none
-    and not use.is_cut_off
-    and silence < who.lapse_days
-    and use.wrong_pins < if silence < who.quiet_days { 5 } else { 2 }
+fn Model.total(self, who: Who, phone: Phone) -> Int {
+  @guesses.get((who, phone, @person(who).pin)) else 0
 }
+
+fn Model.standing(self, who: Who, phone: Phone) -> Text {
+  use = @links.get((who, phone)) else return "not linked"
+  silence = @today - use.heard_on
+  if use.is_cut_off { return "reassigned" }
+  if use.left_at_step is not none { return "ended" }
+  if @total(who, phone) == 30 { return "needs_new_pin" }
+  if silence >= who.lapse_days { return "silent" }
+  if use.wrong_pins >= if silence < who.quiet_days { 5 } else { 2 } { return "locked" }
+  "holds"
+}
+
+fn Model.holds(self, who: Who, phone: Phone) -> Bool { @standing(who, phone) == "holds" }
 
 fn Model.hear_from(edit self, who: Who, phone: Phone) {
   @links[(who, phone)].heard_on = @today
   @links[(who, phone)].wrong_pins = 0
+}
+
+fn Model.count_guess(edit self, who: Who, phone: Phone) {
+  @links[(who, phone)].wrong_pins += 1
+  @guesses.increment((who, phone, @person(who).pin))
 }
 
 fn Model.end_sessions(edit self, is_ended: fn(Opened) -> Bool) {
@@ -103,12 +119,21 @@ fn Model.call(edit self, who: Who, phone: Phone, knows_pin: Bool) {
   person = @person(who)
   reply = scenes.call(if knows_pin { person } else { person.with_pin("0000") }, phone.number)
   if @holds(who, phone) {
-    if knows_pin { @hear_from(who, phone) } else { @links[(who, phone)].wrong_pins += 1 }
+    if knows_pin { @hear_from(who, phone) } else { @count_guess(who, phone) }
   }
 
   holds = @holds(who, phone)
   access = if not holds { "see_agent" } else if knows_pin { "full" } else { "general_advice" }
   @note_session(reply, phone, access, if access == "full" { who } else { none })
+}
+
+// Guesses until only `short_by` tries are left. The farmer's own calls come between the guesses.
+fn Model.keep_guessing(edit self, who: Who, phone: Phone, short_by: Couple) {
+  if not @holds(who, phone) { return }
+  for count in 0..30 - short_by - @total(who, phone) {
+    if count % 4 == 0 { @call(who, phone, knows_pin: true) }
+    @call(who, phone, knows_pin: false)
+  }
 }
 
 fn Model.note_session(edit self, reply: scenarios.Reply, phone: Phone, access: Str, who: Who?) {
@@ -149,6 +174,7 @@ fn Model.link(edit self, who: Who, phone: Phone, steps_back: Few?) {
 
   var first_step = from_step
   var is_allowed = @notices.all(notice => notice.phone != phone or notice.step <= from_step)
+  if @total(who, phone) == 30 { is_allowed = false }
   if @links.get((who, phone)) is some(last) {
     if not last.is_cut_off { first_step = last.first_step }
     if last.is_cut_off and @needs_pin.has((who, phone)) { is_allowed = false }
@@ -173,8 +199,9 @@ fn Model.visit(edit self, who: Who, phone: Phone, still_uses: Bool) {
   }
 
   is_over = use.left_at_step is not none or use.is_cut_off
-  expect status == if is_over { 409 } else { 201 }
-  if is_over { return }
+  is_refused = is_over or (still_uses and @total(who, phone) == 30)
+  expect status == if is_refused { 409 } else { 201 }
+  if is_refused { return }
   if still_uses { @hear_from(who, phone) } else { @links[(who, phone)].left_at_step = @step }
 }
 
@@ -278,6 +305,7 @@ fn Model.take_step(edit self, step: Step) {
   match step {
     :sign_in(who, phone) => @call(who, phone, knows_pin: true)
     :guess(who, phone, times) => for _ in 0..times { @call(who, phone, knows_pin: false) }
+    :keep_guessing(who, phone, short_by) => @keep_guessing(who, phone, short_by)
     :stranger(phone) =>
       @note_session(scenes.call(none, phone.number), phone, "general_advice", none)
     :hang_up => @hang_up()
