@@ -7,10 +7,6 @@
   named. Someone who knows another's code can still lock that link, since the service can't tell
   them from its farmer. **That falls short of rule 2,** but not counting those PINs would break
   rule 5. Is it acceptable, or should a lock end by itself after a time?
-- **Should wrong PINs add up across a farmer's sign-ins?** The right PIN clears the count, so a
-  housemate who knows her code gets four guesses each time that she calls. If she calls daily, they
-  have about one chance in seven of finding a four-digit PIN in a year. **That falls short of
-  rule 5.** A total that only a new PIN clears would stop them, but would lock more honest farmers.
 - **Should wrong PINs from before a silence count against its lower limit?** They do. A borrower who
   mistypes twice, and comes back 15 days later with the right PIN, is sent to an agent. We could
   instead count only those that are keyed in once the link has gone quiet.
@@ -36,7 +32,7 @@
 2. Someone else's wrong PINs never lock me out of the phone that we share.
 3. A late notice identifies every session opened on its number since the reassignment, and no other.
 4. My account opens only with my PIN, and only from a number whose link to me still holds.
-5. Nobody can keep guessing at my PIN.
+5. No phone gets more than 30 wrong guesses at any one PIN of mine.
 6. No link, visit, notice, session or record is forgotten.
 
 ## Other rules

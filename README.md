@@ -60,15 +60,23 @@ A number may begin with 0, 254 or +254. Times are RFC 3339, with an offset. A li
 |-|-|
 | No account | `general_advice` |
 | An account whose link holds, and its PIN | `full` |
-| An account whose link holds, and a wrong PIN | `general_advice`, or `see_agent` if that locks the link |
+| An account whose link holds, and a wrong PIN | `general_advice`, or `see_agent` if that stops the link |
 | Any other account | `see_agent` |
 
 | A link stops holding when | Standing | To get back in |
 |-|-|-|
 | The number is reassigned at or after the time that the farmer began using it | `reassigned` | A new PIN, and then a new link |
 | An agent finds that they no longer use it | `ended` | A new link |
+| Their PIN has had 30 wrong guesses on it in all | `needs_new_pin` | A new PIN |
 | They haven't signed in on it for 180 days (owner), 120 (household) or 30 (borrower) | `silent` | An agent's visit |
 | It has had 5 wrong PINs in a row, or it has had 2 and half of that time has passed | `locked` | An agent's visit |
+
+If several standings apply, the first in that table wins, and decides the call's answer.
+
+Wrong PINs are counted for each farmer on each number. A number's list of links has the count in a
+row as `wrong_pins`, and the total as `total_wrong_pins`. Only a new PIN clears the total, and it does
+so on all of the farmer's numbers. At 30, a confirming visit or a new link to that number gets 409
+`needs_new_pin`, though an agent can still end the link.
 
 ## What's proved, and what isn't
 
@@ -122,13 +130,15 @@ notice to find, and a session or a link that had run out of time can work again.
   PIN are saved, and that a read is judged at the time that it's made. So are hashing, the check on
   `PIN_KEY`, finding a good session by its id, and who may call each route.
 
-**5. Nobody can keep guessing at my PIN.**
-- *Proved:* A sign-in tries one PIN at most. Each wrong try on a link that holds is counted, and none
-  works after five in a row. No route makes a link hold without recording a visit to its number.
-  Nor does any lower its count of wrong PINs or shorten its silence, unless it records such a visit,
-  or a sign-in that unlocked that link.
-- *Where that stops:* The count is for one link, and starts again with the right PIN or a visit. So
-  **a guesser gets four more tries each time that I sign in.** Agents are trusted, and aren't limited.
+**5. No phone gets more than 30 wrong guesses at any one PIN of mine.**
+- *Proved:* A sign-in tries one PIN at most. Each wrong try on a link that holds is counted, in a row
+  and in the total, and no link holds at a total of 30. No route lowers a total unless it gives that
+  farmer a new PIN, and no PIN comes back.
+- *Proved:* No route ends a lock or a silence without recording a visit to the number. Nor does any
+  lower a link's count in a row or shorten its silence, unless it records such a visit, or a sign-in
+  that unlocked that link.
+- *Where that stops:* Each number that I'm linked to has its own 30. Guesses from before totals were
+  kept aren't in them. Agents are trusted, and aren't limited.
 
 **6. Nothing is forgotten.**
 - *Proved* for every route, and also checked on every change: No account, link, visit, notice,

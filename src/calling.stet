@@ -74,7 +74,9 @@ fn open_session(edit state: State, edit tx: Tx, number: Number, attempt: Attempt
       and (old state).links.row((number, keyed_in.account)) is some(named)
       and (old state).standing(number, named, tx.now) is :holds
       and result.access is not :full {
-    state.links.row((number, keyed_in.account))?.wrong_pins == named.wrong_pins + 1
+    state.links.row((number, keyed_in.account)) is some(counted)
+      and counted.wrong_pins == named.wrong_pins + 1
+      and counted.total_wrong_pins == named.total_wrong_pins + 1
   }
 
   // A call tries one PIN at most, and leaves alone every link but the one that it names.

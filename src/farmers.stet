@@ -7,7 +7,9 @@ import server/verbs { Verbs }
 import ./accounts { Account, Farmer, Name }
 import ./callers { Agent }
 import ./pins { Pin }
-import ./state { database }
+import ./links { Link }
+import ./phones { Number }
+import ./state { State, database }
 
 pub fn add_routes(edit router: http.Router<Text>) {
   router.with(http.Options { sensitive: true }, group => {
@@ -52,6 +54,30 @@ fn change_pin(agent: Agent, request: Request, account: Account, new: NewPin) -> 
     farmer.pin_hash = pin_hash
     farmer.pin_id = tx.new_id()
     state.farmers.put(account, farmer)
+    clear_total_wrong_pins(edit state, account)
     http.empty(204)
   })
+}
+
+fn clear_total_wrong_pins(edit state: State, account: Account) {
+  // It's cleared on all of this farmer's numbers, and nothing else changes.
+  claim identical(state, State { ..old state, links: state.links })
+  claim every key: (Number, Account) {
+    was = (old state).links.row(key)
+    state.links.row(key) == if key.1 == account { cleared(was) } else { was }
+  }
+
+  keys = state.links.all_with_key(it => it.account, account).keys()
+  for done, key in keys {
+    invariant every other: (Number, Account) {
+      was = (old state).links.row(other)
+      state.links.row(other) == if keys[..done].has(other) { cleared(was) } else { was }
+    }
+
+    _ = state.links.update(key, link => { link.total_wrong_pins = 0 })
+  }
+}
+
+spec fn cleared(row: Link?) -> Link? {
+  if row is some(link) { Link { ..link, total_wrong_pins: 0 } } else { none }
 }

@@ -66,13 +66,18 @@ pub fn start_link(
   // An owner is only linked once every earlier owner's link is over.
   claim if succeeds and role is :owner { has_owner(_, number, tx.now) returned false }
 
-  // A farmer who is new to the number, or cut off with a new PIN since, can always share it.
+  // A farmer who is new to the number, or cut off with a new PIN since, can always share it. That
+  // PIN has cleared their total.
   claim if state.farmers.row(account) is not none
       and role is not :owner
       and since <= tx.now
       and state.reassignment(number, since) is none
       and (earlier is none
-        or (was_cut_off and earlier?.ended_at is none and state.has_fresh_pin(number, account))) {
+        or (was_cut_off
+          and earlier is some(last)
+          and last.ended_at is none
+          and last.total_wrong_pins < 30
+          and state.has_fresh_pin(number, account))) {
     succeeds
   }
 
@@ -105,6 +110,7 @@ pub fn start_link(
     }
 
     link.past = previous.past + [previous.as_past()]
+    link.total_wrong_pins = previous.total_wrong_pins
   }
 
   // Someone who says that they own another's number may be its new holder, so the agent has to
@@ -113,8 +119,13 @@ pub fn start_link(
     fail error.conflict("This number already has an owner.", code: "has_owner")
   }
 
+  if link.needs_new_pin() { fail too_many_wrong_pins() }
   state.links.put((number, account), link)
   log_visit(edit state, edit tx, number, account, :linked)
+}
+
+fn too_many_wrong_pins() -> error.Error {
+  error.conflict("After so many wrong PINs, this farmer needs a new one.", code: "needs_new_pin")
 }
 
 fn has_owner(state: State, number: Number, now: Moment) -> Bool {
@@ -156,6 +167,7 @@ pub fn visit_farmer(
     fail error.conflict("This link is over. Make a new one if it's needed.", code: "link_over")
   }
 
+  if still_uses and link.needs_new_pin() { fail too_many_wrong_pins() }
   if still_uses { link.confirm(tx.now) } else { link.ended_at = tx.now }
   state.links.put((number, account), link)
   log_visit(edit state, edit tx, number, account, if still_uses { :confirmed } else { :ended })

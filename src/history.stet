@@ -23,6 +23,7 @@ data LinkView is Json {
   standing: Standing,
   last_heard: Moment,
   wrong_pins: Int,
+  total_wrong_pins: Int,
   ended_at: Moment?,
   reassigned_at: Moment?,
   past: List<PastLinkView>,
@@ -44,6 +45,7 @@ fn list_links(staff: Staff, request: Request, number: Str, wanted: Wanted) -> Pa
         standing: state.standing(phone, link, now),
         last_heard: link.last_heard,
         wrong_pins: link.wrong_pins,
+        total_wrong_pins: link.total_wrong_pins,
         ended_at: link.ended_at,
         reassigned_at: state.reassignment(phone, link.user_since),
         past: link.past.map(past => PastLinkView {

@@ -16,6 +16,9 @@ const pin_tries = 5
 // Wrong PINs after a silence are what a number's new holder would enter.
 const pin_tries_when_quiet = 2
 
+// For one PIN on one number, however long they take.
+const pin_tries_in_all = 30
+
 // A link that the same farmer once had to the same number.
 pub data PastLink { role: Role, since: Moment, user_since: Moment, ended_at: Moment? }
 
@@ -29,14 +32,15 @@ pub data Link {
   // When this farmer last gave the right PIN here, or an agent vouched for them. No other call
   // ends a silence, since a stranger could have made it.
   last_heard: Moment,
-  wrong_pins: Size = 0,      // since `last_heard`
-  ended_at: Moment? = none,  // when an agent found that the farmer had stopped using the number
+  wrong_pins: Size = 0,        // in a row
+  total_wrong_pins: Size = 0,  // since the farmer's PIN was chosen, counting their past links
+  ended_at: Moment? = none,    // when an agent found that the farmer had stopped using the number
   past: List<PastLink> = [],
 }
 
-pub type Standing = holds | reassigned | ended | silent | locked
+pub type Standing = holds | reassigned | ended | needs_new_pin | silent | locked
 
-// An agent's visit can restore any link but these.
+// Only a new link can take the place of these.
 pub fn Standing.is_over(self) -> Bool { self is :reassigned | :ended }
 
 // `State.standing` looks up whether the number was reassigned, and calls this.
@@ -55,17 +59,26 @@ pub fn Link.standing(self, was_reassigned: Bool, now: Moment) -> Standing {
   claim (result is :holds)
     == (not was_reassigned
       and @ended_at is none
+      and @total_wrong_pins < 30
       and now - @last_heard < 24h * lapse_days
       and @wrong_pins < if now - @last_heard < 12h * lapse_days { 5 } else { 2 })
   claim result.is_over() == (was_reassigned or @ended_at is not none)
 
   if was_reassigned { return :reassigned }
   if @ended_at is not none { return :ended }
+  if @needs_new_pin() { return :needs_new_pin }
 
   silence = now - @last_heard
   if silence >= @role.lapses_after { return :silent }
   tries = if silence >= @role.quiet_after { pin_tries_when_quiet } else { pin_tries }
   if @wrong_pins >= tries { :locked } else { :holds }
+}
+
+pub fn Link.needs_new_pin(self) -> Bool { @total_wrong_pins >= pin_tries_in_all }
+
+pub fn Link.count_wrong_pin(edit self) {
+  @wrong_pins += 1
+  @total_wrong_pins += 1
 }
 
 pub fn Link.confirm(edit self, now: Moment) {

@@ -1,7 +1,7 @@
 // Runs generated stories on the real server, and on a plain model of README.md's rules. The model
 // calls none of the server's code. It counts whole days, and orders events by their step.
 import server/scenarios { day, kill, move_clock, start }
-import ./scenes { Person, gateway, office, with_server }
+import ./scenes { Listed, Person, gateway, office, with_server }
 
 with scenarios
 
@@ -98,6 +98,16 @@ fn Model.standing(self, who: Who, phone: Phone) -> Text {
 }
 
 fn Model.holds(self, who: Who, phone: Phone) -> Bool { @standing(who, phone) == "holds" }
+
+fn Model.compare_links(self) {
+  for (who, phone), use in @links {
+    expect scenes.listed(@person(who), phone.number) == Listed {
+      standing: @standing(who, phone),
+      wrong_pins: use.wrong_pins,
+      total_wrong_pins: @total(who, phone),
+    }
+  }
+}
 
 fn Model.hear_from(edit self, who: Who, phone: Phone) {
   @links[(who, phone)].heard_on = @today
@@ -358,6 +368,7 @@ fn play(story: [Step]) {
       model.began.push(Moment.from_ms(scenarios.checkpoint().at))
       move_clock(2m)
       model.take_step(step)
+      model.compare_links()
       for session in copy model.sessions {
         is_recent = model.step - session.step <= steps_in_a_session
         if session.who is not none and is_recent { model.try_session(session) }

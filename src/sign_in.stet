@@ -35,6 +35,12 @@ pub fn try_pin(edit state: State, number: Number, attempt: Attempt, now: Moment)
     wrong_pins(state, number, attempt.account) == guesses + if did_hold { 1 } else { 0 }
   }
 
+  // The right PIN leaves the total as it was, and after 30 no guess works.
+  spec total = total_wrong_pins(old state, number, attempt.account)
+  claim if did_hold { total < 30 }
+  claim total_wrong_pins(state, number, attempt.account)
+    == total + if did_hold and result is not :unlocked(_) { 1 } else { 0 }
+
   account = attempt.account
   var link = state.links.get((number, account)) else return :not_linked
 
@@ -44,18 +50,21 @@ pub fn try_pin(edit state: State, number: Number, attempt: Attempt, now: Moment)
 
   farmer = state.farmer(account)
   is_right = sha256.constant_time_eq(attempt.pin_hash, farmer.pin_hash)
-  if is_right { link.confirm(now) } else { link.wrong_pins += 1 }
+  if is_right { link.confirm(now) } else { link.count_wrong_pin() }
   state.links.put((number, account), link)
 
   if is_right {
     return :unlocked(Grant { account, link_id: link.id, user_since: link.user_since })
   }
 
-  if state.standing(number, link, now) is :locked {
-    :refused(account, :locked)
-  } else {
-    :wrong_pin(account)
+  match state.standing(number, link, now) {
+    :holds => :wrong_pin(account)
+    stopped => :refused(account, stopped)
   }
+}
+
+spec fn total_wrong_pins(state: State, number: Number, account: Account) -> Int {
+  state.links.row((number, account))?.total_wrong_pins else 0
 }
 
 spec fn wrong_pins(state: State, number: Number, account: Account) -> Int {

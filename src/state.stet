@@ -13,7 +13,7 @@ pub data Notice { id: Text, reported_by: Text, reported_at: Moment }
 pub type State {
   pub farmers: store.Table<Account, Farmer> = store.Table(),
   pub records: store.Table<(Account, Text), Private<Record>, store.OnDisk> = store.Table(),
-  pub links: store.Table<(Number, Account), Link> = store.Table(),
+  pub links: store.Table<(Number, Account), Link, store.InMemory, LinkIndexes> = store.Table(),
   pub visits: store.Table<(Number, Text), Visit, store.OnDisk> = store.Table(),
   pub notices: store.Table<(Number, Moment), Notice, store.InMemory, NoticeIndexes> = store.Table(),
   pub sessions: store.Table<SessionKey, Session, store.OnDisk, SessionIndexes> = store.Table(),
@@ -22,6 +22,12 @@ pub type State {
 }
 
 pub State is store.Tables
+
+pub data LinkIndexes { account: store.Index<Account> }
+
+LinkIndexes is store.Indexes<(Number, Account), Link> {
+  fn add_keys(edit self, key: (Number, Account), _link: Link) { @account.add(key.1) }
+}
 
 pub data NoticeIndexes { id: store.Index<Text> }
 
@@ -122,15 +128,16 @@ pub State is saved_state.Stored {
     kept_ends = tx.keeps_rule("a link that has ended stays ended", ends_stay)
     proved require kept_ends
 
-    // So nothing that a caller does can end a lock or a silence.
+    // So nothing that a caller does can end a lock or a silence. The total has its own rule, below.
     agents_restore = links.all_changes(before.links, ((number, _), old_link, new_link) => {
       link = new_link else return true
-      (old_link is some(was) and before.standing(number, was, tx.now) is :holds)
+      (old_link is some(was)
+          and before.standing(number, Link { ..was, total_wrong_pins: 0 }, tx.now) is :holds)
         or after.standing(number, link, tx.now) is not :holds
         or visits.count_under(number) > before.visits.count_under(number)
     })
 
-    kept_restores = tx.keeps_rule("only a visit makes a link hold", agents_restore)
+    kept_restores = tx.keeps_rule("only a visit ends a lock or a silence", agents_restore)
     proved require kept_restores
 
     // Otherwise a guesser could keep a link from ever locking, and a stranger from falling silent.
@@ -147,6 +154,16 @@ pub State is saved_state.Stored {
     kept_counts =
       tx.keeps_rule("only the right PIN or a visit starts a link's counts again", counts_run_on)
     proved require kept_counts
+
+    // No PIN comes back, so this limits the guesses at each one for good.
+    totals_run_on = links.all_changes(before.links, ((_, account), old_link, new_link) => {
+      (some(was), some(link)) = (old_link, new_link) else return true
+      link.total_wrong_pins >= was.total_wrong_pins
+        or farmers.get(account)?.pin_hash != before.farmers.get(account)?.pin_hash
+    })
+
+    kept_totals = tx.keeps_rule("only a new PIN lowers a total of wrong PINs", totals_run_on)
+    proved require kept_totals
 
     visits_stay = visits.all_old_rows(before.visits, _ => false)
     kept_visits = tx.keeps_rule("a visit is never forgotten", visits_stay)

@@ -129,7 +129,7 @@ test "a lock or a silence only ends with a visit" {
   var stopped = with_no_notice()
   stopped.edit_link(link => { link = Link { ..link, wrong_pins, last_heard } })
   expect broken_rule(stopped, state => state.edit_link(link => link.confirm(now)))
-    == "only a visit makes a link hold"
+    == "only a visit ends a lock or a silence"
   expect broken_by_link(stopped, link => link.confirm(now)) is none
 }
 
@@ -199,6 +199,20 @@ test "a PIN and its id change together" {
   expect broken_by_pin([], "6") == "only a new PIN gets a new id"
   expect broken_by_pin([7], "1") == needs_later_id
   expect broken_by_pin([7], "0") == needs_later_id
+}
+
+test "a total of wrong PINs only falls with that farmer's new PIN" {
+  lowered = "only a new PIN lowers a total of wrong PINs"
+  var guessed = with_no_notice()
+  guessed.edit_link(link => { link.total_wrong_pins = 30 })
+  guessed.farmers.put(otieno, farmer_owned_by(otieno))
+  expect broken_by_link(guessed, link => { link.total_wrong_pins = 29 }) == lowered
+
+  (account, broken) = each<(Account, Text?)>((wanjiku, none), (otieno, some(lowered)))
+  expect broken == broken_rule(guessed, state => {
+    _ = state.farmers.update(account, farmer => farmer.set_pin([7], "6"))
+    state.edit_link(link => { link.total_wrong_pins = 0 })
+  })
 }
 
 test "a PIN that was replaced is neither chosen again nor forgotten" {

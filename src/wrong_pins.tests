@@ -64,6 +64,8 @@ test "a new link wins a guesser no more tries" {
     expect guess(wanjiku) == "see_agent"
 
     expect visit(wanjiku, still_uses: false).status() == 201
+    expect visit(wanjiku, still_uses: true).text_at("error") == "link_over"
+    expect link(wanjiku, "owner", since: in_2024).text_at("error") == "overlaps"
     refused = link(wanjiku, "owner", since: now())
     expect refused.status() == 409 and refused.text_at("error") == "needs_new_pin"
     expect choose_pin(wanjiku, "5678").status() == 204
