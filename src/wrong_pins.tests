@@ -72,3 +72,12 @@ test "a new link wins a guesser no more tries" {
     expect link(wanjiku, "owner", since: now()).status() == 201
   })
 }
+
+test "wrong PINs from before a silence don't lock a link later" {
+  with_household((_, _, akinyi) => {
+    for _ in 0..2 { expect guess(akinyi) == "general_advice" }
+    move_clock(day * 16)
+    expect access(akinyi) == "full"
+    expect listed(akinyi).total_wrong_pins == 2
+  })
+}
