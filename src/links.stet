@@ -74,6 +74,13 @@ pub fn Link.standing(self, was_reassigned: Bool, now: Moment) -> Standing {
   if @wrong_pins >= tries { :locked } else { :holds }
 }
 
+// With no call in between, a link that holds can only fall silent.
+pub proof fn time_alone_never_locks(link: Link, now: Moment, later: Moment) {
+  require now <= later, link.standing(false, now) is :holds
+
+  claim link.standing(false, later) is :holds | :silent
+}
+
 pub fn Link.needs_new_pin(self) -> Bool { @total_wrong_pins >= pin_tries_in_all }
 
 pub fn Link.count_wrong_pin(edit self) {

@@ -52,6 +52,7 @@ data Use {
   first_step: Int,
   heard_on: Int,
   wrong_pins: Int = 0,
+  wrong_when_quiet: Int = 0,
   left_at_step: Int? = none,
   is_cut_off: Bool = false,
 }
@@ -93,7 +94,7 @@ fn Model.standing(self, who: Who, phone: Phone) -> Text {
   if use.left_at_step is not none { return "ended" }
   if @total(who, phone) == 30 { return "needs_new_pin" }
   if silence >= who.lapse_days { return "silent" }
-  if use.wrong_pins >= if silence < who.quiet_days { 5 } else { 2 } { return "locked" }
+  if use.wrong_pins == 5 or use.wrong_when_quiet == 2 { return "locked" }
   "holds"
 }
 
@@ -112,11 +113,14 @@ fn Model.compare_links(self) {
 fn Model.hear_from(edit self, who: Who, phone: Phone) {
   @links[(who, phone)].heard_on = @today
   @links[(who, phone)].wrong_pins = 0
+  @links[(who, phone)].wrong_when_quiet = 0
 }
 
 fn Model.count_guess(edit self, who: Who, phone: Phone) {
-  @links[(who, phone)].wrong_pins += 1
   @guesses.increment((who, phone, @person(who).pin))
+  edit use = @links[(who, phone)]
+  use.wrong_pins += 1
+  if @today - use.heard_on >= who.quiet_days { use.wrong_when_quiet += 1 }
 }
 
 fn Model.end_sessions(edit self, is_ended: fn(Opened) -> Bool) {
