@@ -7,9 +7,6 @@
   named. Someone who knows another's code can still lock that link, since the service can't tell
   them from its farmer. **That falls short of rule 2,** but not counting those PINs would break
   rule 5. Is it acceptable, or should a lock end by itself after a time?
-- **Should wrong PINs from before a silence count against its lower limit?** They do. A borrower who
-  mistypes twice, and comes back 15 days later with the right PIN, is sent to an agent. We could
-  instead count only those that are keyed in once the link has gone quiet.
 - **How long is a long silence, and how many wrong PINs are too many?** The spec gives no numbers,
   so ours, in README.md, are guesses. They should be set beside the carriers' recycling periods.
 - **Who is right when an agent and a carrier disagree?** We take the carrier's word, even if an

@@ -69,7 +69,7 @@ A number may begin with 0, 254 or +254. Times are RFC 3339, with an offset. A li
 | An agent finds that they no longer use it | `ended` | A new link |
 | Their PIN has had 30 wrong guesses on it in all | `needs_new_pin` | A new PIN |
 | They haven't signed in on it for 180 days (owner), 120 (household) or 30 (borrower) | `silent` | An agent's visit |
-| It has had 5 wrong PINs in a row, or it has had 2 and half of that time has passed | `locked` | An agent's visit |
+| It has had 5 wrong PINs in a row, or 2 that were keyed in once half of that time had passed | `locked` | An agent's visit |
 
 If several standings apply, the first in that table wins, and decides the call's answer.
 
@@ -106,7 +106,7 @@ notice to find, and a session or a link that had run out of time can work again.
   that called. The right PIN on a link that holds always unlocks. So wrong PINs under one code never
   lock out another.
 - *Where that stops:* **Wrong PINs that someone else keys in under my code do lock me out.** The
-  service can't tell them from mine. Five in a row, or two at any time in a long silence, lock my
+  service can't tell them from mine. Five in a row, or two in the second half of a long silence, lock my
   link to that phone and shut my calls on it, until an agent visits. A test shows this, and it's the
   first open question in NOTES.md.
 

@@ -11,9 +11,18 @@ pub table Role | quiet_after: Duration | lapses_after: Duration {
   borrower     | day * 15              | day * 30
 }
 
+// README.md's limits, for claims.
+spec fn lapse_days(role: Role) -> Int {
+  match role {
+    :owner => 180
+    :household => 120
+    :borrower => 30
+  }
+}
+
 const pin_tries = 5
 
-// Wrong PINs after a silence are what a number's new holder would enter.
+// Wrong PINs during a long silence are what a number's new holder would enter.
 const pin_tries_when_quiet = 2
 
 // For one PIN on one number, however long they take.
@@ -33,6 +42,7 @@ pub data Link {
   // ends a silence, since a stranger could have made it.
   last_heard: Moment,
   wrong_pins: Size = 0,        // in a row
+  quiet_wrong_pins: Size = 0,  // since `last_heard`, and keyed in once the link had gone quiet
   total_wrong_pins: Size = 0,  // since the farmer's PIN was chosen, counting their past links
   ended_at: Moment? = none,    // when an agent found that the farmer had stopped using the number
   past: List<PastLink> = [],
@@ -50,28 +60,24 @@ pub fn Link.standing(self, was_reassigned: Bool, now: Moment) -> Standing {
   }
 
   // These are README.md's limits. Within them, a link always holds.
-  spec lapse_days = match @role {
-    :owner => 180
-    :household => 120
-    :borrower => 30
-  }
-
   claim (result is :holds)
     == (not was_reassigned
       and @ended_at is none
       and @total_wrong_pins < 30
-      and now - @last_heard < 24h * lapse_days
-      and @wrong_pins < if now - @last_heard < 12h * lapse_days { 5 } else { 2 })
+      and now - @last_heard < 24h * lapse_days(@role)
+      and @quiet_wrong_pins < 2
+      and @wrong_pins < 5)
   claim result.is_over() == (was_reassigned or @ended_at is not none)
 
   if was_reassigned { return :reassigned }
   if @ended_at is not none { return :ended }
   if @needs_new_pin() { return :needs_new_pin }
-
-  silence = now - @last_heard
-  if silence >= @role.lapses_after { return :silent }
-  tries = if silence >= @role.quiet_after { pin_tries_when_quiet } else { pin_tries }
-  if @wrong_pins >= tries { :locked } else { :holds }
+  if now - @last_heard >= @role.lapses_after { return :silent }
+  if @quiet_wrong_pins >= pin_tries_when_quiet or @wrong_pins >= pin_tries {
+    :locked
+  } else {
+    :holds
+  }
 }
 
 // With no call in between, a link that holds can only fall silent.
@@ -83,14 +89,20 @@ pub proof fn time_alone_never_locks(link: Link, now: Moment, later: Moment) {
 
 pub fn Link.needs_new_pin(self) -> Bool { @total_wrong_pins >= pin_tries_in_all }
 
-pub fn Link.count_wrong_pin(edit self) {
+pub fn Link.count_wrong_pin(edit self, now: Moment) {
+  // Toward the limit of two, it counts once half of the allowed silence has passed.
+  claim @quiet_wrong_pins
+    == old @quiet_wrong_pins + if now - @last_heard >= 12h * lapse_days(@role) { 1 } else { 0 }
+
   @wrong_pins += 1
   @total_wrong_pins += 1
+  if now - @last_heard >= @role.quiet_after { @quiet_wrong_pins += 1 }
 }
 
 pub fn Link.confirm(edit self, now: Moment) {
   @last_heard = now
   @wrong_pins = 0
+  @quiet_wrong_pins = 0
 }
 
 pub fn Link.as_past(self) -> PastLink {

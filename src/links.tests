@@ -1,6 +1,8 @@
+// The wrong PINs are keyed in at the end of the silence.
 fn standing_after(role: Role, silence: Duration, wrong_pins: Size) -> Standing {
   start = Moment.epoch()
-  link = Link { id: "", role, since: start, user_since: start, last_heard: start, wrong_pins }
+  var link = Link { id: "", role, since: start, user_since: start, last_heard: start }
+  for _ in 0..wrong_pins { link.count_wrong_pin(start + silence) }
   link.standing(was_reassigned: false, now: start + silence)
 }
 

@@ -50,7 +50,7 @@ pub fn try_pin(edit state: State, number: Number, attempt: Attempt, now: Moment)
 
   farmer = state.farmer(account)
   is_right = sha256.constant_time_eq(attempt.pin_hash, farmer.pin_hash)
-  if is_right { link.confirm(now) } else { link.count_wrong_pin() }
+  if is_right { link.confirm(now) } else { link.count_wrong_pin(now) }
   state.links.put((number, account), link)
 
   if is_right {

@@ -143,7 +143,9 @@ pub State is saved_state.Stored {
     // Otherwise a guesser could keep a link from ever locking, and a stranger from falling silent.
     counts_run_on = links.all_changes(before.links, ((number, account), old_link, new_link) => {
       (some(was), some(link)) = (old_link, new_link) else return true
-      (link.wrong_pins >= was.wrong_pins and link.last_heard == was.last_heard)
+      (link.wrong_pins >= was.wrong_pins
+          and link.quiet_wrong_pins >= was.quiet_wrong_pins
+          and link.last_heard == was.last_heard)
         or visits.count_under(number) > before.visits.count_under(number)
         or not sessions.all_changes(before.sessions, ((from, _, _), earlier, session) => {
           some(:unlocked(grant)) = session?.outcome else return true

@@ -136,7 +136,9 @@ test "a lock or a silence only ends with a visit" {
 test "wrong PINs and silence are only forgotten at a visit, or at that farmer's own sign-in" {
   restarts = "only the right PIN or a visit starts a link's counts again"
   var guessed = with_no_notice()
-  guessed.edit_link(link => { link.wrong_pins = 4 })
+  guessed.edit_link(link => { link = Link { ..link, wrong_pins: 4, quiet_wrong_pins: 1 } })
+  expect broken_rule(guessed, state => state.edit_link(it => { it.quiet_wrong_pins = 0 }))
+    == restarts
   expect broken_rule(guessed, state => state.edit_link(it => { it.wrong_pins = 3 })) == restarts
   expect broken_rule(guessed, state => state.edit_link(it => { it.last_heard = now })) == restarts
   expect broken_by_link(guessed, link => link.confirm(now)) is none

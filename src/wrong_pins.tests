@@ -81,3 +81,22 @@ test "wrong PINs from before a silence don't lock a link later" {
     expect listed(akinyi).total_wrong_pins == 2
   })
 }
+
+test "two wrong PINs in one long silence lock a link until a visit" {
+  with_household((_, _, akinyi) => {
+    for _ in 0..2 {
+      move_clock(day * 15)
+      expect guess(akinyi) == "general_advice" and access(akinyi) == "full"
+    }
+
+    for _ in 0..2 {
+      move_clock(day * 15)
+      expect guess(akinyi) == "general_advice" and guess(akinyi) == "see_agent"
+      expect access(akinyi) == "see_agent" and listed(akinyi).standing == "locked"
+      expect visit(akinyi, still_uses: true).status() == 201
+    }
+
+    expect access(akinyi) == "full"
+    expect listed(akinyi) == Listed { standing: "holds", wrong_pins: 0, total_wrong_pins: 6 }
+  })
+}
