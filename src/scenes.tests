@@ -7,7 +7,9 @@ import ./main
 
 pub const pin_key = "a-key-that-is-only-used-in-these-tests"
 
-pub fn with_server(scene: fn()) {
+pub fn with_server(scene: fn()) { with_files([], scene) }
+
+pub fn with_files(files: [(Str, [u8])], scene: fn()) {
   scenarios.run(
     main.main,
     settings: [
@@ -16,6 +18,7 @@ pub fn with_server(scene: fn()) {
       "OFFICE_TOKENS=baraka:{token("baraka")}",
       "PIN_KEY={pin_key}",
     ],
+    files: files,
     scene,
   )
 }

@@ -1,5 +1,6 @@
 // How wrong PINs count, on a phone that three farmers share.
-import server/scenarios { day, move_clock }
+import time
+import server/scenarios { checkpoint, day, kill, move_clock, start }
 import ./scenes { Listed, Person, access, choose_pin, link, listed, now, phone, visit, with_server }
 
 with scenarios
@@ -33,6 +34,50 @@ fn guess_between_calls(person: Person, times: Int) {
     expect guess(person) == "general_advice"
     if count % 4 == 0 { expect access(person) == "full" }
   }
+}
+
+fn moment(text: Str) -> Moment { time.parse(text) else panic("a test has a bad time") }
+
+// Sets the clock so that the next request, which takes 3 ms to get there, arrives at this moment.
+fn next_request_at(arrival: Moment) { move_clock(arrival - 3ms - Moment.from_ms(checkpoint().at)) }
+
+test "the fifth wrong PIN in a row pauses one link for exactly 24 hours" {
+  with_household((wanjiku, otieno, _) => {
+    began = moment("2027-03-02T09:00:00Z")
+    for _ in 0..5 {
+      next_request_at(began)
+      expect guess(wanjiku) == "general_advice"
+    }
+
+    paused = Listed { standing: "paused", wrong_pins: 5, total_wrong_pins: 5 }
+    expect listed(wanjiku) == paused and access(otieno) == "full"
+    kill()
+    start([])
+
+    for caller in [wanjiku.with_pin("0000"), wanjiku] {
+      next_request_at(began + 24h - 1ms)
+      expect access(caller) == "general_advice"
+    }
+
+    next_request_at(began + 24h - 1ms)
+    expect listed(wanjiku) == paused
+    next_request_at(began + 24h)
+    expect listed(wanjiku) == Listed { standing: "holds", wrong_pins: 0, total_wrong_pins: 5 }
+    next_request_at(began + 24h)
+    expect access(wanjiku) == "full"
+  })
+}
+
+test "a visit ends a pause early, but a new PIN doesn't" {
+  with_household((wanjiku, _, _) => {
+    for _ in 0..5 { expect guess(wanjiku) == "general_advice" }
+    expect choose_pin(wanjiku, "5678").status() == 204
+    expect access(wanjiku.with_pin("5678")) == "general_advice"
+
+    expect visit(wanjiku, still_uses: true).status() == 201
+    expect access(wanjiku.with_pin("5678")) == "full"
+    expect listed(wanjiku).total_wrong_pins == 0
+  })
 }
 
 test "the 30th wrong PIN stops a link until its farmer has a new PIN" {
@@ -98,5 +143,47 @@ test "two wrong PINs in one long silence lock a link until a visit" {
 
     expect access(akinyi) == "full"
     expect listed(akinyi) == Listed { standing: "holds", wrong_pins: 0, total_wrong_pins: 6 }
+  })
+}
+
+test "a pause's end doesn't clear the count toward a lock" {
+  with_household((_, _, akinyi) => {
+    linked_at = moment(scenes.agent().get("/numbers/{phone}/visits").text_at("items.2.at"))
+    for _ in 0..4 { expect guess(akinyi) == "general_advice" }
+    next_request_at(linked_at + day * 15)
+    expect guess(akinyi) == "general_advice" and listed(akinyi).standing == "paused"
+
+    move_clock(day * 2)
+    expect guess(akinyi) == "see_agent" and listed(akinyi).standing == "locked"
+    move_clock(day * 2)
+    expect access(akinyi) == "see_agent"
+    expect visit(akinyi, still_uses: true).status() == 201
+    expect access(akinyi) == "full" and listed(akinyi).total_wrong_pins == 6
+  })
+}
+
+// The last release without pauses wrote these on 2027-01-08, under `scenes.pin_key`. Wanjiku's link
+// had five wrong PINs, Otieno's three and Akinyi's two.
+const old_state_0: [u8] = embed "../test/before_pauses/state.0"
+const old_state_1: [u8] = embed "../test/before_pauses/state.1"
+
+test "an older release's lock stays, and its wrong PINs only count in a row" {
+  wanjiku = Person { account: 59791763, pin: "1234" }
+  otieno = Person { account: 53089019, pin: "1234" }
+  akinyi = Person { account: 40819330, pin: "1234" }
+  scenes.with_files([("data/state.0", old_state_0), ("data/state.1", old_state_1)], () => {
+    next_request_at(moment("2027-01-10T19:00:00Z"))
+    expect listed(wanjiku) == Listed { standing: "locked", wrong_pins: 5, total_wrong_pins: 0 }
+    expect access(wanjiku) == "see_agent"
+    expect listed(otieno) == Listed { standing: "holds", wrong_pins: 3, total_wrong_pins: 0 }
+    for _ in 0..2 { expect guess(otieno) == "general_advice" }
+    expect listed(otieno) == Listed { standing: "paused", wrong_pins: 5, total_wrong_pins: 2 }
+
+    move_clock(day * 14)
+    expect guess(akinyi) == "general_advice" and access(akinyi) == "full"
+    expect choose_pin(wanjiku, "5678").status() == 204
+    expect access(wanjiku.with_pin("5678")) == "see_agent"
+    expect visit(wanjiku, still_uses: true).status() == 201
+    expect access(wanjiku.with_pin("5678")) == "full"
   })
 }
