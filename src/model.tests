@@ -37,6 +37,7 @@ type Step =
   | new_pin_and_link(Who, Phone, steps_back: Few?)
   | new_pin_and_old(Who, changes_back: Few)
   | wait(half_months: Few)
+  | next_day
   | crash
   | wrong_key(Who, Phone)
 
@@ -94,7 +95,8 @@ fn Model.standing(self, who: Who, phone: Phone) -> Text {
   if use.left_at_step is not none { return "ended" }
   if @total(who, phone) == 30 { return "needs_new_pin" }
   if silence >= who.lapse_days { return "silent" }
-  if use.wrong_pins == 5 or use.wrong_when_quiet == 2 { return "locked" }
+  if use.wrong_when_quiet == 2 { return "locked" }
+  if use.wrong_pins == 5 { return "paused" }
   "holds"
 }
 
@@ -136,8 +138,12 @@ fn Model.call(edit self, who: Who, phone: Phone, knows_pin: Bool) {
     if knows_pin { @hear_from(who, phone) } else { @count_guess(who, phone) }
   }
 
-  holds = @holds(who, phone)
-  access = if not holds { "see_agent" } else if knows_pin { "full" } else { "general_advice" }
+  access = match @standing(who, phone) {
+    "holds" if knows_pin => "full"
+    "holds" | "paused" => "general_advice"
+    else => "see_agent"
+  }
+
   @note_session(reply, phone, access, if access == "full" { who } else { none })
 }
 
@@ -315,6 +321,16 @@ fn Model.use_wrong_key(self, who: Who, phone: Phone) {
   start(["PIN_KEY={scenes.pin_key}"])
 }
 
+// A story's other steps take under three hours in all, so a pause ends just when a day is waited.
+fn Model.wait(edit self, days: Int) {
+  move_clock(day * days)
+  @today += days
+  @end_sessions(_ => true)
+  for _, edit use in @links {
+    if use.wrong_pins == 5 { use.wrong_pins = 0 }
+  }
+}
+
 fn Model.take_step(edit self, step: Step) {
   match step {
     :sign_in(who, phone) => @call(who, phone, knows_pin: true)
@@ -344,11 +360,8 @@ fn Model.take_step(edit self, step: Step) {
       @new_pin(who)
       @old_pin(who, changes_back)
     }
-    :wait(half_months) => {
-      move_clock(day * 15 * half_months)
-      @today += 15 * half_months
-      @end_sessions(_ => true)
-    }
+    :wait(half_months) => @wait(15 * half_months)
+    :next_day => @wait(1)
     :crash => {
       kill()
       start([])

@@ -41,6 +41,16 @@ pub fn try_pin(edit state: State, number: Number, attempt: Attempt, now: Moment)
   claim total_wrong_pins(state, number, attempt.account)
     == total + if did_hold and result is not :unlocked(_) { 1 } else { 0 }
 
+  // Whoever keys in her code, a farmer needs no agent: a day later her link holds. Only the 30th
+  // wrong PIN, or one in a long silence, can do more.
+  claim if did_hold
+      and total < 29
+      and (old state).links.row((number, attempt.account)) is some(tried)
+      and now - tried.last_heard < tried.role.quiet_after {
+    state.links.row((number, attempt.account)) is some(left)
+      and state.standing(number, left, now + 24h) is :holds
+  }
+
   account = attempt.account
   var link = state.links.get((number, account)) else return :not_linked
 
