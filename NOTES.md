@@ -1,12 +1,6 @@
 # Notes
 
 ## Open questions
-- **How does a caller say who they are?** A menu of names would show them to a stranger, and a
-  menu of digits would let one slip of the thumb count against someone else. So a farmer keys in a
-  random eight-digit account code, and then a PIN. A wrong PIN counts against the account that was
-  named. Someone who knows another's code can still lock that link, since the service can't tell
-  them from its farmer. **That falls short of rule 2,** but not counting those PINs would break
-  rule 5. Is it acceptable, or should a lock end by itself after a time?
 - **How long is a long silence, and how many wrong PINs are too many?** The spec gives no numbers,
   so ours, in README.md, are guesses. They should be set beside the carriers' recycling periods.
 - **Who is right when an agent and a carrier disagree?** We take the carrier's word, even if an
@@ -26,13 +20,18 @@
 
 ## Rules that must always hold
 1. Once my old number is reported as reassigned, its new holder never sees my name or records.
-2. Someone else's wrong PINs never lock me out of the phone that we share.
+2. Wrong PINs under another account code, or on another phone, never pause or lock my link, or add
+   to my counts.
 3. A late notice identifies every session opened on its number since the reassignment, and no other.
 4. My account opens only with my PIN, and only from a number whose link to me still holds.
 5. No phone gets more than 30 wrong guesses at any one PIN of mine.
 6. No link, visit, notice, session or record is forgotten.
+7. Once a pause is over, my right PIN works again without an agent, unless another rule has stopped
+   my link.
 
 ## Other rules
+- A farmer keys in a random eight-digit account code, and then a PIN. A wrong PIN counts against the
+  account that was named, and only if its link holds.
 - A number has one owner at a time. Before linking another, an agent ends the first owner's link or
   reports a reassignment.
 - To change a role, an agent ends the link and makes another, which can't begin before that end,
@@ -40,7 +39,11 @@
 - Neither a link nor a reassignment can be dated in the future, and a link can't be dated at or
   before a known reassignment of its number.
 - Silence is counted for each link, from its farmer's last right PIN or an agent's last visit.
-  Making a link counts as a visit, whatever its `since`.
+  Making a link counts as a visit, whatever its `since`, so a new link isn't paused or locked.
+- A fifth wrong PIN in a row begins a pause even if it's also the 30th, so a new PIN within 24 hours
+  still has to wait for it, or for a visit.
+- During a pause, `wrong_pins` shows 5.
+- A confirming visit to a link that's over gets 409 `link_over`, whatever its total.
 - A notice also lists the sessions opened after it arrived, with `before_notice` false.
 - A notice with the same number and time as an earlier one is that notice, so a file can be sent twice.
 - A session has no full access while its link doesn't hold, and loses it for good if the link is

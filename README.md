@@ -60,7 +60,8 @@ A number may begin with 0, 254 or +254. Times are RFC 3339, with an offset. A li
 |-|-|
 | No account | `general_advice` |
 | An account whose link holds, and its PIN | `full` |
-| An account whose link holds, and a wrong PIN | `general_advice`, or `see_agent` if that stops the link |
+| An account whose link holds, and a wrong PIN | `general_advice`, or `see_agent` if that leaves it `needs_new_pin` or `locked` |
+| An account whose link is `paused`, and any PIN | `general_advice` |
 | Any other account | `see_agent` |
 
 | A link stops holding when | Standing | To get back in |
@@ -69,18 +70,32 @@ A number may begin with 0, 254 or +254. Times are RFC 3339, with an offset. A li
 | An agent finds that they no longer use it | `ended` | A new link |
 | Their PIN has had 30 wrong guesses on it in all | `needs_new_pin` | A new PIN |
 | They haven't signed in on it for 180 days (owner), 120 (household) or 30 (borrower) | `silent` | An agent's visit |
-| It has had 5 wrong PINs in a row, or 2 that were keyed in once half of that time had passed | `locked` | An agent's visit |
+| It has had 2 wrong PINs in a long silence, which is once half of that time has passed | `locked` | An agent's visit |
+| It has had 5 wrong PINs in a row | `paused` | 24 hours, or an agent's visit |
 
 If several standings apply, the first in that table wins, and decides the call's answer.
 
-Wrong PINs are counted for each farmer on each number. A number's list of links has the count in a
-row as `wrong_pins`, and the total as `total_wrong_pins`. Only a new PIN clears the total, and it does
-so on all of the farmer's numbers. At 30, a confirming visit or a new link to that number gets 409
-`needs_new_pin`, though an agent can still end the link.
+Wrong PINs are counted for each farmer on each number, in three ways:
+
+| Count | In a number's list of links | Cleared by |
+|-|-|-|
+| In a row | `wrong_pins` | The right PIN, a visit, or the end of a pause |
+| In a long silence | | The right PIN, or a visit |
+| In all | `total_wrong_pins` | Only a new PIN, which clears it on all of the farmer's numbers |
+
+A PIN that's keyed in during a pause isn't checked or counted, and doesn't lengthen it. A new PIN
+doesn't end a pause, and the link's silence keeps running. At a total of 30, a confirming visit or a
+new link to that number gets 409 `needs_new_pin`, though an agent can still end the link.
+
+**Someone who knows my code can pause my link, use up my 30, or lock it in a long silence.** The
+service can't tell them from me.
+
+Data from before pauses opens with totals of 0. A link that had five wrong PINs then stays `locked`
+until a visit. Fewer count in a row, but not toward the limit of two.
 
 ## What's proved, and what isn't
 
-NOTES.md lists the six rules. The proofs assume that the store works as its library says: for
+NOTES.md lists the seven rules. The proofs assume that the store works as its library says: for
 instance, that a change is saved before its reply is sent, and that later ids sort after earlier ones.
 They also trust the server's clock. While that's set back, new sessions are dated too early for a
 notice to find, and a session or a link that had run out of time can work again.
@@ -101,14 +116,12 @@ notice to find, and a session or a link that had run out of time can work again.
   replies, with their statuses, cursors and repeats, are only tested, by comparing two servers that
   differ in an earlier user's name or records. Nothing checks how long a reply takes.
 
-**2. Someone else's wrong PINs never lock me out.**
+**2. Wrong PINs under another code, or on another phone, never count against me.**
 - *Proved:* A sign-in changes no link but that of the account code that was keyed in, on the number
-  that called. The right PIN on a link that holds always unlocks. So wrong PINs under one code never
-  lock out another.
-- *Where that stops:* **Wrong PINs that someone else keys in under my code do lock me out.** The
-  service can't tell them from mine. Five in a row, or two in the second half of a long silence, lock my
-  link to that phone and shut my calls on it, until an agent visits. A test shows this, and it's the
-  first open question in NOTES.md.
+  that called, and all of the counts are kept in the link. The right PIN on a link that holds always
+  unlocks.
+- *Where that stops:* Wrong PINs under my code on my phone count, whoever keys them in. If they stop
+  my link, they also shut the calls that I have under way on it.
 
 **3. A late notice identifies exactly the sessions since the reassignment.**
 - *Proved:* Each sign-in that gets an `access` is saved under the number that called, at the time of
@@ -134,9 +147,9 @@ notice to find, and a session or a link that had run out of time can work again.
 - *Proved:* A sign-in tries one PIN at most. Each wrong try on a link that holds is counted, in a row
   and in the total, and no link holds at a total of 30. No route lowers a total unless it gives that
   farmer a new PIN, and no PIN comes back.
-- *Proved:* No route ends a lock or a silence without recording a visit to the number. Nor does any
-  lower a link's count in a row or shorten its silence, unless it records such a visit, or a sign-in
-  that unlocked that link.
+- *Proved:* No route lifts a lock, a pause or a silence without recording a visit to the number. Nor
+  does any lower a link's other two counts or shorten its silence, unless it records such a visit, or
+  a sign-in that unlocked that link.
 - *Where that stops:* Each number that I'm linked to has its own 30. Guesses from before totals were
   kept aren't in them. Agents are trusted, and aren't limited.
 
@@ -144,6 +157,15 @@ notice to find, and a session or a link that had run out of time can work again.
 - *Proved* for every route, and also checked on every change: No account, link, visit, notice,
   session or record is removed. No visit, notice or record is rewritten. A session only changes by
   being closed, and a link's end stays on record. A name or a record is saved as its own account's.
+
+**7. Once a pause is over, my right PIN works again without an agent.**
+- *Proved:* The fifth wrong PIN in a row begins a pause, which lasts exactly 24 hours. A sign-in
+  during it changes nothing in the link, and no route moves it without recording a visit to the number.
+- *Proved:* Whatever is keyed in on a link that holds, it holds 24 hours later, unless that was the
+  30th wrong PIN or came in a long silence. Time alone never locks a link.
+- *Where that stops:* A notice, an agent or the length of a silence may stop the link meanwhile. It's
+  only tested that a paused call gets `general_advice`, which of several standings is shown, and
+  that older data opens as described above.
 
 **Checked at run time, and not proved:** that a new PIN or link has a later id than the one that it
 replaces, which is what shuts the old one's sessions, and the quota on records. Each read of a name

@@ -75,7 +75,7 @@ fn open_session(edit state: State, edit tx: Tx, number: Number, attempt: Attempt
       and (old state).standing(number, named, tx.now) is :holds
       and result.access is not :full {
     state.links.row((number, keyed_in.account)) is some(counted)
-      and counted.wrong_pins == named.wrong_pins + 1
+      and counted.wrong_pins == named.wrong_pins_in_a_row(tx.now) + 1
       and counted.total_wrong_pins == named.total_wrong_pins + 1
   }
 

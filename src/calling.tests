@@ -1,7 +1,8 @@
 import tasks
 import server/scenarios { day, move_clock, power_loss, start }
 import ./scenes {
-  access, agent, call, enroll, gateway, link, linked, office, other_phone, phone, with_server,
+  Listed, access, agent, call, enroll, gateway, link, linked, listed, office, other_phone, phone,
+  with_server,
 }
 
 with scenarios
@@ -28,25 +29,25 @@ test "only a gateway opens a session, and it sends an account and a PIN together
   })
 }
 
-test "five wrong PINs lock one farmer out of one phone, even through a power loss" {
+test "five wrong PINs pause one farmer's link to one phone, even through a power loss" {
   with_server(() => {
     (wanjiku, otieno) = (linked("Wanjiku"), linked("Otieno", "household"))
     _ = link(wanjiku, "borrower", other_phone)
     for _ in 0..4 { expect access(wanjiku.with_pin("0000")) == "general_advice" }
     expect access(otieno) == "full"  // This doesn't win the guesser more tries.
-    expect access(wanjiku.with_pin("0000")) == "see_agent"
+    expect access(wanjiku.with_pin("0000")) == "general_advice"
 
     power_loss()
     start([])
-    expect access(wanjiku) == "see_agent"
+    expect access(wanjiku) == "general_advice"
     expect access(otieno) == "full"
     expect access(wanjiku, other_phone) == "full"
     expect call(none).text_at("access") == "general_advice"
   })
 }
 
-// This is where rule 2 in NOTES.md stops. Not counting these would let anyone keep guessing.
-test "wrong PINs under my code lock me out whoever keys them in, until an agent visits" {
+// The service can't tell these from my own. Not counting them would let anyone keep guessing.
+test "wrong PINs under my code pause my link and shut my calls, whoever keys them in" {
   with_server(() => {
     (wanjiku, otieno) = (linked("Wanjiku", pin: "1111"), linked("Otieno", "household", "2222"))
     under_way = scenes.session(wanjiku)
@@ -56,9 +57,9 @@ test "wrong PINs under my code lock me out whoever keys them in, until an agent 
 
     for _ in 0..5 { _ = call(wanjiku.with_pin(otieno.pin)) }
     expect scenes.is_shut(under_way)
-    expect access(wanjiku) == "see_agent"
+    expect access(wanjiku) == "general_advice"
 
-    _ = scenes.visit(wanjiku, still_uses: true)
+    move_clock(day)
     expect access(wanjiku) == "full"
   })
 }
@@ -81,8 +82,8 @@ test "guesses made at once get no more tries, and don't disturb a housemate" {
     })
 
     expect answers[4] == "full"
-    expect answers.count(answer => answer == "general_advice") == 4
-    expect answers.count(answer => answer == "see_agent") == 3
+    expect answers.count(answer => answer == "general_advice") == 7
+    expect listed(guesser) == Listed { standing: "paused", wrong_pins: 5, total_wrong_pins: 5 }
   })
 }
 

@@ -154,7 +154,7 @@ fn add_visit(agent: Agent, request: Request, new: NewVisit) -> Response {
   })
 }
 
-// Confirms a link, which ends a silence or a lock, or else ends it.
+// Confirms a link, which ends a silence, a lock or a pause, or else ends it.
 pub fn visit_farmer(
   edit state: State,
   edit tx: Tx,

@@ -40,7 +40,7 @@ test "when two farmers claim a number at once, only one becomes its owner" {
   })
 }
 
-test "a visit ends a lock or a silence, for that farmer alone" {
+test "a visit ends a pause or a silence, for that farmer alone" {
   with_server(() => {
     (wanjiku, otieno) = (linked("Wanjiku"), linked("Otieno", "household"))
     for _ in 0..5 { _ = call(wanjiku.with_pin("0000")) }

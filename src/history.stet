@@ -44,7 +44,7 @@ fn list_links(staff: Staff, request: Request, number: Str, wanted: Wanted) -> Pa
         since: link.since,
         standing: state.standing(phone, link, now),
         last_heard: link.last_heard,
-        wrong_pins: link.wrong_pins,
+        wrong_pins: link.wrong_pins_in_a_row(now),
         total_wrong_pins: link.total_wrong_pins,
         ended_at: link.ended_at,
         reassigned_at: state.reassignment(phone, link.user_since),

@@ -20,7 +20,9 @@ spec fn lapse_days(role: Role) -> Int {
   }
 }
 
+// This many wrong PINs in a row pause a link. They may be a housemate's, so that needs no agent.
 const pin_tries = 5
+const pause = 24h
 
 // Wrong PINs during a long silence are what a number's new holder would enter.
 const pin_tries_when_quiet = 2
@@ -41,14 +43,15 @@ pub data Link {
   // When this farmer last gave the right PIN here, or an agent vouched for them. No other call
   // ends a silence, since a stranger could have made it.
   last_heard: Moment,
-  wrong_pins: Size = 0,        // in a row
+  wrong_pins: Size = 0,        // in a row, when the last was counted
+  paused_at: Moment? = none,   // set if the last PIN that was counted began a pause
   quiet_wrong_pins: Size = 0,  // since `last_heard`, and keyed in once the link had gone quiet
   total_wrong_pins: Size = 0,  // since the farmer's PIN was chosen, counting their past links
   ended_at: Moment? = none,    // when an agent found that the farmer had stopped using the number
   past: List<PastLink> = [],
 }
 
-pub type Standing = holds | reassigned | ended | needs_new_pin | silent | locked
+pub type Standing = holds | reassigned | ended | needs_new_pin | silent | locked | paused
 
 // Only a new link can take the place of these.
 pub fn Standing.is_over(self) -> Bool { self is :reassigned | :ended }
@@ -56,7 +59,7 @@ pub fn Standing.is_over(self) -> Bool { self is :reassigned | :ended }
 // `State.standing` looks up whether the number was reassigned, and calls this.
 pub fn Link.standing(self, was_reassigned: Bool, now: Moment) -> Standing {
   claim if result is :holds {
-    @ended_at is none and @wrong_pins < 5 and now - @last_heard < 24h * 180
+    @ended_at is none and @wrong_pins_in_a_row(now) < 5 and now - @last_heard < 24h * 180
   }
 
   // These are README.md's limits. Within them, a link always holds.
@@ -66,17 +69,18 @@ pub fn Link.standing(self, was_reassigned: Bool, now: Moment) -> Standing {
       and @total_wrong_pins < 30
       and now - @last_heard < 24h * lapse_days(@role)
       and @quiet_wrong_pins < 2
-      and @wrong_pins < 5)
+      and if @paused_at is some(began) { now - began >= 24h } else { @wrong_pins < 5 })
   claim result.is_over() == (was_reassigned or @ended_at is not none)
 
   if was_reassigned { return :reassigned }
   if @ended_at is not none { return :ended }
   if @needs_new_pin() { return :needs_new_pin }
   if now - @last_heard >= @role.lapses_after { return :silent }
-  if @quiet_wrong_pins >= pin_tries_when_quiet or @wrong_pins >= pin_tries {
-    :locked
-  } else {
-    :holds
+  if @quiet_wrong_pins >= pin_tries_when_quiet { return :locked }
+  match @paused_at {
+    some(began) if now - began < pause => :paused
+    none if @wrong_pins >= pin_tries => :locked  // by a release that had no pauses
+    else => :holds
   }
 }
 
@@ -89,12 +93,18 @@ pub proof fn time_alone_never_locks(link: Link, now: Moment, later: Moment) {
 
 pub fn Link.needs_new_pin(self) -> Bool { @total_wrong_pins >= pin_tries_in_all }
 
+// The end of a pause starts the count again, though nothing is saved then.
+pub fn Link.wrong_pins_in_a_row(self, now: Moment) -> Size {
+  if @paused_at is some(began) and now - began >= pause { 0 } else { @wrong_pins }
+}
+
 pub fn Link.count_wrong_pin(edit self, now: Moment) {
   // Toward the limit of two, it counts once half of the allowed silence has passed.
   claim @quiet_wrong_pins
     == old @quiet_wrong_pins + if now - @last_heard >= 12h * lapse_days(@role) { 1 } else { 0 }
 
-  @wrong_pins += 1
+  @wrong_pins = @wrong_pins_in_a_row(now) + 1
+  @paused_at = if @wrong_pins >= pin_tries { now } else { none }
   @total_wrong_pins += 1
   if now - @last_heard >= @role.quiet_after { @quiet_wrong_pins += 1 }
 }
@@ -102,6 +112,7 @@ pub fn Link.count_wrong_pin(edit self, now: Moment) {
 pub fn Link.confirm(edit self, now: Moment) {
   @last_heard = now
   @wrong_pins = 0
+  @paused_at = none
   @quiet_wrong_pins = 0
 }
 

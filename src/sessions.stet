@@ -21,7 +21,7 @@ pub fn Outcome.access(self) -> Access {
 
   match self {
     :unlocked(_) => :full
-    :anonymous | :wrong_pin(_) => :general_advice
+    :anonymous | :wrong_pin(_) | :refused(_, :paused) => :general_advice
     :not_linked | :refused(_, _) => :see_agent
   }
 }

@@ -28,11 +28,22 @@ pub fn try_pin(edit state: State, number: Number, attempt: Attempt, now: Moment)
       and grant.user_since == used.user_since
   }
 
-  // Each wrong guess is counted, and after five no guess works.
-  spec guesses = wrong_pins(old state, number, attempt.account)
+  // A link that doesn't hold is left as it was, and the answer is the same whatever the PIN.
+  claim if not did_hold and (old state).links.row((number, attempt.account)) is some(stopped) {
+    state.links.row((number, attempt.account)) == stopped
+      and result == :refused(attempt.account, (old state).standing(number, stopped, now))
+  }
+
+  // Each wrong guess is counted. No guess works after five in a row, which begin a pause of a day.
+  spec guesses = wrong_pins(old state, number, attempt.account, now)
   claim if result is :unlocked(_) { guesses < 5 }
   claim if result is not :unlocked(_) {
-    wrong_pins(state, number, attempt.account) == guesses + if did_hold { 1 } else { 0 }
+    wrong_pins(state, number, attempt.account, now) == guesses + if did_hold { 1 } else { 0 }
+  }
+
+  claim if did_hold {
+    state.links.row((number, attempt.account))?.paused_at
+      == if result is not :unlocked(_) and guesses == 4 { some(now) } else { none }
   }
 
   // The right PIN leaves the total as it was, and after 30 no guess works.
@@ -43,12 +54,15 @@ pub fn try_pin(edit state: State, number: Number, attempt: Attempt, now: Moment)
 
   // Whoever keys in her code, a farmer needs no agent: a day later her link holds. Only the 30th
   // wrong PIN, or one in a long silence, can do more.
-  claim if did_hold
-      and total < 29
-      and (old state).links.row((number, attempt.account)) is some(tried)
-      and now - tried.last_heard < tried.role.quiet_after {
-    state.links.row((number, attempt.account)) is some(left)
-      and state.standing(number, left, now + 24h) is :holds
+  claim every later: Moment {
+    if later - now == 24h
+        and did_hold
+        and total < 29
+        and (old state).links.row((number, attempt.account)) is some(tried)
+        and now - tried.last_heard < tried.role.quiet_after {
+      state.links.row((number, attempt.account)) is some(left)
+        and state.standing(number, left, later) is :holds
+    }
   }
 
   account = attempt.account
@@ -77,6 +91,6 @@ spec fn total_wrong_pins(state: State, number: Number, account: Account) -> Int 
   state.links.row((number, account))?.total_wrong_pins else 0
 }
 
-spec fn wrong_pins(state: State, number: Number, account: Account) -> Int {
-  state.links.row((number, account))?.wrong_pins else 0
+spec fn wrong_pins(state: State, number: Number, account: Account, now: Moment) -> Int {
+  state.links.row((number, account))?.wrong_pins_in_a_row(now) else 0
 }

@@ -128,7 +128,7 @@ pub State is saved_state.Stored {
     kept_ends = tx.keeps_rule("a link that has ended stays ended", ends_stay)
     proved require kept_ends
 
-    // So nothing that a caller does can end a lock or a silence. The total has its own rule, below.
+    // So nothing that a caller does can restore a link. The total has its own rule, below.
     agents_restore = links.all_changes(before.links, ((number, _), old_link, new_link) => {
       link = new_link else return true
       (old_link is some(was)
@@ -137,13 +137,24 @@ pub State is saved_state.Stored {
         or visits.count_under(number) > before.visits.count_under(number)
     })
 
-    kept_restores = tx.keeps_rule("only a visit ends a lock or a silence", agents_restore)
+    kept_restores = tx.keeps_rule("only a visit lifts a lock, a pause or a silence", agents_restore)
     proved require kept_restores
+
+    // So a pause is neither lengthened nor shortened, and a lock isn't turned into one.
+    pauses_stay = links.all_changes(before.links, ((number, _), old_link, new_link) => {
+      (some(was), some(link)) = (old_link, new_link) else return true
+      link.paused_at == was.paused_at
+        or before.standing(number, was, tx.now) is :holds
+        or visits.count_under(number) > before.visits.count_under(number)
+    })
+
+    kept_pauses = tx.keeps_rule("only a visit changes a pause", pauses_stay)
+    proved require kept_pauses
 
     // Otherwise a guesser could keep a link from ever locking, and a stranger from falling silent.
     counts_run_on = links.all_changes(before.links, ((number, account), old_link, new_link) => {
       (some(was), some(link)) = (old_link, new_link) else return true
-      (link.wrong_pins >= was.wrong_pins
+      (link.wrong_pins_in_a_row(tx.now) >= was.wrong_pins_in_a_row(tx.now)
           and link.quiet_wrong_pins >= was.quiet_wrong_pins
           and link.last_heard == was.last_heard)
         or visits.count_under(number) > before.visits.count_under(number)

@@ -124,13 +124,26 @@ test "a link's end is neither cleared nor moved" {
   expect broken_by_link(ended, link => link.begin_again(start)) is none
 }
 
-test "a lock or a silence only ends with a visit" {
-  (wrong_pins, last_heard) = each((5, start), (0, now - 24h * 180))
+test "a lock, a pause or a silence is only lifted by a visit" {
+  (wrong_pins, paused_at, last_heard) = each<(Size, Moment?, Moment)>(
+    (5, none, start),
+    (5, some(now), start),
+    (0, none, now - 24h * 180),
+  )
+
   var stopped = with_no_notice()
-  stopped.edit_link(link => { link = Link { ..link, wrong_pins, last_heard } })
+  stopped.edit_link(link => { link = Link { ..link, wrong_pins, paused_at, last_heard } })
   expect broken_rule(stopped, state => state.edit_link(link => link.confirm(now)))
-    == "only a visit ends a lock or a silence"
+    == "only a visit lifts a lock, a pause or a silence"
   expect broken_by_link(stopped, link => link.confirm(now)) is none
+}
+
+test "a pause keeps its end, and a lock doesn't become a pause" {
+  paused_at = each<Moment?>(some(now - 1h), some(now - 3h), none)
+  var stopped = with_no_notice()
+  stopped.edit_link(link => { link = Link { ..link, wrong_pins: 5, paused_at } })
+  expect broken_rule(stopped, state => state.edit_link(link => { link.paused_at = now - 2h }))
+    == "only a visit changes a pause"
 }
 
 test "wrong PINs and silence are only forgotten at a visit, or at that farmer's own sign-in" {

@@ -1,4 +1,5 @@
 // How wrong PINs count, on a phone that three farmers share.
+import tasks
 import time
 import server/scenarios { checkpoint, day, kill, move_clock, start }
 import ./scenes { Listed, Person, access, choose_pin, link, listed, now, phone, visit, with_server }
@@ -38,32 +39,28 @@ fn guess_between_calls(person: Person, times: Int) {
 
 fn moment(text: Str) -> Moment { time.parse(text) else panic("a test has a bad time") }
 
-// Sets the clock so that the next request, which takes 3 ms to get there, arrives at this moment.
-fn next_request_at(arrival: Moment) { move_clock(arrival - 3ms - Moment.from_ms(checkpoint().at)) }
+// A request takes a few milliseconds to arrive, so only a stopped clock can test an exact moment.
+fn stop_clock_at(at: Moment) {
+  scenarios.main_host().set_clock_speed(0)
+  move_clock(at - Moment.from_ms(checkpoint().at))
+}
 
 test "the fifth wrong PIN in a row pauses one link for exactly 24 hours" {
   with_household((wanjiku, otieno, _) => {
     began = moment("2027-03-02T09:00:00Z")
-    for _ in 0..5 {
-      next_request_at(began)
-      expect guess(wanjiku) == "general_advice"
-    }
-
+    stop_clock_at(began)
+    for _ in 0..5 { expect guess(wanjiku) == "general_advice" }
     paused = Listed { standing: "paused", wrong_pins: 5, total_wrong_pins: 5 }
     expect listed(wanjiku) == paused and access(otieno) == "full"
     kill()
     start([])
 
-    for caller in [wanjiku.with_pin("0000"), wanjiku] {
-      next_request_at(began + 24h - 1ms)
-      expect access(caller) == "general_advice"
-    }
-
-    next_request_at(began + 24h - 1ms)
+    stop_clock_at(began + 24h - 1ms)
+    expect guess(wanjiku) == "general_advice" and access(wanjiku) == "general_advice"
     expect listed(wanjiku) == paused
-    next_request_at(began + 24h)
+
+    stop_clock_at(began + 24h)
     expect listed(wanjiku) == Listed { standing: "holds", wrong_pins: 0, total_wrong_pins: 5 }
-    next_request_at(began + 24h)
     expect access(wanjiku) == "full"
   })
 }
@@ -98,6 +95,33 @@ test "the 30th wrong PIN stops a link until its farmer has a new PIN" {
     for number in [phone, borrowed_phone] {
       expect access(wanjiku.with_pin("5678"), number) == "full"
     }
+  })
+}
+
+test "guesses made at once stop at the 30th, and the pause that it began outlasts a new PIN" {
+  with_household((wanjiku, _, _) => {
+    guess_between_calls(wanjiku, 25)
+    expect access(wanjiku) == "full"
+    answers = simulate(only: [], () => tasks.map_index(8, _ => guess(wanjiku)))
+    expect answers.count(answer => answer == "general_advice") == 4
+    expect answers.count(answer => answer == "see_agent") == 4
+    expect listed(wanjiku)
+      == Listed { standing: "needs_new_pin", wrong_pins: 5, total_wrong_pins: 30 }
+
+    expect choose_pin(wanjiku, "5678").status() == 204
+    expect access(wanjiku.with_pin("5678")) == "general_advice"
+    move_clock(day)
+    expect access(wanjiku.with_pin("5678")) == "full"
+  })
+}
+
+test "a silence runs on through a pause" {
+  with_household((_, _, akinyi) => {
+    for _ in 0..4 { _ = guess(akinyi) }
+    move_clock(day * 30 - 1h)
+    expect guess(akinyi) == "general_advice" and access(akinyi) == "general_advice"
+    move_clock(1h)
+    expect access(akinyi) == "see_agent" and listed(akinyi).standing == "silent"
   })
 }
 
@@ -150,7 +174,7 @@ test "a pause's end doesn't clear the count toward a lock" {
   with_household((_, _, akinyi) => {
     linked_at = moment(scenes.agent().get("/numbers/{phone}/visits").text_at("items.2.at"))
     for _ in 0..4 { expect guess(akinyi) == "general_advice" }
-    next_request_at(linked_at + day * 15)
+    stop_clock_at(linked_at + day * 15)
     expect guess(akinyi) == "general_advice" and listed(akinyi).standing == "paused"
 
     move_clock(day * 2)
@@ -172,7 +196,7 @@ test "an older release's lock stays, and its wrong PINs only count in a row" {
   otieno = Person { account: 53089019, pin: "1234" }
   akinyi = Person { account: 40819330, pin: "1234" }
   scenes.with_files([("data/state.0", old_state_0), ("data/state.1", old_state_1)], () => {
-    next_request_at(moment("2027-01-10T19:00:00Z"))
+    stop_clock_at(moment("2027-01-10T19:00:00Z"))
     expect listed(wanjiku) == Listed { standing: "locked", wrong_pins: 5, total_wrong_pins: 0 }
     expect access(wanjiku) == "see_agent"
     expect listed(otieno) == Listed { standing: "holds", wrong_pins: 3, total_wrong_pins: 0 }
