@@ -32,6 +32,30 @@ test "a link needs a farmer, a number and a date that has come, and is made only
   })
 }
 
+test "a link needs the date of its first use, so that a late notice finds a stale number" {
+  with_server(() => {
+    (wanjiku, stale) = (linked("Wanjiku"), "0733000000")
+    fields = `"number":"0733000000","role":"owner","account":` + "{wanjiku.account}"
+    for since in ["", `,"since":null`] {
+      expect agent().post("/links", "\{{fields}{since}}").status() == 400
+    }
+
+    for list in ["links", "visits"] {
+      expect agent().get("/numbers/{stale}/{list}").int_at("items.size") == 0
+    }
+
+    expect link(wanjiku, "owner", stale, since: "2024-03-01T00:00:00+03:00").status() == 201
+    opened = call(wanjiku, stale)
+    expect opened.text_at("access") == "full"
+
+    notice = scenes.report_reassigned("2027-02-01T00:00:00+03:00", stale)
+    found = office().get("/notices/{notice.text_at("id")}/sessions")
+    expect found.text_at("items.0.id") == opened.text_at("id")
+    expect found.int_at("items.0.exposed_account") == wanjiku.account
+    expect access(wanjiku, stale) == "see_agent"
+  })
+}
+
 test "when two farmers claim a number at once, only one becomes its owner" {
   with_server(() => {
     people = [enroll("Wanjiku"), enroll("Otieno")]
