@@ -18,6 +18,11 @@ pub fn add_routes(edit router: http.Router<Text>) {
 data NewLink is Json { number: Text, account: Account, role: Role, since: Moment? }
 
 fn add_link(agent: Agent, request: Request, new: NewLink) -> Response {
+  // A notice goes by the link's date, so that's always the agent's word, and never our own guess.
+  claim before start_link(_, _, linked_to, farmer, _, date) {
+    phones.parse(new.number) == linked_to and farmer == new.account and date == new.since
+  }
+
   number = phones.from_request(new.number)
   database.write(request, agent.caller, (state, tx) => {
     start_link(edit state, edit tx, number, new.account, new.role, new.since else tx.now)
