@@ -9,9 +9,7 @@
 - **What if a carrier gives only a date?** We ask for a time, so the office has to choose one. The
   start of the day misses no session, but takes anyone linked later that day for a new holder.
 - **How far are agents trusted?** Fully. Any agent can set any farmer's PIN and link them to any
-  number, and so could reach their records by phone. We also take their word for `since`: a stale
-  number that's linked as of today escapes a notice about last month, so agents should ring it first.
-  Leaving `since` out means today. Should it be required?
+  number, and so could reach their records by phone.
 - **How many notices will carriers send?** Each is kept in memory for good, even if nobody here has
   used its number. If they send whole national lists, notices should move to disk.
 - **Can the server's clock be trusted?** A session that's opened while it's behind can be missing

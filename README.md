@@ -43,7 +43,7 @@ A *gateway* is the USSD or voice service that takes farmers' calls. *Staff* are 
 | Gateway | `POST /sessions/:id/records` `{text}` | With full access, adds one |
 | Agent | `POST /farmers` `{name, pin}` | Enrolls a farmer, and returns their `account` code |
 | Agent | `POST /farmers/:account/pin` `{pin}` | Changes a PIN, which is 4 to 8 digits |
-| Agent | `POST /links` `{number, account, role, since?}` | Links a farmer as `owner`, `household` or `borrower` |
+| Agent | `POST /links` `{number, account, role, since}` | Links a farmer as `owner`, `household` or `borrower` |
 | Agent | `POST /visits` `{number, account, still_uses}` | Confirms a link, or ends it |
 | Office | `POST /notices/upload` | Saves a carrier's CSV of up to 10,000 rows, or none of it. `late` lists the notices whose numbers have been used since |
 | Staff | `POST /notices` `{number, reassigned_at}` | Reports one reassignment |
@@ -53,6 +53,11 @@ A *gateway* is the USSD or voice service that takes farmers' calls. *Staff* are 
 
 A number may begin with 0, 254 or +254. Times are RFC 3339, with an offset. A list is
 `{items, next}`, and takes `?limit=` and `?from=NEXT`. An error is `{error, message}`.
+
+**Agents: for `since`, give the date when the farmer really began using the number,** and not the
+day of your visit. A notice only cuts off those who were using the number by its date, so a `since`
+that's too late leaves her account open to its new holder. If you've ended her link and are making
+another, date it no earlier than that end. The service remembers her first date.
 
 ## What a call unlocks
 
@@ -112,7 +117,8 @@ notice to find, and a session or a link that had run out of time can work again.
   on anyone's name or records. A session is refused in one of two fixed ways. The name that it's
   shown doesn't depend on anyone else's, a page lists only the ids of its own account's records, and
   a new record is filed under that account. A request to add one passes the check even if it's a repeat.
-- *Where that stops:* It goes by the dates on record, so it takes an agent's word for `since`. Whole
+- *Where that stops:* It goes by the dates on record, so it takes an agent's word for `since`. A link
+  that was made without one, before it was required, keeps the day that it was made. Whole
   replies, with their statuses, cursors and repeats, are only tested, by comparing two servers that
   differ in an earlier user's name or records. Nothing checks how long a reply takes.
 

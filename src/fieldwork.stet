@@ -15,7 +15,7 @@ pub fn add_routes(edit router: http.Router<Text>) {
   router.write("POST /visits", add_visit)
 }
 
-data NewLink is Json { number: Text, account: Account, role: Role, since: Moment? }
+data NewLink is Json { number: Text, account: Account, role: Role, since: Moment }
 
 fn add_link(agent: Agent, request: Request, new: NewLink) -> Response {
   // A notice goes by the link's date, so that's always the agent's word, and never our own guess.
@@ -25,7 +25,7 @@ fn add_link(agent: Agent, request: Request, new: NewLink) -> Response {
 
   number = phones.from_request(new.number)
   database.write(request, agent.caller, (state, tx) => {
-    start_link(edit state, edit tx, number, new.account, new.role, new.since else tx.now)
+    start_link(edit state, edit tx, number, new.account, new.role, new.since)
     http.empty(201)
   })
 }

@@ -44,9 +44,10 @@ pub fn enroll(name: Str, pin: Str = "1234") -> Person {
 pub const phone = "0712345678"
 pub const other_phone = "0110000001"
 
+// By default, the farmer has only just begun to use the number.
 pub fn link(person: Person, role: Str, number: Str = phone, since: Str? = none) -> Reply {
   body = json.object().put("number", number).put("account", person.account).put("role", role)
-  agent().post("/links", body.put("since", since).finish())
+  agent().post("/links", body.put("since", since else now()).finish())
 }
 
 pub fn visit(person: Person, still_uses: Bool, number: Str = phone) -> Reply {
