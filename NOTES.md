@@ -1,20 +1,9 @@
 # Notes
 
 ## Open questions
-- **How long is a long silence, and how many wrong PINs are too many?** The spec gives no numbers,
-  so ours, in README.md, are guesses. They should be set beside the carriers' recycling periods.
-- **Who is right when an agent and a carrier disagree?** We take the carrier's word, even if an
-  agent confirmed the link after the date in the notice. A notice can't be withdrawn, so after a
-  mistaken one, each farmer needs a new PIN and a new link.
-- **What if a carrier gives only a date?** We ask for a time, so the office has to choose one. The
-  start of the day misses no session, but takes anyone linked later that day for a new holder.
-- **How far are agents trusted?** Fully. Any agent can set any farmer's PIN and link them to any
-  number, and so could reach their records by phone.
-- **How many notices will carriers send?** Each is kept in memory for good, even if nobody here has
-  used its number. If they send whole national lists, notices should move to disk.
-- **Can the server's clock be trusted?** A session that's opened while it's behind can be missing
-  from a notice's list. We could instead refuse sign-ins while the clock is earlier than the last
-  change, but one jump forward would then stop the service.
+- **Should an agent be able to move a link's date earlier?** A link that was made without `since`,
+  before it was required, is dated the day that it was made, and still escapes a notice about an
+  earlier day. No route can backdate it. For now, an agent who finds one has to end it.
 
 ## Rules that must always hold
 1. Once my old number is reported as reassigned, its new holder never sees my name or records.

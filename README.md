@@ -98,12 +98,24 @@ service can't tell them from me.
 Data from before pauses opens with totals of 0. A link that had five wrong PINs then stays `locked`
 until a visit. Fewer count in a row, but not toward the limit of two.
 
+## Whose word is taken
+
+- **A carrier's word beats an agent's,** even if the agent confirmed the link after the date in the
+  notice. A notice can't be withdrawn, so after a mistaken one, each farmer needs a new PIN and a new
+  link.
+- **A notice needs a time.** If a carrier gives only a date, the office has to choose one. The start
+  of the day misses no session, but takes anyone who began to use the number later that day for a new
+  holder.
+- **Agents are trusted.** Any agent can set any farmer's PIN and link them to any number, and so could
+  reach their records by phone.
+- **The server's clock is trusted.** While it's set back, new sessions are dated too early for a notice
+  to find, a pause lasts longer, and a session or a link that had run out of time can work again.
+
 ## What's proved, and what isn't
 
 NOTES.md lists the seven rules. The proofs assume that the store works as its library says: for
 instance, that a change is saved before its reply is sent, and that later ids sort after earlier ones.
-They also trust the server's clock. While that's set back, new sessions are dated too early for a
-notice to find, and a session or a link that had run out of time can work again.
+They also trust the server's clock.
 
 **1. A new holder never sees an earlier user's name or records.**
 - *Proved:* Once a reassignment is saved, no session from that number is let into the account of
