@@ -101,15 +101,16 @@ until a visit. Fewer count in a row, but not toward the limit of two.
 ## Whose word is taken
 
 - **A carrier's word beats an agent's,** even if the agent confirmed the link after the date in the
-  notice. A notice can't be withdrawn, so after a mistaken one, each farmer needs a new PIN and a new
-  link.
+  notice. A notice can't be withdrawn, so after a mistaken one, each farmer needs a new PIN and a
+  new link.
 - **A notice needs a time.** If a carrier gives only a date, the office has to choose one. The start
-  of the day misses no session, but takes anyone who began to use the number later that day for a new
-  holder.
-- **Agents are trusted.** Any agent can set any farmer's PIN and link them to any number, and so could
-  reach their records by phone.
-- **The server's clock is trusted.** While it's set back, new sessions are dated too early for a notice
-  to find, a pause lasts longer, and a session or a link that had run out of time can work again.
+  of the day misses no session, but takes anyone who began to use the number later that day for a
+  new holder.
+- **Agents are trusted.** Any agent can set any farmer's PIN and link them to any number, and so
+  could reach their records by phone.
+- **The server's clock is trusted.** While it's set back, new sessions are dated too early for a
+  notice to find, a pause lasts longer, and a session or a link that had run out of time can work
+  again.
 
 ## What's proved, and what isn't
 
@@ -157,19 +158,21 @@ They also trust the server's clock.
   account, is still open and under 30 minutes old, its link is the same and still holds, and it's no
   older than the PIN. An owner is only linked once every earlier owner's link is over.
 - *Where that stops:* The proofs go by what's saved, and judge a PIN by its hash. It's only tested
-  that a visit ends or confirms its link, that the right PIN ends a silence, that a hang-up and a new
-  PIN are saved, and that a read is judged at the time that it's made. So are hashing, the check on
-  `PIN_KEY`, finding a good session by its id, and who may call each route.
+  that a visit ends or confirms its link, that the right PIN ends a silence, that the right PIN, a
+  visit and a new PIN clear their counts, that a hang-up and a new PIN are saved, and that a read is
+  judged at the time that it's made. So are hashing, the check on `PIN_KEY`, finding a good session
+  by its id, and who may call each route.
 
 **5. No phone gets more than 30 wrong guesses at any one PIN of mine.**
 - *Proved:* A sign-in tries one PIN at most. Each wrong try on a link that holds is counted, in a row
   and in the total, and no link holds at a total of 30. No route lowers a total unless it gives that
   farmer a new PIN, and no PIN comes back.
 - *Proved:* No route lifts a lock, a pause or a silence without recording a visit to the number. Nor
-  does any lower a link's other two counts or shorten its silence, unless it records such a visit, or
-  a sign-in that unlocked that link.
+  does any lower a link's other two counts or shorten its silence, unless it records such a visit,
+  or a sign-in that unlocked that link.
 - *Where that stops:* Each number that I'm linked to has its own 30. Guesses from before totals were
-  kept aren't in them. Agents are trusted, and aren't limited.
+  kept aren't in them, and a PIN that's chosen again after `PIN_KEY` was lost gets 30 more. Agents
+  are trusted, and aren't limited.
 
 **6. Nothing is forgotten.**
 - *Proved* for every route, and also checked on every change: No account, link, visit, notice,
@@ -178,7 +181,8 @@ They also trust the server's clock.
 
 **7. Once a pause is over, my right PIN works again without an agent.**
 - *Proved:* The fifth wrong PIN in a row begins a pause, which lasts exactly 24 hours. A sign-in
-  during it changes nothing in the link, and no route moves it without recording a visit to the number.
+  during it changes nothing in the link, and no route moves it without recording a visit to the
+  number. Afterwards the count in a row is 0.
 - *Proved:* Whatever is keyed in on a link that holds, it holds 24 hours later, unless that was the
   30th wrong PIN or came in a long silence. Time alone never locks a link.
 - *Where that stops:* A notice, an agent or the length of a silence may stop the link meanwhile. It's

@@ -69,7 +69,8 @@ fn open_session(edit state: State, edit tx: Tx, number: Number, attempt: Attempt
       saved.outcome is :anonymous
     }
 
-  // A wrong guess at a link that holds is still counted when the change is saved.
+  // A wrong guess at a link that holds is still counted when the change is saved, and the fifth
+  // has still begun its pause.
   claim if attempt is some(keyed_in)
       and (old state).links.row((number, keyed_in.account)) is some(named)
       and (old state).standing(number, named, tx.now) is :holds
@@ -77,6 +78,10 @@ fn open_session(edit state: State, edit tx: Tx, number: Number, attempt: Attempt
     state.links.row((number, keyed_in.account)) is some(counted)
       and counted.wrong_pins == named.wrong_pins_in_a_row(tx.now) + 1
       and counted.total_wrong_pins == named.total_wrong_pins + 1
+      and counted.quiet_wrong_pins
+        == named.quiet_wrong_pins
+          + if tx.now - named.last_heard >= named.role.quiet_after { 1 } else { 0 }
+      and counted.paused_at == if counted.wrong_pins == 5 { some(tx.now) } else { none }
   }
 
   // A call tries one PIN at most, and leaves alone every link but the one that it names.

@@ -91,6 +91,8 @@ spec fn total_wrong_pins(state: State, number: Number, account: Account) -> Int 
   state.links.row((number, account))?.total_wrong_pins else 0
 }
 
+// The count in a row, which is 0 once a pause is over.
 spec fn wrong_pins(state: State, number: Number, account: Account, now: Moment) -> Int {
-  state.links.row((number, account))?.wrong_pins_in_a_row(now) else 0
+  link = state.links.row((number, account)) else return 0
+  if link.paused_at is some(began) and now - began >= 24h { 0 } else { link.wrong_pins }
 }
