@@ -1,9 +1,12 @@
 # Notes
 
 ## Open questions
-- **Should an agent be able to move a link's date earlier?** A link that was made without `since`,
-  before it was required, is dated the day that it was made, and still escapes a notice about an
-  earlier day. No route can backdate it. For now, an agent who finds one has to end it.
+- **Should a locked farmer stay on the agents' list once her link falls silent too?** `silent` comes
+  before `locked` among standings, and only lists her if she has called since. So for now she drops
+  off the list, unvisited, until her next call.
+- **Should a new link or a visit undo the closing of a follow-up?** Neither is among the three things
+  that do. So for now, a farmer who was closed, was linked to a new phone and then fell silent there
+  isn't listed as `cut_off` until she calls.
 
 ## Rules that must always hold
 1. Once my old number is reported as reassigned, its new holder never sees my name or records.
@@ -15,6 +18,11 @@
 6. No link, visit, notice, session or record is forgotten.
 7. Once a pause is over, my right PIN works again without an agent, unless another rule has stopped
    my link.
+8. Once a notice shows that a session exposed my account, the PIN that opened that session never
+   works again, on any phone.
+9. If my call gets `see_agent` on a link that isn't `reassigned` or `ended`, I'm on the agents' list
+   straight afterwards.
+10. Closing a follow-up never changes what any call unlocks.
 
 ## Other rules
 - A farmer keys in a random eight-digit account code, and then a PIN. A wrong PIN counts against the
@@ -30,7 +38,13 @@
 - A fifth wrong PIN in a row begins a pause even if it's also the 30th, so a new PIN within 24 hours
   still has to wait for it, or for a visit.
 - During a pause, `wrong_pins` shows 5.
-- A confirming visit to a link that's over gets 409 `link_over`, whatever its total.
+- A confirming visit to a link that's over gets 409 `link_over`, whatever its total, and even if its
+  farmer is exposed.
+- A farmer is exposed even if an agent has since ended the link that the session used, or all of her
+  links. A new PIN ends that, but not a pause, a lock or a silence that lay under it.
+- A call from a number whose silence has run out counts toward `silent` whatever the link's standing
+  was then, so it can list her once a new PIN has ended `needs_new_pin`.
+- A farmer whose reason changes while staff page through the list may be on two pages, or on none.
 - A notice also lists the sessions opened after it arrived, with `before_notice` false.
 - A notice with the same number and time as an earlier one is that notice, so a file can be sent twice.
 - A session has no full access while its link doesn't hold, and loses it for good if the link is
