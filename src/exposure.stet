@@ -63,6 +63,26 @@ pub fn exposed_account(session: Session, reassigned_at: Moment) -> Account? {
   if grant.user_since <= reassigned_at { grant.account } else { none }
 }
 
+// Returns the account that any notice lists this session as having exposed.
+pub fn exposed_by_any_notice(state: State, key: SessionKey, session: Session) -> Account? {
+  claim every at: Moment {
+    if state.notices.row((key.0, at)) is not none and key.1 >= at {
+      exposed_account(session, at) is none or result == exposed_account(session, at)
+    }
+  }
+
+  claim result is none or any at: Moment {
+    state.notices.row((key.0, at)) is not none
+      and key.1 >= at
+      and result == exposed_account(session, at)
+  }
+
+  (number, opened_at, _) = key
+  :unlocked(grant) = session.outcome else return none
+  reassigned_at = try state.reassignment(number, grant.user_since)
+  if opened_at >= reassigned_at { grant.account } else { none }
+}
+
 // A late notice flags just the sign-ins that it would have refused, had it come in time. Nothing
 // calls this proof.
 pub fn late_notice_flags_what_it_would_have_refused(

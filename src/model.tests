@@ -46,7 +46,8 @@ type Story = List<Step> where it.size <= 30
 // A step takes four minutes, so a session's half hour is over at the eighth step after it.
 const steps_in_a_session = 8
 
-data Farmer { person: Person, records: Int = 0, old_pins: List<Text> = [] }
+// `records` has the id of each record's session.
+data Farmer { person: Person, records: List<Text> = [], old_pins: List<Text> = [] }
 
 // One farmer's use of one phone.
 data Use {
@@ -86,6 +87,13 @@ fn Model.person(self, who: Who) -> Person { @farmers[Int(who)].person }
 
 fn Model.total(self, who: Who, phone: Phone) -> Int {
   @guesses.get((who, phone, @person(who).pin)) else 0
+}
+
+// Whether some notice lists this session with this farmer as its `exposed_account`.
+fn Model.did_expose(self, session: Opened, who: Who) -> Bool {
+  session.who == who and @notices.any(notice => {
+    notice.phone == session.phone and session.user_since_step < notice.step <= session.step
+  })
 }
 
 fn Model.standing(self, who: Who, phone: Phone) -> Text {
@@ -171,10 +179,16 @@ fn Model.try_session(edit self, session: Opened) {
   if session.who is some(who) and is_live and @holds(who, session.phone) {
     expect gateway().get("{path}/farmer").text_at("name") == "the {who}"
     expect scenes.add_record(path, "by the {who}").status() == 201
-    @farmers[Int(who)].records += 1
+    @farmers[Int(who)].records.push(session.id)
 
     listed = gateway().get("{path}/records?limit=1000")
-    expect listed.int_at("items.size") == @farmers[Int(who)].records
+    records = @farmers[Int(who)].records
+    expect listed.int_at("items.size") == records.size
+    suspects = @sessions.filter(opened => @did_expose(opened, who)).map(opened => opened.id)
+    for i, id in records.reversed() {
+      expect listed.json_at("items.{i}.suspect") == "{suspects.has(id)}"
+    }
+
     for other in Who.all { expect listed.contains("by the {other}") == (other == who) }
   } else {
     expect scenes.is_shut(path)

@@ -7,6 +7,7 @@ import server/verbs { Verbs }
 import ./access { Viewer }
 import ./accounts { Account, Record, RecordText }
 import ./callers { Gateway }
+import ./exposure
 import ./pages { Page, Wanted }
 import ./state { State, database }
 
@@ -29,7 +30,7 @@ pub fn farmer_view(state: State, viewer: Viewer) -> FarmerView {
   FarmerView { account: viewer.account, name: viewer.read(farmer.name) }
 }
 
-data RecordView is Json { id: Text, at: Moment, session: Text, text: Text }
+data RecordView is Json { id: Text, at: Moment, session: Text, text: Text, suspect: Bool = false }
 
 fn list(gateway: Gateway, request: Request, id: Str, wanted: Wanted) -> Page<RecordView> {
   now = Clock.now()
@@ -41,10 +42,23 @@ fn page(state: State, viewer: Viewer, wanted: Wanted) -> Page<RecordView> {
   claim every item in result.items { state.records.row((viewer.account, item.id)) is not none }
 
   newest_first = state.records.all().under(viewer.account).reversed()
-  pages.reply(newest_first.page(wanted.from, wanted.limit, ((_, record_id), row) => {
+  var found = newest_first.page(wanted.from, wanted.limit, ((_, record_id), row) => {
     record = viewer.read(row)
     RecordView { id: record_id, at: record.at, session: record.session_id, text: record.text }
-  }))
+  })
+
+  for edit item in found.items {
+    item.suspect = did_expose(state, item.session, viewer.account)
+  }
+
+  pages.reply(found)
+}
+
+// This is worked out at each read, since a notice may come at any time.
+fn did_expose(state: State, session_id: Str, account: Account) -> Bool {
+  (key, session) =
+    state.sessions.find(it => it.id, session_id) else panic("a session is never removed")
+  exposure.exposed_by_any_notice(state, key, session) == account
 }
 
 data NewRecord is Json { text: RecordText }

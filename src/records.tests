@@ -82,3 +82,28 @@ test "a repeated request saves one record, and is refused once its session is sh
     expect repeating.post(path, `{"text":"Sold the cow"}`).status() == 403
   })
 }
+
+test "a record is suspect if its session was opened at or after a reassignment, and stays so" {
+  with_server(() => {
+    wanjiku = linked("Wanjiku")
+    _ = link(wanjiku, "borrower", other_phone)
+    move_clock(1m)
+    early = session(wanjiku)
+    move_clock(1m)
+    late = session(wanjiku)
+    for opened in [late, early, session(wanjiku, other_phone)] {
+      expect add_record(opened, "Planted maize").status() == 201
+    }
+
+    before_all = scenes.report_reassigned("2020-01-01T00:00:00Z").text_at("id")
+    opened_at = office().get("/notices/{before_all}/sessions").text_at("items.1.opened_at")
+    expect scenes.suspects(late) == [false, false, false]
+
+    _ = scenes.report_reassigned(opened_at)
+    _ = scenes.choose_pin(wanjiku, "5678")
+    expect link(wanjiku, "owner").status() == 201
+    back = session(wanjiku.with_pin("5678"))
+    _ = add_record(back, "Sprayed")
+    expect scenes.suspects(back) == [false, false, false, true]
+  })
+}

@@ -116,3 +116,12 @@ pub fn listed(person: Person, number: Str = phone) -> Listed {
 
   panic("that farmer has no link to the number")
 }
+
+// Whether each of a session's records is marked, newest first.
+pub fn suspects(session_path: Str) -> List<Bool> {
+  reply = gateway().get("{session_path}/records?limit=1000")
+  List.filled_by(
+    reply.int_at("items.size"),
+    i => json.decode<Bool>(reply.json_at("items.{i}.suspect")),
+  )
+}

@@ -52,7 +52,9 @@ pub fn State.farmer(self, account: Account) -> Farmer {
 pub fn State.reassignment(self, number: Number, since: Moment) -> Moment? {
   claim if result is some(at) { at >= since and @notices.row((number, at)) is not none }
   claim every at: Moment {
-    if at >= since and @notices.row((number, at)) is not none { result is not none }
+    if at >= since and @notices.row((number, at)) is not none {
+      result is some(first) and first <= at
+    }
   }
 
   @notices.all().under(number).from((number, since)).keys().first().map(key => key.1)
