@@ -32,7 +32,7 @@ pub fn open_account(state: State, key: SessionKey, session: Session, now: Moment
       and session.is_live(key.1, now)
       and state.links.row((key.0, account)) is some(link)
       and link.id == grant.link_id
-      and state.standing(key.0, link, now) is :holds
+      and state.standing(key.0, account, link, now) is :holds
   }
 
   // A new PIN shuts the sessions that were opened before it.
@@ -40,12 +40,15 @@ pub fn open_account(state: State, key: SessionKey, session: Session, now: Moment
     state.farmers.row(account) is some(farmer) and key.2 >= farmer.pin_id
   }
 
+  // So does a notice that exposes the PIN, whichever number it's about.
+  claim if result is some(account) { state.exposed.row(account) is none }
+
   // Nothing else shuts a session.
   claim if session.outcome is :unlocked(grant)
       and session.is_live(key.1, now)
       and state.links.row((key.0, grant.account)) is some(link)
       and link.id == grant.link_id
-      and state.standing(key.0, link, now) is :holds
+      and state.standing(key.0, grant.account, link, now) is :holds
       and state.farmers.row(grant.account) is some(farmer)
       and key.2 >= farmer.pin_id {
     result == grant.account
@@ -63,7 +66,7 @@ pub fn open_account(state: State, key: SessionKey, session: Session, now: Moment
   link = try state.links.get((number, grant.account))
   if not session.is_live(opened_at, now) or link.id != grant.link_id { return none }
   if session_id < state.farmer(grant.account).pin_id { return none }  // The PIN has changed.
-  if state.standing(number, link, now) is :holds { grant.account } else { none }
+  if state.standing(number, grant.account, link, now) is :holds { grant.account } else { none }
 }
 
 fn no_full_access() -> error.Error { error.forbidden(code: "no_full_access") }

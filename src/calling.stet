@@ -73,7 +73,7 @@ fn open_session(edit state: State, edit tx: Tx, number: Number, attempt: Attempt
   // has still begun its pause.
   claim if attempt is some(keyed_in)
       and (old state).links.row((number, keyed_in.account)) is some(named)
-      and (old state).standing(number, named, tx.now) is :holds
+      and (old state).standing(number, keyed_in.account, named, tx.now) is :holds
       and result.access is not :full {
     state.links.row((number, keyed_in.account)) is some(counted)
       and counted.wrong_pins == named.wrong_pins_in_a_row(tx.now) + 1

@@ -54,13 +54,15 @@ fn change_pin(agent: Agent, request: Request, account: Account, new: NewPin) -> 
     farmer.pin_hash = pin_hash
     farmer.pin_id = tx.new_id()
     state.farmers.put(account, farmer)
-    clear_total_wrong_pins(edit state, account)
+    state.exposed.remove(account)
+    clear_old_pin_from_links(edit state, account)
     http.empty(204)
   })
 }
 
-fn clear_total_wrong_pins(edit state: State, account: Account) {
-  // It's cleared on all of this farmer's numbers, and nothing else changes.
+fn clear_old_pin_from_links(edit state: State, account: Account) {
+  // Its wrong guesses and its last use are cleared on all of this farmer's numbers, and nothing
+  // else changes.
   claim identical(state, State { ..old state, links: state.links })
   claim every key: (Number, Account) {
     was = (old state).links.row(key)
@@ -74,10 +76,13 @@ fn clear_total_wrong_pins(edit state: State, account: Account) {
       state.links.row(other) == if keys[..done].has(other) { cleared(was) } else { was }
     }
 
-    _ = state.links.update(key, link => { link.total_wrong_pins = 0 })
+    _ = state.links.update(key, link => {
+      link.total_wrong_pins = 0
+      link.pin_used_at = none
+    })
   }
 }
 
 spec fn cleared(row: Link?) -> Link? {
-  if row is some(link) { Link { ..link, total_wrong_pins: 0 } } else { none }
+  if row is some(link) { Link { ..link, total_wrong_pins: 0, pin_used_at: none } } else { none }
 }

@@ -48,7 +48,7 @@ pub fn start_link(
     state.links.row(key) is some(made)
       and made.role == role
       and made.since == since
-      and state.standing(number, made, tx.now) is :holds
+      and state.standing(number, account, made, tx.now) is :holds
   }
 
   // A farmer's use of the number keeps its first date, until a notice has cut them off.
@@ -72,8 +72,9 @@ pub fn start_link(
   claim if succeeds and role is :owner { has_owner(_, number, tx.now) returned false }
 
   // A farmer who is new to the number, or cut off with a new PIN since, can always share it. That
-  // PIN has cleared their total.
+  // PIN has cleared their total. An exposed farmer has to wait for one.
   claim if state.farmers.row(account) is not none
+      and state.exposed.row(account) is none
       and role is not :owner
       and since <= tx.now
       and state.reassignment(number, since) is none
@@ -94,7 +95,7 @@ pub fn start_link(
 
   var link = Link { id: tx.new_id(), role, since, user_since: since, last_heard: tx.now }
   if state.links.get((number, account)) is some(previous) {
-    if not state.standing(number, previous, tx.now).is_over() {
+    if not state.standing(number, account, previous, tx.now).is_over() {
       fail error.conflict("End this farmer's link first.", code: "already_linked")
     }
 
@@ -116,6 +117,7 @@ pub fn start_link(
 
     link.past = previous.past + [previous.as_past()]
     link.total_wrong_pins = previous.total_wrong_pins
+    link.pin_used_at = previous.pin_used_at
   }
 
   // Someone who says that they own another's number may be its new holder, so the agent has to
@@ -124,13 +126,22 @@ pub fn start_link(
     fail error.conflict("This number already has an owner.", code: "has_owner")
   }
 
-  if link.needs_new_pin() { fail too_many_wrong_pins() }
+  check_pin_is_usable(state, account, link)
   state.links.put((number, account), link)
   log_visit(edit state, edit tx, number, account, :linked)
 }
 
-fn too_many_wrong_pins() -> error.Error {
-  error.conflict("After so many wrong PINs, this farmer needs a new one.", code: "needs_new_pin")
+fn check_pin_is_usable(state: State, account: Account, link: Link) {
+  if state.exposed.has(account) {
+    fail error.conflict("A stranger may know this farmer's PIN.", code: "needs_new_pin")
+  }
+
+  if link.needs_new_pin() {
+    fail error.conflict(
+      "After so many wrong PINs, this farmer needs a new one.",
+      code: "needs_new_pin",
+    )
+  }
 }
 
 fn has_owner(state: State, number: Number, now: Moment) -> Bool {
@@ -145,7 +156,8 @@ fn has_owner(state: State, number: Number, now: Moment) -> Bool {
   }
 
   state.links.all().under(number).any(row => {
-    row.value().role is :owner and not state.standing(number, row.value(), now).is_over()
+    link = row.value()
+    link.role is :owner and not state.standing(number, row.key().1, link, now).is_over()
   })
 }
 
@@ -168,11 +180,11 @@ pub fn visit_farmer(
   still_uses: Bool,
 ) {
   var link = error.found(state.links.get((number, account)))
-  if state.standing(number, link, tx.now).is_over() {
+  if state.standing(number, account, link, tx.now).is_over() {
     fail error.conflict("This link is over. Make a new one if it's needed.", code: "link_over")
   }
 
-  if still_uses and link.needs_new_pin() { fail too_many_wrong_pins() }
+  if still_uses { check_pin_is_usable(state, account, link) }
   if still_uses { link.confirm(tx.now) } else { link.ended_at = tx.now }
   state.links.put((number, account), link)
   log_visit(edit state, edit tx, number, account, if still_uses { :confirmed } else { :ended })

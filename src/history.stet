@@ -42,7 +42,7 @@ fn list_links(staff: Staff, request: Request, number: Str, wanted: Wanted) -> Pa
         name: access.name_for_staff(staff, farmer),
         role: link.role,
         since: link.since,
-        standing: state.standing(phone, link, now),
+        standing: state.standing(phone, account, link, now),
         last_heard: link.last_heard,
         wrong_pins: link.wrong_pins_in_a_row(now),
         total_wrong_pins: link.total_wrong_pins,

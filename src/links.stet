@@ -49,6 +49,9 @@ pub data Link {
   total_wrong_pins: Size = 0,  // since the farmer's PIN was chosen, counting their past links
   ended_at: Moment? = none,    // when an agent found that the farmer had stopped using the number
   past: List<PastLink> = [],
+  // The latest time at which the farmer's present PIN unlocked this number, counting their past
+  // links. It lets a notice find whom it exposes without reading the sessions.
+  pin_used_at: Moment? = none,
 }
 
 pub type Standing = holds | reassigned | ended | needs_new_pin | silent | locked | paused
@@ -56,7 +59,7 @@ pub type Standing = holds | reassigned | ended | needs_new_pin | silent | locked
 // Only a new link can take the place of these.
 pub fn Standing.is_over(self) -> Bool { self is :reassigned | :ended }
 
-// `State.standing` looks up whether the number was reassigned, and calls this.
+// `State.standing` adds what the link can't know: any reassignment, and whether its PIN is exposed.
 pub fn Link.standing(self, was_reassigned: Bool, now: Moment) -> Standing {
   claim if result is :holds {
     @ended_at is none and @wrong_pins_in_a_row(now) < 5 and now - @last_heard < 24h * 180
@@ -114,6 +117,15 @@ pub fn Link.confirm(edit self, now: Moment) {
   @wrong_pins = 0
   @paused_at = none
   @quiet_wrong_pins = 0
+}
+
+pub fn Link.note_pin_used(edit self, at: Moment) {
+  @pin_used_at = max(@pin_used_at else at, at)  // The clock may have been set back.
+}
+
+// Whether the present PIN let a caller in after the number had left this farmer.
+pub fn Link.is_exposed_by(self, reassigned_at: Moment) -> Bool {
+  @pin_used_at is some(used_at) and @user_since <= reassigned_at <= used_at
 }
 
 pub fn Link.as_past(self) -> PastLink {

@@ -64,7 +64,8 @@ data Opened {
   phone: Phone,
   step: Int,
   access: Text,
-  who: Who?,  // whose account it unlocked
+  who: Who?,   // whose account it unlocked
+  pin: Text?,  // and with which PIN
   user_since_step: Int,
   is_over: Bool = false,
 }
@@ -96,12 +97,20 @@ fn Model.did_expose(self, session: Opened, who: Who) -> Bool {
   })
 }
 
+fn Model.is_exposed(self, who: Who) -> Bool {
+  @sessions.any(session => session.pin == @person(who).pin and @did_expose(session, who))
+}
+
+fn Model.needs_new_pin(self, who: Who, phone: Phone) -> Bool {
+  @total(who, phone) == 30 or @is_exposed(who)
+}
+
 fn Model.standing(self, who: Who, phone: Phone) -> Text {
   use = @links.get((who, phone)) else return "not linked"
   silence = @today - use.heard_on
   if use.is_cut_off { return "reassigned" }
   if use.left_at_step is not none { return "ended" }
-  if @total(who, phone) == 30 { return "needs_new_pin" }
+  if @needs_new_pin(who, phone) { return "needs_new_pin" }
   if silence >= who.lapse_days { return "silent" }
   if use.wrong_when_quiet == 2 { return "locked" }
   if use.wrong_pins == 5 { return "paused" }
@@ -167,7 +176,17 @@ fn Model.keep_guessing(edit self, who: Who, phone: Phone, short_by: Couple) {
 fn Model.note_session(edit self, reply: scenarios.Reply, phone: Phone, access: Str, who: Who?) {
   expect reply.text_at("access") == access
   user_since_step = if who is some(user) { @links[(user, phone)].first_step } else { 0 }
-  session = Opened { id: reply.text_at("id"), phone, step: @step, access, who, user_since_step }
+  pin = who.map(user => @person(user).pin)
+  session = Opened {
+    id: reply.text_at("id"),
+    phone,
+    step: @step,
+    access,
+    who,
+    pin,
+    user_since_step,
+  }
+
   @sessions.push(session)
   @try_session(session)
 }
@@ -208,7 +227,7 @@ fn Model.link(edit self, who: Who, phone: Phone, steps_back: Few?) {
 
   var first_step = from_step
   var is_allowed = @notices.all(notice => notice.phone != phone or notice.step <= from_step)
-  if @total(who, phone) == 30 { is_allowed = false }
+  if @needs_new_pin(who, phone) { is_allowed = false }
   if @links.get((who, phone)) is some(last) {
     if not last.is_cut_off { first_step = last.first_step }
     if last.is_cut_off and @needs_pin.has((who, phone)) { is_allowed = false }
@@ -233,7 +252,7 @@ fn Model.visit(edit self, who: Who, phone: Phone, still_uses: Bool) {
   }
 
   is_over = use.left_at_step is not none or use.is_cut_off
-  is_refused = is_over or (still_uses and @total(who, phone) == 30)
+  is_refused = is_over or (still_uses and @needs_new_pin(who, phone))
   expect status == if is_refused { 409 } else { 201 }
   if is_refused { return }
   if still_uses { @hear_from(who, phone) } else { @links[(who, phone)].left_at_step = @step }

@@ -16,10 +16,15 @@ pub fn try_pin(edit state: State, number: Number, attempt: Attempt, now: Moment)
 
   // The right PIN on a link that holds always unlocks, and nothing else does.
   spec did_hold = (old state).links.row((number, attempt.account)) is some(named)
-    and (old state).standing(number, named, now) is :holds
+    and (old state).standing(number, attempt.account, named, now) is :holds
   claim (result is :unlocked(_))
     == (did_hold and (old state).farmers.row(attempt.account)?.pin_hash == attempt.pin_hash)
   claim if result is :unlocked(grant) { grant.account == attempt.account }
+
+  // An exposed PIN unlocks nothing, on any number, and isn't counted.
+  claim if (old state).exposed.row(attempt.account) is not none {
+    result.access() is :see_agent and identical(state.links, (old state).links)
+  }
 
   // The grant has that link's own date, by which a late notice tells whether it was exposed.
   claim if result is :unlocked(grant) {
@@ -31,7 +36,8 @@ pub fn try_pin(edit state: State, number: Number, attempt: Attempt, now: Moment)
   // A link that doesn't hold is left as it was, and the answer is the same whatever the PIN.
   claim if not did_hold and (old state).links.row((number, attempt.account)) is some(stopped) {
     state.links.row((number, attempt.account)) == stopped
-      and result == :refused(attempt.account, (old state).standing(number, stopped, now))
+      and result
+        == :refused(attempt.account, (old state).standing(number, attempt.account, stopped, now))
   }
 
   // Each wrong guess is counted. No guess works after five in a row, which begin a pause of a day.
@@ -61,7 +67,7 @@ pub fn try_pin(edit state: State, number: Number, attempt: Attempt, now: Moment)
         and (old state).links.row((number, attempt.account)) is some(tried)
         and now - tried.last_heard < tried.role.quiet_after {
       state.links.row((number, attempt.account)) is some(left)
-        and state.standing(number, left, later) is :holds
+        and state.standing(number, attempt.account, left, later) is :holds
     }
   }
 
@@ -69,19 +75,25 @@ pub fn try_pin(edit state: State, number: Number, attempt: Attempt, now: Moment)
   var link = state.links.get((number, account)) else return :not_linked
 
   // The PIN isn't looked at unless the link holds, so that a refusal can't confirm a guess.
-  standing = state.standing(number, link, now)
+  standing = state.standing(number, account, link, now)
   if standing is not :holds { return :refused(account, standing) }
 
   farmer = state.farmer(account)
   is_right = sha256.constant_time_eq(attempt.pin_hash, farmer.pin_hash)
-  if is_right { link.confirm(now) } else { link.count_wrong_pin(now) }
+  if is_right {
+    link.confirm(now)
+    link.note_pin_used(now)
+  } else {
+    link.count_wrong_pin(now)
+  }
+
   state.links.put((number, account), link)
 
   if is_right {
     return :unlocked(Grant { account, link_id: link.id, user_since: link.user_since })
   }
 
-  match state.standing(number, link, now) {
+  match state.standing(number, account, link, now) {
     :holds => :wrong_pin(account)
     stopped => :refused(account, stopped)
   }

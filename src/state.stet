@@ -17,6 +17,8 @@ pub type State {
   pub visits: store.Table<(Number, Text), Visit, store.OnDisk> = store.Table(),
   pub notices: store.Table<(Number, Moment), Notice, store.InMemory, NoticeIndexes> = store.Table(),
   pub sessions: store.Table<SessionKey, Session, store.OnDisk, SessionIndexes> = store.Table(),
+  // The farmers whose present PIN opened a session that a notice lists as having exposed them.
+  pub exposed: store.Table<Account, ()> = store.Table(),
   // Of the key that the PINs were hashed with. It's saved at the first start.
   pub key_fingerprint: List<u8>? = none,
 }
@@ -60,7 +62,16 @@ pub fn State.reassignment(self, number: Number, since: Moment) -> Moment? {
   @notices.all().under(number).from((number, since)).keys().first().map(key => key.1)
 }
 
-pub fn State.standing(self, number: Number, link: Link, now: Moment) -> Standing {
+pub fn State.standing(self, number: Number, account: Account, link: Link, now: Moment) -> Standing {
+  claim (result is :holds)
+    == (@standing_if_unexposed(number, link, now) is :holds and @exposed.row(account) is none)
+  claim if @exposed.row(account) is not none { result is :reassigned | :ended | :needs_new_pin }
+
+  standing = @standing_if_unexposed(number, link, now)
+  if @exposed.has(account) and not standing.is_over() { :needs_new_pin } else { standing }
+}
+
+fn State.standing_if_unexposed(self, number: Number, link: Link, now: Moment) -> Standing {
   claim if result is :holds { link.standing(false, now) is :holds }
   claim if result is not :holds and link.standing(false, now) is :holds {
     any at: Moment {
@@ -87,7 +98,8 @@ pub fn State.has_fresh_pin(self, number: Number, account: Account) -> Bool {
 
 pub State is saved_state.Stored {
   fn rules(before: State, after: State, edit tx: Tx) {
-    State { farmers, records, links, visits, notices, sessions, key_fingerprint: _ } = after
+    State { farmers, records, links, visits, notices, sessions, exposed, key_fingerprint: _ } =
+      after
 
     // Otherwise a code could be issued again, and bring the old account's rows with it.
     accounts_stay = farmers.all_changes(before.farmers, (_, _, farmer) => farmer is not none)
@@ -130,12 +142,14 @@ pub State is saved_state.Stored {
     kept_ends = tx.keeps_rule("a link that has ended stays ended", ends_stay)
     proved require kept_ends
 
-    // So nothing that a caller does can restore a link. The total has its own rule, below.
+    // So nothing that a caller does can restore a link. The total and exposure have their own
+    // rules, below.
     agents_restore = links.all_changes(before.links, ((number, _), old_link, new_link) => {
       link = new_link else return true
       (old_link is some(was)
-          and before.standing(number, Link { ..was, total_wrong_pins: 0 }, tx.now) is :holds)
-        or after.standing(number, link, tx.now) is not :holds
+          and before.standing_if_unexposed(number, Link { ..was, total_wrong_pins: 0 }, tx.now)
+            is :holds)
+        or after.standing_if_unexposed(number, link, tx.now) is not :holds
         or visits.count_under(number) > before.visits.count_under(number)
     })
 
@@ -143,10 +157,10 @@ pub State is saved_state.Stored {
     proved require kept_restores
 
     // So a pause is neither lengthened nor shortened, and a lock isn't turned into one.
-    pauses_stay = links.all_changes(before.links, ((number, _), old_link, new_link) => {
+    pauses_stay = links.all_changes(before.links, ((number, account), old_link, new_link) => {
       (some(was), some(link)) = (old_link, new_link) else return true
       link.paused_at == was.paused_at
-        or before.standing(number, was, tx.now) is :holds
+        or before.standing(number, account, was, tx.now) is :holds
         or visits.count_under(number) > before.visits.count_under(number)
     })
 
@@ -179,6 +193,14 @@ pub State is saved_state.Stored {
 
     kept_totals = tx.keeps_rule("only a new PIN lowers a total of wrong PINs", totals_run_on)
     proved require kept_totals
+
+    // No PIN comes back, so one that's exposed never works again.
+    exposures_stay = exposed.all_changes(before.exposed, (account, _, row) => {
+      row is not none or farmers.get(account)?.pin_hash != before.farmers.get(account)?.pin_hash
+    })
+
+    kept_exposures = tx.keeps_rule("only a new PIN ends an exposure", exposures_stay)
+    proved require kept_exposures
 
     visits_stay = visits.all_old_rows(before.visits, _ => false)
     kept_visits = tx.keeps_rule("a visit is never forgotten", visits_stay)
@@ -227,7 +249,7 @@ pub State is saved_state.Stored {
       if at != tx.now { return false }
       some(:unlocked(grant)) = session?.outcome else return true
       link = before.links.get((number, grant.account)) else return false
-      before.standing(number, link, at) is :holds
+      before.standing(number, grant.account, link, at) is :holds
         and grant.link_id == link.id
         and grant.user_since == link.user_since
     })
@@ -235,6 +257,22 @@ pub State is saved_state.Stored {
     kept_grants =
       tx.keeps_rule("a new session has the time, and a link that holds", sessions_are_true)
     proved require kept_grants
+
+    // A notice goes by these times to tell whose PIN it exposes.
+    uses_are_noted = sessions.all_changes(before.sessions, ((number, at, _), was, session) => {
+      if was is not none { return true }
+      some(:unlocked(grant)) = session?.outcome else return true
+      links.get((number, grant.account))?.pin_used_at is some(used_at) and used_at >= at
+    })
+
+    uses_stay = links.all_changes(before.links, ((_, account), old_link, link) => {
+      was_used_at = old_link?.pin_used_at else return true
+      (link?.pin_used_at is some(used_at) and used_at >= was_used_at)
+        or farmers.get(account)?.pin_hash != before.farmers.get(account)?.pin_hash
+    })
+
+    kept_uses = tx.keeps_rule("a link keeps its PIN's latest use", uses_are_noted and uses_stay)
+    proved require kept_uses
 
     records_stay = records.all_old_rows(before.records, _ => false)
     kept_records = tx.keeps_rule("a record is never forgotten", records_stay)

@@ -166,6 +166,7 @@ test "wrong PINs and silence are only forgotten at a visit, or at that farmer's 
 
   expect broken == broken_rule(guessed, state => {
     state.edit_link(link => link.confirm(now))
+    state.edit_link(link => link.note_pin_used(now))
     state.sessions.put((number, now, "9"), Session { gateway: "", outcome })
   })
 }
@@ -255,7 +256,10 @@ test "a session can be closed, but not reopened or given to another gateway or o
 
 fn broken_by_session(before: State, at: Moment, grant: Grant, number: Number = phone) -> Text? {
   session = Session { gateway: "", outcome: :unlocked(grant) }
-  broken_rule(before, state => state.sessions.put((number, at, "9"), session))
+  broken_rule(before, state => {
+    state.sessions.put((number, at, "9"), session)
+    state.edit_link(link => link.note_pin_used(at))
+  })
 }
 
 test "a session is dated when it's opened, and only unlocks by its own number's link" {
@@ -267,6 +271,41 @@ test "a session is dated when it's opened, and only unlocks by its own number's 
   expect broken_by_session(with_no_notice(), now, Grant { ..grant, link_id: "8" }) == untrue
   expect broken_by_session(with_no_notice(), now, Grant { ..grant, user_since: now }) == untrue
   expect broken_by_session(one_of_each(), now, grant) == untrue
+
+  var exposed = with_no_notice()
+  exposed.exposed.put(wanjiku, ())
+  expect broken_by_session(exposed, now, grant) == untrue
+}
+
+test "an exposure only ends with that farmer's new PIN" {
+  var exposed = one_of_each()
+  exposed.exposed.put(wanjiku, ())
+  exposed.farmers.put(otieno, farmer_owned_by(otieno))
+  (account, broken) =
+    each<(Account, Text?)>((wanjiku, none), (otieno, some("only a new PIN ends an exposure")))
+  expect broken == broken_rule(exposed, state => {
+    _ = state.farmers.update(account, farmer => farmer.set_pin([7], "6"))
+    state.exposed.remove(wanjiku)
+  })
+}
+
+test "a PIN's use is noted at each sign-in, and kept until there's a new PIN" {
+  forgotten = "a link keeps its PIN's latest use"
+  var used = with_no_notice()
+  used.edit_link(link => link.note_pin_used(now - 1ms))
+  outcome = Outcome.unlocked(Grant { account: wanjiku, link_id: "2", user_since: start })
+  expect forgotten == broken_rule(used, state => {
+    state.sessions.put((phone, now, "9"), Session { gateway: "", outcome })
+  })
+
+  for at in [none, some(now - 2ms)] {
+    expect broken_by_link(used, link => { link.pin_used_at = at }) == forgotten
+  }
+
+  expect none == broken_rule(used, state => {
+    state.edit_farmer(farmer => farmer.set_pin([7], "6"))
+    state.edit_link(link => { link.pin_used_at = none })
+  })
 }
 
 test "a record isn't rewritten, and neither it nor a name is filed under another account" {
