@@ -7,6 +7,7 @@ import server/verbs { Verbs }
 import ./access
 import ./accounts { Account }
 import ./callers { Gateway }
+import ./followups
 import ./phones { Number }
 import ./pins { Pin }
 import ./sessions { Access, Outcome, Session }
@@ -97,6 +98,7 @@ fn open_session(edit state: State, edit tx: Tx, number: Number, attempt: Attempt
     none => :anonymous
   }
 
+  followups.note_call(edit state, number, outcome, tx.now)
   id = tx.new_id()
   state.sessions.insert((number, tx.now, id), Session { gateway: tx.user_id, outcome })
   Opened { id, access: outcome.access() }

@@ -52,6 +52,8 @@ pub data Link {
   // The latest time at which the farmer's present PIN unlocked this number, counting their past
   // links. It lets a notice find whom it exposes without reading the sessions.
   pin_used_at: Moment? = none,
+  // Whether a call under the farmer's code has come since the allowed silence ran out.
+  was_called_when_silent: Bool = false,
 }
 
 pub type Standing = holds | reassigned | ended | needs_new_pin | silent | locked | paused
@@ -78,7 +80,7 @@ pub fn Link.standing(self, was_reassigned: Bool, now: Moment) -> Standing {
   if was_reassigned { return :reassigned }
   if @ended_at is not none { return :ended }
   if @needs_new_pin() { return :needs_new_pin }
-  if now - @last_heard >= @role.lapses_after { return :silent }
+  if @has_lapsed(now) { return :silent }
   if @quiet_wrong_pins >= pin_tries_when_quiet { return :locked }
   match @paused_at {
     some(began) if now - began < pause => :paused
@@ -93,6 +95,8 @@ pub proof fn time_alone_never_locks(link: Link, now: Moment, later: Moment) {
 
   claim link.standing(false, later) is :holds | :silent
 }
+
+pub fn Link.has_lapsed(self, now: Moment) -> Bool { now - @last_heard >= @role.lapses_after }
 
 pub fn Link.needs_new_pin(self) -> Bool { @total_wrong_pins >= pin_tries_in_all }
 
@@ -117,6 +121,7 @@ pub fn Link.confirm(edit self, now: Moment) {
   @wrong_pins = 0
   @paused_at = none
   @quiet_wrong_pins = 0
+  @was_called_when_silent = false
 }
 
 pub fn Link.note_pin_used(edit self, at: Moment) {

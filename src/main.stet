@@ -17,6 +17,7 @@ import ./calling
 import ./exposure
 import ./farmers
 import ./fieldwork
+import ./followups
 import ./history
 import ./notices
 import ./pins
@@ -31,6 +32,7 @@ claim never uses private_rows.read_as except [access.viewer_for, access.name_for
 fn add_routes(edit router: http.Router<Text>) {
   farmers.add_routes(edit router)
   fieldwork.add_routes(edit router)
+  followups.add_routes(edit router)
   history.add_routes(edit router)
   calling.add_routes(edit router)
   records.add_routes(edit router)

@@ -17,6 +17,7 @@ test "each route takes only its own kinds of caller" {
     ("GET", "/numbers/0712345678/links", "agent office"),
     ("GET", "/numbers/0712345678/visits", "agent office"),
     ("GET", "/numbers/0712345678/notices", "agent office"),
+    ("GET", "/followups", "agent office"),
     ("POST", "/sessions", "gateway"),
     ("DELETE", "/sessions/1", "gateway"),
     ("GET", "/sessions/1/farmer", "gateway"),

@@ -57,6 +57,7 @@ data Use {
   wrong_when_quiet: Int = 0,
   left_at_step: Int? = none,
   is_cut_off: Bool = false,
+  called_on: Int? = none,
 }
 
 data Opened {
@@ -129,6 +130,43 @@ fn Model.compare_links(self) {
   }
 }
 
+fn Model.reason(self, who: Who) -> Text? {
+  phones = Phone.all.filter(phone => @links.has((who, phone)))
+  standings = phones.map(phone => @standing(who, phone))
+  if @is_exposed(who) { return "exposed" }
+  if standings.has("needs_new_pin") { return "needs_new_pin" }
+  if standings.has("locked") { return "locked" }
+  for phone in phones {
+    use = @links[(who, phone)]
+    called_late = use.called_on is some(called_on) and called_on >= use.heard_on + who.lapse_days
+    if @standing(who, phone) == "silent" and called_late { return "silent" }
+  }
+
+  if standings.has("holds") or standings.has("paused") { return none }
+  lost = phones.filter(phone => @standing(who, phone) == "reassigned")
+  if lost.any(phone => @links[(who, phone)].left_at_step is none) { "cut_off" } else { none }
+}
+
+fn Model.compare_followups(self) {
+  var expected = List<scenes.Followup>()
+  for reason in ["exposed", "needs_new_pin", "locked", "silent", "cut_off"] {
+    for who in Who.all.sorted_by(who => @person(who).account) {
+      if @reason(who) != reason { continue }
+      phones = [Phone.second, Phone.first].filter(phone => @links.has((who, phone)))
+      links = phones.map(phone => scenes.ListedLink {
+        number: phone.for_carrier,
+        role: who.name,
+        standing: @standing(who, phone),
+      })
+
+      account = @person(who).account
+      expected.push(scenes.Followup { account, name: "the {who}", reason, links })
+    }
+  }
+
+  expect scenes.followup_items(limit: 2) == expected
+}
+
 fn Model.hear_from(edit self, who: Who, phone: Phone) {
   @links[(who, phone)].heard_on = @today
   @links[(who, phone)].wrong_pins = 0
@@ -162,6 +200,13 @@ fn Model.call(edit self, who: Who, phone: Phone, knows_pin: Bool) {
   }
 
   @note_session(reply, phone, access, if access == "full" { who } else { none })
+  if edit @links.get((who, phone)) is some(use) { use.called_on = @today }
+
+  // Whatever the reasons are, a farmer who is sent to an agent is one whom agents hear of.
+  is_current = @standing(who, phone) is not "not linked" | "reassigned" | "ended"
+  if access == "see_agent" and is_current {
+    expect scenes.followup_items().any(item => item.account == person.account)
+  }
 }
 
 // Guesses until only `short_by` tries are left. The farmer's own calls come between the guesses.
@@ -419,6 +464,7 @@ fn play(story: [Step]) {
       move_clock(2m)
       model.take_step(step)
       model.compare_links()
+      model.compare_followups()
       for session in copy model.sessions {
         is_recent = model.step - session.step <= steps_in_a_session
         if session.who is not none and is_recent { model.try_session(session) }

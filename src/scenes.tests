@@ -2,7 +2,7 @@
 // clock, which starts on 2027-03-01.
 import json
 import time
-import server/scenarios { Reply, TestClient, as_user, checkpoint }
+import server/scenarios { Reply, TestClient, as_user, checkpoint, move_clock }
 import ./main
 
 pub const pin_key = "a-key-that-is-only-used-in-these-tests"
@@ -93,6 +93,14 @@ pub fn is_shut(session_path: Str) -> Bool {
 // The server's time, as it's written in requests and replies.
 pub fn now() -> Text { time.format(Moment.from_ms(checkpoint().at)) }
 
+pub fn moment(text: Str) -> Moment { time.parse(text) else panic("a test has a bad time") }
+
+// A request takes a few milliseconds to arrive, so only a stopped clock can test an exact moment.
+pub fn stop_clock_at(at: Moment) {
+  scenarios.main_host().set_clock_speed(0)
+  move_clock(at - Moment.from_ms(checkpoint().at))
+}
+
 // By default this spells `phone` another way, as a carrier would.
 pub fn report_reassigned(at: Str, number: Str = "254712345678") -> Reply {
   body = json.object().put("number", number).put("reassigned_at", at)
@@ -124,4 +132,23 @@ pub fn suspects(session_path: Str) -> List<Bool> {
     reply.int_at("items.size"),
     i => json.decode<Bool>(reply.json_at("items.{i}.suspect")),
   )
+}
+
+pub data ListedLink { number: Text, role: Text, standing: Text }
+pub data Followup is json.Json { account: Int, name: Text, reason: Text, links: List<ListedLink> }
+
+// Reads every page of the agents' list.
+pub fn followup_items(limit: Int = 100) -> List<Followup> {
+  var items = List<Followup>(), from = ""
+  loop {
+    reply = agent().get("/followups?limit={limit}&from={from}")
+    expect reply.int_at("items.size") <= limit
+    items.append(json.decode<List<Followup>>(reply.json_at("items")))
+    if reply.json_at("next") == "null" { return items }
+    from = reply.text_at("next")
+  }
+}
+
+pub fn followups(limit: Int = 100) -> List<Text> {
+  followup_items(limit).map(item => "{item.name} {item.reason}")
 }

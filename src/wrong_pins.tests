@@ -1,8 +1,10 @@
 // How wrong PINs count, on a phone that three farmers share.
 import tasks
-import time
-import server/scenarios { checkpoint, day, kill, move_clock, start }
-import ./scenes { Listed, Person, access, choose_pin, link, listed, now, phone, visit, with_server }
+import server/scenarios { day, kill, move_clock, start }
+import ./scenes {
+  Listed, Person, access, choose_pin, link, listed, moment, now, stop_clock_at, phone, visit,
+  with_server,
+}
 
 with scenarios
 
@@ -35,14 +37,6 @@ fn guess_between_calls(person: Person, times: Int) {
     expect guess(person) == "general_advice"
     if count % 4 == 0 { expect access(person) == "full" }
   }
-}
-
-fn moment(text: Str) -> Moment { time.parse(text) else panic("a test has a bad time") }
-
-// A request takes a few milliseconds to arrive, so only a stopped clock can test an exact moment.
-fn stop_clock_at(at: Moment) {
-  scenarios.main_host().set_clock_speed(0)
-  move_clock(at - Moment.from_ms(checkpoint().at))
 }
 
 test "the fifth wrong PIN in a row pauses one link for exactly 24 hours" {

@@ -1,0 +1,183 @@
+// The agents' list, with two phones that three farmers share.
+import time
+import server/scenarios { day, kill, move_clock, start }
+import ./scenes {
+  Person, access, add_record, agent, choose_pin, followups, link, listed, now, office, phone,
+  session, stop_clock_at, suspects, visit, with_server,
+}
+
+with scenarios
+
+const in_2024 = "2024-03-01T00:00:00+03:00"
+const otienos_phone = "0722000000"
+const new_phone = "0733000000"
+
+fn on_day(number: Int) -> Moment { scenes.moment("2027-03-02T09:00:00Z") + day * number }
+
+// Wanjiku owns `phone`, and Akinyi borrows it. Otieno owns his, and Wanjiku is in its household.
+fn with_two_phones(scene: fn(Person, Person, Person)) {
+  with_server(() => {
+    wanjiku = scenes.enroll("Wanjiku", "1111")
+    otieno = scenes.enroll("Otieno", "2222")
+    akinyi = scenes.enroll("Akinyi", "3333")
+    stop_clock_at(on_day(0))
+    expect link(wanjiku, "owner", phone, in_2024).status() == 201
+    expect link(akinyi, "borrower", phone, in_2024).status() == 201
+    expect link(otieno, "owner", otienos_phone, in_2024).status() == 201
+    expect link(wanjiku, "household", otienos_phone, in_2024).status() == 201
+    scene(wanjiku, otieno, akinyi)
+  })
+}
+
+fn upload_late_notice() {
+  file = "number,reassigned_at\n{phone},{time.format(on_day(3))}\n"
+  expect office().post("/notices/upload", file, :text).status() == 201
+}
+
+fn add_record_on(day_number: Int, person: Person, number: Str = phone) -> Text {
+  stop_clock_at(on_day(day_number))
+  opened = session(person, number)
+  expect add_record(opened, "Planted maize").status() == 201
+  opened
+}
+
+fn guess(person: Person, number: Str = phone) -> Text { access(person.with_pin("0000"), number) }
+
+test "an exposed farmer is listed first, until she has a new PIN" {
+  with_two_phones((wanjiku, otieno, akinyi) => {
+    for day_number in [1, 5] { _ = add_record_on(day_number, wanjiku) }
+    under_way = add_record_on(9, wanjiku, otienos_phone)
+    move_clock(1m)
+    upload_late_notice()
+
+    expect scenes.is_shut(under_way)
+    expect access(wanjiku, otienos_phone) == "see_agent" and access(otieno, otienos_phone) == "full"
+    expect followups() == ["Wanjiku exposed", "Akinyi cut_off"]
+    list = agent().get("/followups")
+    expect list.int_at("items.0.account") == wanjiku.account
+    expect list.int_at("items.1.account") == akinyi.account
+    expect list.json_at("items.0.links")
+      == `[{"number":"+254712345678","role":"owner","standing":"reassigned"},`
+        + `{"number":"+254722000000","role":"household","standing":"needs_new_pin"}]`
+
+    kill()
+    start([])
+    expect agent().get("/followups").body == list.body
+    expect followups(limit: 1) == followups()
+
+    for refused in [visit(wanjiku, true, otienos_phone), link(wanjiku, "owner", new_phone)] {
+      expect refused.status() == 409 and refused.text_at("error") == "needs_new_pin"
+    }
+
+    expect choose_pin(wanjiku, "5678").status() == 204
+    renewed = wanjiku.with_pin("5678")
+    expect followups() == ["Akinyi cut_off"]
+    expect suspects(session(renewed, otienos_phone)) == [false, true, false]
+
+    expect scenes.report_reassigned(time.format(on_day(0))).status() == 201
+    expect suspects(session(renewed, otienos_phone)) == [false, true, true]
+  })
+}
+
+test "a farmer who changed her PIN before the notice came isn't exposed" {
+  with_two_phones((wanjiku, _, _) => {
+    _ = add_record_on(5, wanjiku)
+    stop_clock_at(on_day(7))
+    expect choose_pin(wanjiku, "5678").status() == 204
+    stop_clock_at(on_day(9))
+    upload_late_notice()
+    expect followups() == ["Akinyi cut_off"]
+    expect suspects(session(wanjiku.with_pin("5678"), otienos_phone)) == [true]
+  })
+}
+
+test "a silence only lists a farmer who has called from that number since it ran out" {
+  with_two_phones((_, _, akinyi) => {
+    stop_clock_at(on_day(30))
+    expect listed(akinyi).standing == "silent" and followups().is_empty()
+    expect access(akinyi, otienos_phone) == "see_agent" and followups().is_empty()
+    expect access(akinyi.with_pin(each("3333", "0000"))) == "see_agent"
+    expect followups() == ["Akinyi silent"]
+    expect visit(akinyi, still_uses: true).status() == 201 and followups().is_empty()
+
+    stop_clock_at(on_day(60))
+    expect listed(akinyi).standing == "silent" and followups().is_empty()
+  })
+}
+
+test "a call counts toward a silence even if it was refused for another reason" {
+  with_two_phones((wanjiku, _, _) => {
+    _ = add_record_on(5, wanjiku)
+    upload_late_notice()
+    (called_at, reason) = each((on_day(120) - 1ms, "cut_off"), (on_day(120), "silent"))
+    stop_clock_at(called_at)
+    expect access(wanjiku, otienos_phone) == "see_agent"
+    stop_clock_at(on_day(121))
+    expect choose_pin(wanjiku, "5678").status() == 204
+    expect followups().has("Wanjiku {reason}")
+  })
+}
+
+test "wrong PINs list a farmer once they need an agent, and a pause doesn't" {
+  with_two_phones((wanjiku, otieno, akinyi) => {
+    stop_clock_at(on_day(1))
+    for count in 1..=30 {
+      _ = guess(otieno, otienos_phone)
+      if count % 4 == 0 { expect access(otieno, otienos_phone) == "full" }
+    }
+
+    stop_clock_at(on_day(16))
+    for _ in 0..2 { _ = guess(akinyi) }
+    for _ in 0..5 { _ = guess(wanjiku) }
+    expect listed(wanjiku).standing == "paused"
+    expect followups() == ["Otieno needs_new_pin", "Akinyi locked"]
+    expect choose_pin(otieno, "5678").status() == 204
+    expect followups() == ["Akinyi locked"]
+    expect visit(akinyi, still_uses: true).status() == 201 and followups().is_empty()
+  })
+}
+
+test "a farmer is cut off once she has no other phone" {
+  with_two_phones((_, _, akinyi) => {
+    stop_clock_at(on_day(9))
+    upload_late_notice()
+    expect followups() == ["Akinyi cut_off"]
+    expect link(akinyi, "owner", new_phone).status() == 201 and followups().is_empty()
+
+    stop_clock_at(on_day(120) - 1ms)
+    expect followups().is_empty()
+    stop_clock_at(on_day(120))
+    expect followups() == ["Wanjiku cut_off"]
+  })
+}
+
+test "a farmer isn't cut off from a phone that she had left, or while another is only paused" {
+  with_two_phones((wanjiku, _, akinyi) => {
+    stop_clock_at(on_day(9))
+    expect visit(akinyi, still_uses: false).status() == 201
+    for _ in 0..5 { _ = guess(wanjiku, otienos_phone) }
+    upload_late_notice()
+    expect followups().is_empty()
+  })
+}
+
+test "pages go by account code, and go on from a farmer who has since left the list" {
+  with_server(() => {
+    people = List.filled_by(5, i => scenes.linked("{i}", "borrower")).sorted_by(it => it.account)
+    _ = scenes.report_reassigned(now())
+    first = agent().get("/followups?limit=2")
+    expect agent().get("/followups?limit=2&from=nonsense").body == first.body
+    expect link(people[1], "owner", new_phone).status() == 201
+
+    rest = agent().get("/followups?limit=3&from={first.text_at("next")}")
+    for i in 0..2 {
+      expect first.int_at("items.{i}.account") == people[i].account
+    }
+
+    for i in 0..3 {
+      expect rest.int_at("items.{i}.account") == people[2 + i].account
+    }
+
+    expect rest.json_at("next") == "null"
+  })
+}
