@@ -87,7 +87,13 @@ fn open_session(edit state: State, edit tx: Tx, number: Number, attempt: Attempt
 
   // A call tries one PIN at most, and leaves alone every link but the one that it names.
   claim sign_in.try_pin.calls.size <= 1
-  claim identical(state, State { ..old state, links: state.links, sessions: state.sessions })
+  claim identical(state, State {
+    ..old state,
+    links: state.links,
+    sessions: state.sessions,
+    closed_followups: state.closed_followups,
+  })
+
   claim every key: (Number, Account) {
     (key.0 == number and attempt?.account == key.1)
       or state.links.row(key) == (old state).links.row(key)

@@ -1,17 +1,21 @@
 // Which farmers need an agent, and why.
+import error
 import json { Json }
-import server/http { Request }
+import server/http { Request, Response }
 import server/verbs { Verbs }
 import ./access
 import ./accounts { Account }
-import ./callers { Staff }
+import ./callers { Agent, Staff }
 import ./links { Link, Role, Standing }
 import ./pages { Page, Wanted }
 import ./phones { Number }
 import ./sessions { Outcome }
 import ./state { State, database }
 
-pub fn add_routes(edit router: http.Router<Text>) { router.read("GET /followups", list) }
+pub fn add_routes(edit router: http.Router<Text>) {
+  router.read("GET /followups", list)
+  router.write("POST /followups/:account/close", close)
+}
 
 // The first that applies is a farmer's reason, and the list goes in this order too.
 type Reason = exposed | needs_new_pin | locked | silent | cut_off
@@ -19,6 +23,7 @@ type Reason = exposed | needs_new_pin | locked | silent | cut_off
 // Time alone can change a reason, so it's worked out at each use.
 fn reason_for(state: State, account: Account, now: Moment) -> Reason? {
   if state.exposed.has(account) { return :exposed }
+  if state.closed_followups.has(account) { return none }
 
   var needs_new_pin = false, is_locked = false, was_called = false
   var has_phone = false, has_lost_phone = false
@@ -43,11 +48,44 @@ fn reason_for(state: State, account: Account, now: Moment) -> Reason? {
 // Keeps what the list has to know of a sign-in.
 pub fn note_call(edit state: State, number: Number, outcome: Outcome, at: Moment) {
   :refused(account, _) = outcome else return
+  if outcome.access() is :see_agent { state.closed_followups.remove(account) }
   var link = state.links.get((number, account)) else panic("a link is never forgotten")
   if link.has_lapsed(at) and not link.was_called_when_silent {
     link.was_called_when_silent = true
     state.links.put((number, account), link)
   }
+}
+
+// Call this before the notice is saved, while it's still plain which links it cuts off.
+pub fn note_notice(edit state: State, number: Number, reassigned_at: Moment, now: Moment) {
+  for ((_, account), link) in state.links.all().under(number).to_list() {
+    if link.is_exposed_by(reassigned_at) {
+      state.exposed.put(account, ())
+      state.closed_followups.remove(account)
+    } else if link.user_since <= reassigned_at
+        and state.closed_followups.has(account)
+        and not state.standing(number, account, link, now).is_over() {
+      state.closed_followups.remove(account)
+    }
+  }
+}
+
+fn close(agent: Agent, request: Request, account: Account) -> Response {
+  database.write(request, agent.caller, (state, tx) => {
+    mark_closed(edit state, account, tx.now)
+    http.empty(204)
+  })
+}
+
+fn mark_closed(edit state: State, account: Account, now: Moment) {
+  if error.found(reason_for(state, account, now)) is :exposed {
+    fail error.conflict(
+      "A stranger may know this farmer's PIN. Give them a new one.",
+      code: "exposed",
+    )
+  }
+
+  state.closed_followups.put(account, ())
 }
 
 data FollowupView is Json { account: Account, name: Text, reason: Reason, links: List<LinkView> }

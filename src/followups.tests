@@ -1,9 +1,10 @@
 // The agents' list, with two phones that three farmers share.
+import tasks
 import time
 import server/scenarios { day, kill, move_clock, start }
 import ./scenes {
-  Person, access, add_record, agent, choose_pin, followups, link, listed, now, office, phone,
-  session, stop_clock_at, suspects, visit, with_server,
+  Person, access, add_record, agent, choose_pin, close_followup, followups, link, listed, now,
+  office, phone, session, stop_clock_at, suspects, visit, with_server,
 }
 
 with scenarios
@@ -69,6 +70,8 @@ test "an exposed farmer is listed first, until she has a new PIN" {
       expect refused.status() == 409 and refused.text_at("error") == "needs_new_pin"
     }
 
+    not_closed = close_followup(wanjiku)
+    expect not_closed.status() == 409 and not_closed.text_at("error") == "exposed"
     expect choose_pin(wanjiku, "5678").status() == 204
     renewed = wanjiku.with_pin("5678")
     expect followups() == ["Akinyi cut_off"]
@@ -133,6 +136,11 @@ test "wrong PINs list a farmer once they need an agent, and a pause doesn't" {
     expect followups() == ["Otieno needs_new_pin", "Akinyi locked"]
     expect choose_pin(otieno, "5678").status() == 204
     expect followups() == ["Akinyi locked"]
+
+    before = listed(akinyi)
+    expect close_followup(akinyi).status() == 204 and followups().is_empty()
+    expect listed(akinyi) == before
+    expect access(akinyi) == "see_agent" and followups() == ["Akinyi locked"]
     expect visit(akinyi, still_uses: true).status() == 201 and followups().is_empty()
   })
 }
@@ -142,6 +150,16 @@ test "a farmer is cut off once she has no other phone" {
     stop_clock_at(on_day(9))
     upload_late_notice()
     expect followups() == ["Akinyi cut_off"]
+    visits = agent().get("/numbers/{phone}/visits").body
+    expect close_followup(akinyi).status() == 204 and close_followup(akinyi).status() == 404
+    expect agent().get("/numbers/{phone}/visits").body == visits
+    kill()
+    start([])
+    expect followups().is_empty()
+    upload_late_notice()
+    expect followups().is_empty()
+
+    expect access(akinyi) == "see_agent" and followups() == ["Akinyi cut_off"]
     expect link(akinyi, "owner", new_phone).status() == 201 and followups().is_empty()
 
     stop_clock_at(on_day(120) - 1ms)
@@ -179,5 +197,80 @@ test "pages go by account code, and go on from a farmer who has since left the l
     }
 
     expect rest.json_at("next") == "null"
+  })
+}
+
+test "staff read one list, and only an agent closes what's on it" {
+  with_two_phones((_, otieno, akinyi) => {
+    stop_clock_at(on_day(9))
+    upload_late_notice()
+    expect office().get("/followups").body == agent().get("/followups").body
+    expect scenes.gateway().get("/followups").status() == 403
+    for client in [scenes.gateway(), office()] {
+      expect client.post("/followups/{akinyi.account}/close", "").status() == 403
+    }
+
+    for person in [otieno, Person { account: 10_000_000, pin: "1234" }] {
+      expect close_followup(person).status() == 404
+    }
+
+    expect followups() == ["Akinyi cut_off"]
+  })
+}
+
+test "a closed follow-up is reopened by a notice that cuts off a link, but not by one that's over" {
+  with_two_phones((_, _, akinyi) => {
+    stop_clock_at(on_day(9))
+    upload_late_notice()
+    expect close_followup(akinyi).status() == 204
+    for number in [otienos_phone, new_phone] { _ = link(akinyi, "borrower", number) }
+    for _ in 0..6 { expect guess(akinyi, new_phone) == "general_advice" }
+    _ = visit(akinyi, still_uses: false, number: otienos_phone)
+    stop_clock_at(on_day(39))
+    expect access(akinyi, scenes.other_phone) == "see_agent"
+
+    // One link is reassigned already, one has ended, and one began after that day.
+    for (number, day_number) in [(phone, 2), (otienos_phone, 10), (new_phone, 8)] {
+      _ = scenes.report_reassigned(time.format(on_day(day_number)), number)
+      expect not followups().has("Akinyi cut_off")
+    }
+
+    _ = scenes.report_reassigned(time.format(on_day(9)), new_phone)
+    expect followups().has("Akinyi cut_off")
+  })
+}
+
+test "a closed follow-up is reopened by an exposure, and stays open after the new PIN" {
+  with_two_phones((_, _, akinyi) => {
+    _ = add_record_on(2, akinyi)
+    stop_clock_at(on_day(9))
+    upload_late_notice()
+    expect close_followup(akinyi).status() == 204
+    _ = scenes.report_reassigned(time.format(on_day(2)))
+    expect followups() == ["Akinyi exposed"]
+    expect choose_pin(akinyi, "5678").status() == 204
+    expect followups() == ["Akinyi cut_off"]
+  })
+}
+
+test "of two agents who close at once one succeeds, and no close hides an exposure" {
+  with_server(() => {
+    wanjiku = scenes.linked("Wanjiku")
+    before_her_call = now()
+    _ = access(wanjiku)
+    move_clock(1m)
+    _ = scenes.report_reassigned(now())
+    is_racing_notice = each(false, true)
+    statuses = simulate(only: [], () => tasks.map_index(2, i => {
+      if i == 0 and is_racing_notice { return scenes.report_reassigned(before_her_call).status() }
+      close_followup(wanjiku).status()
+    }))
+
+    if is_racing_notice {
+      expect statuses[0] == 201 and statuses[1] is 204 | 409
+      expect followups() == ["Wanjiku exposed"]
+    } else {
+      expect statuses.sorted() == [204, 404] and followups().is_empty()
+    }
   })
 }

@@ -18,6 +18,7 @@ test "each route takes only its own kinds of caller" {
     ("GET", "/numbers/0712345678/visits", "agent office"),
     ("GET", "/numbers/0712345678/notices", "agent office"),
     ("GET", "/followups", "agent office"),
+    ("POST", "/followups/12345678/close", "agent"),
     ("POST", "/sessions", "gateway"),
     ("DELETE", "/sessions/1", "gateway"),
     ("GET", "/sessions/1/farmer", "gateway"),
@@ -54,6 +55,10 @@ fn use_every_route(name: Str) -> Customer {
   _ = scenes.choose_pin(scenes.linked(name, "borrower"), "5678")
   _ = scenes.report_reassigned("2027-01-01T00:00:00Z")
   _ = office().post("/notices/upload", "number,reassigned_at\n{phone},2027-01-02T00:00:00Z", :text)
+  lost = scenes.enroll(name)
+  _ = scenes.link(lost, "borrower", scenes.other_phone)
+  _ = scenes.report_reassigned(scenes.now(), scenes.other_phone)
+  _ = scenes.close_followup(lost)
   Customer { people: [agent(), office(), gateway()] }
 }
 

@@ -28,6 +28,7 @@ type Step =
   | hang_up
   | link(Who, Phone, steps_back: Few?)
   | visit(Who, Phone, still_uses: Bool)
+  | close_followups
   | new_pin(Who)
   | old_pin(Who, changes_back: Few)
   | notice(Phone, steps_late: Few)
@@ -78,6 +79,7 @@ data Model {
   links: Map<(Who, Phone), Use> = Map(),
   guesses: Map<(Who, Phone, Text), Int> = Map(),  // how many wrong ones each PIN has had
   needs_pin: Set<(Who, Phone)> = Set(),
+  closed: Set<Who> = Set(),
   sessions: List<Opened> = [],
   notices: List<Reported> = [],
   began: List<Moment> = [],  // a time before all that each step did
@@ -133,6 +135,7 @@ fn Model.compare_links(self) {
 fn Model.reason(self, who: Who) -> Text? {
   phones = Phone.all.filter(phone => @links.has((who, phone)))
   standings = phones.map(phone => @standing(who, phone))
+  if @closed.has(who) { return none }
   if @is_exposed(who) { return "exposed" }
   if standings.has("needs_new_pin") { return "needs_new_pin" }
   if standings.has("locked") { return "locked" }
@@ -166,6 +169,19 @@ fn Model.compare_followups(self) {
 
   expect scenes.followup_items(limit: 2) == expected
 }
+
+fn Model.close_followup(edit self, who: Who) {
+  status = match @reason(who) {
+    none => 404
+    some("exposed") => 409
+    some(_) => 204
+  }
+
+  expect scenes.close_followup(@person(who)).status() == status
+  if status == 204 { @closed.add(who) }
+}
+
+fn Model.reopen(edit self, who: Who) { @closed.retain(other => other != who) }
 
 fn Model.hear_from(edit self, who: Who, phone: Phone) {
   @links[(who, phone)].heard_on = @today
@@ -201,6 +217,7 @@ fn Model.call(edit self, who: Who, phone: Phone, knows_pin: Bool) {
 
   @note_session(reply, phone, access, if access == "full" { who } else { none })
   if edit @links.get((who, phone)) is some(use) { use.called_on = @today }
+  if access == "see_agent" and @links.has((who, phone)) { @reopen(who) }
 
   // Whatever the reasons are, a farmer who is sent to an agent is one whom agents hear of.
   is_current = @standing(who, phone) is not "not linked" | "reassigned" | "ended"
@@ -330,13 +347,19 @@ fn Model.reassigned(self, steps_late: Few) -> (Int, Text) {
 fn Model.note_notice(edit self, id: Str, phone: Phone, step: Int) {
   for who in Who.all {
     @needs_pin.add((who, phone))
+    was_over = @standing(who, phone) is "reassigned" | "ended"
     if edit @links.get((who, phone)) is some(use) and use.first_step < step {
       use.is_cut_off = true
+      if not was_over { @reopen(who) }
     }
   }
 
   notice = Reported { id, phone, step, sessions_before: @sessions.size }
   @notices.push(notice)
+  for who in Who.all {
+    if @is_exposed(who) { @reopen(who) }
+  }
+
   @compare_list(notice)
 }
 
@@ -419,6 +442,7 @@ fn Model.take_step(edit self, step: Step) {
     :hang_up => @hang_up()
     :link(who, phone, steps_back) => @link(who, phone, steps_back)
     :visit(who, phone, still_uses) => @visit(who, phone, still_uses)
+    :close_followups => for who in Who.all { @close_followup(who) }
     :new_pin(who) => @new_pin(who)
     :old_pin(who, changes_back) => @old_pin(who, changes_back)
     :notice(phone, steps_late) => {

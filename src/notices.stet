@@ -5,6 +5,7 @@ import server/http { Request, Response }
 import server/saved_state { Tx }
 import server/verbs { Verbs }
 import ./callers { Staff }
+import ./followups
 import ./pages { Page, Wanted }
 import ./phones { Number }
 import ./state { Notice, State, database }
@@ -32,15 +33,9 @@ pub fn save(edit state: State, edit tx: Tx, number: Number, reassigned_at: Momen
   if state.notices.get((number, reassigned_at)) is some(known) { return known }
 
   notice = Notice { id: tx.new_id(), reported_by: tx.user_id, reported_at: tx.now }
-  follow_up(edit state, number, reassigned_at)
+  followups.note_notice(edit state, number, reassigned_at, tx.now)
   state.notices.insert((number, reassigned_at), notice)
   notice
-}
-
-fn follow_up(edit state: State, number: Number, reassigned_at: Moment) {
-  for ((_, account), link) in state.links.all().under(number).to_list() {
-    if link.is_exposed_by(reassigned_at) { state.exposed.put(account, ()) }
-  }
 }
 
 data NoticeView is Json {

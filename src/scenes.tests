@@ -152,3 +152,7 @@ pub fn followup_items(limit: Int = 100) -> List<Followup> {
 pub fn followups(limit: Int = 100) -> List<Text> {
   followup_items(limit).map(item => "{item.name} {item.reason}")
 }
+
+pub fn close_followup(person: Person) -> Reply {
+  agent().post("/followups/{person.account}/close", "")
+}

@@ -19,6 +19,8 @@ pub type State {
   pub sessions: store.Table<SessionKey, Session, store.OnDisk, SessionIndexes> = store.Table(),
   // The farmers whose present PIN opened a session that a notice lists as having exposed them.
   pub exposed: store.Table<Account, ()> = store.Table(),
+  // The farmers whom an agent has taken off the list of follow-ups.
+  pub closed_followups: store.Table<Account, ()> = store.Table(),
   // Of the key that the PINs were hashed with. It's saved at the first start.
   pub key_fingerprint: List<u8>? = none,
 }
@@ -98,8 +100,17 @@ pub fn State.has_fresh_pin(self, number: Number, account: Account) -> Bool {
 
 pub State is saved_state.Stored {
   fn rules(before: State, after: State, edit tx: Tx) {
-    State { farmers, records, links, visits, notices, sessions, exposed, key_fingerprint: _ } =
-      after
+    State {
+      farmers,
+      records,
+      links,
+      visits,
+      notices,
+      sessions,
+      exposed,
+      closed_followups: _,
+      key_fingerprint: _,
+    } = after
 
     // Otherwise a code could be issued again, and bring the old account's rows with it.
     accounts_stay = farmers.all_changes(before.farmers, (_, _, farmer) => farmer is not none)

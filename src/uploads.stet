@@ -93,8 +93,14 @@ fn save_all(edit state: State, edit tx: Tx, rows: [Reassignment]) -> List<LateNo
     every row in rows { state.notices.row((row.number, row.at)) is not none }
   }
 
-  // Nothing else is saved but whom they expose, and no notice is changed.
-  claim identical(state, State { ..old state, notices: state.notices, exposed: state.exposed })
+  // Nothing else is saved but who needs an agent, and no notice is changed.
+  claim identical(state, State {
+    ..old state,
+    notices: state.notices,
+    exposed: state.exposed,
+    closed_followups: state.closed_followups,
+  })
+
   claim every key: (Number, Moment) {
     state.notices.row(key) == (old state).notices.row(key)
       or ((old state).notices.row(key) is none and any row in rows { key == (row.number, row.at) })
