@@ -20,6 +20,7 @@ import ./fieldwork
 import ./followups
 import ./history
 import ./notices
+import ./older_data
 import ./pins
 import ./privacy
 import ./records
@@ -71,6 +72,7 @@ fn main() {
   http_config.validate(host)
   with saved_state.Store = saved_state_disk.open(database), settings.Given = settings.give(hasher) {
     check_pin_key(may_replace_key)
+    older_data.catch_up()
     cores.each(config.core_count(port), _ => {
       http.serve(
         host,

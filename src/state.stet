@@ -21,6 +21,8 @@ pub type State {
   pub exposed: store.Table<Account, ()> = store.Table(),
   // The farmers whom an agent has taken off the list of follow-ups.
   pub closed_followups: store.Table<Account, ()> = store.Table(),
+  // False until older_data.stet has read the sessions that an older release saved.
+  pub has_noted_sessions: Bool = false,
   // Of the key that the PINs were hashed with. It's saved at the first start.
   pub key_fingerprint: List<u8>? = none,
 }
@@ -109,6 +111,7 @@ pub State is saved_state.Stored {
       sessions,
       exposed,
       closed_followups: _,
+      has_noted_sessions: _,
       key_fingerprint: _,
     } = after
 

@@ -1,0 +1,80 @@
+import time
+import server/scenarios { day, kill, start }
+import ./links
+import ./scenes { Person, access, choose_pin, followups, listed, session, stop_clock_at }
+
+with scenarios
+
+// The last release without follow-ups wrote these in a scene. They have the links of
+// followups.tests, and Chebet and Kiprop, who each have a number to themselves.
+// - Day 5: Wanjiku signed in on her own phone, and Chebet added a record.
+// - Day 9: both of those numbers were reported as reassigned on day 3. Chebet got a new PIN, and
+//   was linked again.
+// - Day 40: Kiprop, a borrower, got see_agent. He was visited, and signed in.
+// - Day 181: Otieno got see_agent.
+const state_0: [u8] = embed "../test/before_followups/state.0"
+const state_1: [u8] = embed "../test/before_followups/state.1"
+
+const wanjiku = Person { account: 73240616, pin: "1111" }
+const chebet = Person { account: 66176138, pin: "5678" }
+const kiprop = Person { account: 34937417, pin: "5555" }
+
+fn on_day(number: Int) -> Moment { scenes.moment("2027-03-02T09:00:00Z") + day * number }
+
+fn with_older_data(scene: fn()) {
+  scenes.with_files([("data/state.0", state_0), ("data/state.1", state_1)], () => {
+    stop_clock_at(on_day(182))
+    scene()
+  })
+}
+
+test "an older release's notices and sessions list their farmers" {
+  with_older_data(() => {
+    expect followups() == ["Wanjiku exposed", "Otieno silent", "Akinyi cut_off"]
+    expect choose_pin(wanjiku, "5678").status() == 204
+    expect listed(wanjiku, "0722000000").standing == "silent"
+    expect followups() == ["Otieno silent", "Akinyi cut_off", "Wanjiku cut_off"]
+    expect scenes.suspects(session(chebet, "0744000000")) == [true]
+  })
+}
+
+test "a new notice exposes a PIN that was used under an older release" {
+  with_older_data(() => {
+    _ = scenes.report_reassigned(time.format(on_day(40) + 1ms), "0755000000")
+    expect followups().has("Kiprop cut_off")
+    _ = scenes.report_reassigned(time.format(on_day(40)), "0755000000")
+    expect followups().has("Kiprop exposed")
+  })
+}
+
+test "a later start doesn't read the sessions again, which would reopen a follow-up" {
+  with_older_data(() => {
+    expect access(kiprop, "0755000000") == "see_agent"
+    expect scenes.close_followup(kiprop).status() == 204
+    kill()
+    start([])
+    expect followups() == ["Wanjiku exposed", "Otieno silent", "Akinyi cut_off"]
+  })
+}
+
+test "batches leave no session out" {
+  var state = State {}, last: SessionKey? = none
+  (account, start_time) = (10_000_000, Moment.epoch())
+  link = links.Link {
+    id: "",
+    role: :owner,
+    since: start_time,
+    user_since: start_time,
+    last_heard: start_time,
+  }
+
+  refused = Session { gateway: "", outcome: :refused(account, :silent) }
+  for number in 700_000_000..700_000_005 {
+    state.links.put((number, account), link)
+    state.sessions.put((number, start_time + day * 180, "{number}"), refused)
+  }
+
+  limit = each(1..=6)
+  while not state.has_noted_sessions { last = note_sessions(edit state, last, limit) }
+  expect state.links.all().values().all(noted => noted.was_called_when_silent)
+}
