@@ -85,6 +85,21 @@ fn open_session(edit state: State, edit tx: Tx, number: Number, attempt: Attempt
       and counted.paused_at == if counted.wrong_pins == 5 { some(tx.now) } else { none }
   }
 
+  // Noting a call for the agents' list leaves a paused link just as it was.
+  claim if attempt is some(keyed_in)
+      and (old state).links.row((number, keyed_in.account)) is some(named)
+      and (old state).standing(number, keyed_in.account, named, tx.now) is :paused {
+    state.links.row((number, keyed_in.account)) == named
+  }
+
+  // A farmer who is sent to an agent, on a link that isn't over, is on the agents' list.
+  claim if result.access is :see_agent
+      and attempt is some(keyed_in)
+      and state.links.row((number, keyed_in.account)) is some(link)
+      and not state.standing(number, keyed_in.account, link, tx.now).is_over() {
+    followups.reason_for(state, keyed_in.account, tx.now) is not none
+  }
+
   // A call tries one PIN at most, and leaves alone every link but the one that it names.
   claim sign_in.try_pin.calls.size <= 1
   claim identical(state, State {

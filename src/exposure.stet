@@ -2,10 +2,12 @@
 import error
 import json { Json }
 import server/http { Request }
+import server/saved_state { Tx }
 import server/store
 import server/verbs { Verbs }
 import ./accounts { Account }
 import ./callers { Staff }
+import ./notices
 import ./pages { Page, Wanted }
 import ./phones { Number }
 import ./sessions { Access, Session, SessionKey }
@@ -106,6 +108,27 @@ pub fn late_notice_flags_what_it_would_have_refused(
   was_wrongly_let_in = outcome is :unlocked(_) and had_it_come is not :unlocked(_)
   flagged = exposed_account(Session { gateway: "", outcome }, reassigned_at)
   if was_wrongly_let_in { flagged == attempt.account } else { flagged is none }
+}
+
+// A PIN that a notice lists as having exposed an account then opens nothing, from any number.
+// Nothing calls this proof.
+pub fn exposed_pin_works_nowhere(
+  edit state: State,
+  edit tx: Tx,
+  number: Number,
+  attempt: Attempt,
+  opened_at: Moment,
+  reassigned_at: Moment,
+  other_number: Number,
+  later: Moment,
+) -> Bool {
+  claim if succeeds { result }
+
+  outcome = sign_in.try_pin(edit state, number, attempt, opened_at)
+  _ = notices.save(edit state, edit tx, number, reassigned_at)
+  is_listed = opened_at >= reassigned_at
+    and exposed_account(Session { gateway: "", outcome }, reassigned_at) is not none
+  not is_listed or sign_in.try_pin(edit state, other_number, attempt, later) is not :unlocked(_)
 }
 
 data SessionView {

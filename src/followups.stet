@@ -18,31 +18,81 @@ pub fn add_routes(edit router: http.Router<Text>) {
 }
 
 // The first that applies is a farmer's reason, and the list goes in this order too.
-type Reason = exposed | needs_new_pin | locked | silent | cut_off
+pub type Reason = exposed | needs_new_pin | locked | silent | cut_off
 
 // Time alone can change a reason, so it's worked out at each use.
-fn reason_for(state: State, account: Account, now: Moment) -> Reason? {
+pub fn reason_for(state: State, account: Account, now: Moment) -> Reason? {
+  // This is README.md's table.
+  claim result
+    == if state.exposed.row(account) is not none {
+      some(Reason.exposed)
+    } else if state.closed_followups.row(account) is not none {
+      none
+    } else if has_link(state, account, now, :needs_new_pin) {
+      some(Reason.needs_new_pin)
+    } else if has_link(state, account, now, :locked) {
+      some(Reason.locked)
+    } else if has_called_in_silence(state, account, now) {
+      some(Reason.silent)
+    } else if has_link(state, account, now, :holds) or has_link(state, account, now, :paused) {
+      none
+    } else if has_lost_link(state, account, now) {
+      some(Reason.cut_off)
+    } else {
+      none
+    }
+
   if state.exposed.has(account) { return :exposed }
   if state.closed_followups.has(account) { return none }
 
-  var needs_new_pin = false, is_locked = false, was_called = false
-  var has_phone = false, has_lost_phone = false
-  for row in state.links.all_with_key(it => it.account, account) {
-    link = row.value()
-    match state.standing(row.key().0, account, link, now) {
-      :needs_new_pin => needs_new_pin = true
-      :locked => is_locked = true
-      :silent => if link.was_called_when_silent { was_called = true }
-      :holds | :paused => has_phone = true
-      :reassigned => if link.ended_at is none { has_lost_phone = true }
-      :ended => {}
-    }
+  links = judged_links(state, account, now)
+  if links.any(it => it.standing is :needs_new_pin) { return :needs_new_pin }
+  if links.any(it => it.standing is :locked) { return :locked }
+  if links.any(it => it.standing is :silent and it.link.was_called_when_silent) { return :silent }
+  if links.any(it => it.standing is :holds | :paused) { return none }
+  if links.any(it => it.standing is :reassigned and it.link.ended_at is none) { return :cut_off }
+  none
+}
+
+data JudgedLink { number: Number, link: Link, standing: Standing }
+
+// Returns the farmer's latest link to each number, in order of number.
+fn judged_links(state: State, account: Account, now: Moment) -> List<JudgedLink> {
+  claim every it in result {
+    state.links.row((it.number, account)) == it.link
+      and standing_on(state, it.number, account, now) == it.standing
   }
 
-  if needs_new_pin { return :needs_new_pin }
-  if is_locked { return :locked }
-  if was_called { return :silent }
-  if has_lost_phone and not has_phone { :cut_off } else { none }
+  claim every number: Number {
+    state.links.row((number, account)) is none or any it in result { it.number == number }
+  }
+
+  state.links.all_with_key(it => it.account, account).to_list().map((((number, _), link)) => {
+    JudgedLink { number, link, standing: state.standing(number, account, link, now) }
+  })
+}
+
+spec fn standing_on(state: State, number: Number, account: Account, now: Moment) -> Standing? {
+  link = state.links.row((number, account)) else return none
+  state.standing(number, account, link, now)
+}
+
+spec fn has_link(state: State, account: Account, now: Moment, standing: Standing) -> Bool {
+  any number: Number { standing_on(state, number, account, now) == standing }
+}
+
+spec fn has_called_in_silence(state: State, account: Account, now: Moment) -> Bool {
+  any number: Number {
+    standing_on(state, number, account, now) == :silent
+      and state.links.row((number, account))?.was_called_when_silent == true
+  }
+}
+
+spec fn has_lost_link(state: State, account: Account, now: Moment) -> Bool {
+  any number: Number {
+    standing_on(state, number, account, now) == :reassigned
+      and state.links.row((number, account))?.ended_at is none
+  }
 }
 
 // Keeps what the list has to know of a sign-in.
@@ -58,7 +108,28 @@ pub fn note_call(edit state: State, number: Number, outcome: Outcome, at: Moment
 
 // Call this before the notice is saved, while it's still plain which links it cuts off.
 pub fn note_notice(edit state: State, number: Number, reassigned_at: Moment, now: Moment) {
-  for ((_, account), link) in state.links.all().under(number).to_list() {
+  claim identical(state, State {
+    ..old state,
+    exposed: state.exposed,
+    closed_followups: state.closed_followups,
+  })
+
+  // It exposes just those whose present PIN has been used on the number since they lost it.
+  claim every account: Account {
+    (state.exposed.row(account) is not none)
+      == ((old state).exposed.row(account) is not none
+        or state.links.row((number, account)) is some(link) and link.is_exposed_by(reassigned_at))
+  }
+
+  users = state.links.all().under(number).to_list()
+  for done, ((_, account), link) in users {
+    invariant every other: Account {
+      (state.exposed.row(other) is not none)
+        == ((old state).exposed.row(other) is not none or any (key, seen) in users[..done] {
+          key.1 == other and seen.is_exposed_by(reassigned_at)
+        })
+    }
+
     if link.is_exposed_by(reassigned_at) {
       state.exposed.put(account, ())
       state.closed_followups.remove(account)
@@ -78,6 +149,11 @@ fn close(agent: Agent, request: Request, account: Account) -> Response {
 }
 
 fn mark_closed(edit state: State, account: Account, now: Moment) {
+  // Nothing else changes, and privacy.stet proves that no access depends on this table.
+  claim identical(state, State { ..old state, closed_followups: state.closed_followups })
+  claim state.closed_followups.differs_only_at(old state.closed_followups, account)
+  claim if succeeds { reason_for(state, account, now) is none }
+
   if error.found(reason_for(state, account, now)) is :exposed {
     fail error.conflict(
       "A stranger may know this farmer's PIN. Give them a new one.",
@@ -116,10 +192,8 @@ fn page(state: State, staff: Staff, wanted: Wanted, now: Moment) -> Page<Followu
 
 fn view(state: State, staff: Staff, place: Place, now: Moment) -> FollowupView {
   Place { reason, account } = place
-  links = state.links.all_with_key(it => it.account, account).map(row => {
-    (number, link) = (row.key().0, row.value())
-    standing = state.standing(number, account, link, now)
-    LinkView { number: phones.international(number), role: link.role, standing }
+  links = judged_links(state, account, now).map(it => {
+    LinkView { number: phones.international(it.number), role: it.link.role, standing: it.standing }
   })
 
   FollowupView { account, name: access.name_for_staff(staff, state.farmer(account)), reason, links }

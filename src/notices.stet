@@ -4,6 +4,7 @@ import json { Json }
 import server/http { Request, Response }
 import server/saved_state { Tx }
 import server/verbs { Verbs }
+import ./accounts { Account }
 import ./callers { Staff }
 import ./followups
 import ./pages { Page, Wanted }
@@ -24,6 +25,19 @@ pub fn save(edit state: State, edit tx: Tx, number: Number, reassigned_at: Momen
   claim if (old state).notices.row((number, reassigned_at)) is some(earlier) {
     state.notices.row((number, reassigned_at)) == earlier
   }
+
+  // A new notice exposes just those whose present PIN has been used on the number since.
+  spec is_new = (old state).notices.row((number, reassigned_at)) is none
+  claim every account: Account {
+    (state.exposed.row(account) is not none)
+      == ((old state).exposed.row(account) is not none
+        or (succeeds
+          and is_new
+          and state.links.row((number, account)) is some(link)
+          and link.is_exposed_by(reassigned_at)))
+  }
+
+  claim if (old state).knows_exposures() { state.knows_exposures() }
 
   // A mistyped year would otherwise keep everyone off the number until then.
   if reassigned_at > tx.now {

@@ -1,8 +1,10 @@
 // Releases before follow-ups kept nothing about a call but its session. So the first start on their
 // data reads every session, and notes what a sign-in or a notice would note today.
 import server/rules
-import ./exposure
+import ./accounts { Account }
 import ./followups
+import ./links { Link }
+import ./phones { Number }
 import ./sessions { Session, SessionKey }
 import ./state { State, database }
 
@@ -19,6 +21,8 @@ pub fn catch_up() {
 
 // Notes the sessions that follow `last`, and returns the key to go on from.
 fn note_sessions(edit state: State, last: SessionKey?, limit: Int) -> SessionKey? {
+  claim only_adds_notes(old state, state)
+
   var batch = state.sessions.all().limit(limit)
   if last is some(key) { batch = batch.after(key) }
   rows = batch.to_list()
@@ -28,13 +32,43 @@ fn note_sessions(edit state: State, last: SessionKey?, limit: Int) -> SessionKey
 }
 
 fn note_session(edit state: State, key: SessionKey, session: Session) {
+  claim only_adds_notes(old state, state)
+
   (number, opened_at, id) = key
   followups.note_call(edit state, number, session.outcome, opened_at)
 
   :unlocked(grant) = session.outcome else return
   if id < state.farmer(grant.account).pin_id { return }  // That PIN has been replaced.
-  _ = state.links.update((number, grant.account), link => link.note_pin_used(opened_at))
-  if exposure.exposed_by_any_notice(state, key, session) is some(account) {
-    state.exposed.put(account, ())
+
+  var link = state.links.get((number, grant.account)) else panic("a link is never forgotten")
+  link.note_pin_used(opened_at)
+  state.links.put((number, grant.account), link)
+  if state.reassignment(number, link.user_since) is some(at) and link.is_exposed_by(at) {
+    state.exposed.put(grant.account, ())
   }
+}
+
+// What the rules on the stored data need to know of a batch.
+spec fn only_adds_notes(before: State, after: State) -> Bool {
+  identical(after, State {
+    ..before,
+    links: after.links,
+    exposed: after.exposed,
+    closed_followups: after.closed_followups,
+    has_noted_sessions: after.has_noted_sessions,
+  })
+    and after.keeps_exposures_of(before)
+    and (after.knows_exposures() or not before.knows_exposures())
+    and every key: (Number, Account) {
+      is_same_but_for_notes(before.links.row(key), after.links.row(key))
+    }
+}
+
+spec fn is_same_but_for_notes(old_link: Link?, new_link: Link?) -> Bool {
+  (some(was), some(link)) = (old_link, new_link) else return old_link == new_link
+  link == Link {
+    ..was,
+    pin_used_at: link.pin_used_at,
+    was_called_when_silent: link.was_called_when_silent,
+  } and if was.pin_used_at is some(earlier) { link.pin_used_at is some(at) and at >= earlier }
 }

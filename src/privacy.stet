@@ -2,6 +2,8 @@
 // takes one step of a request, swaps those for any others, and takes the step again. Nothing calls
 // this code.
 //
+// They swap the closed follow-ups as well, which shows that closing one changes no access.
+//
 // The steps are proved apart, since two lookups of a session by its id aren't known to agree.
 // privacy.tests compares whole replies.
 import server/private_rows { Private }
@@ -15,17 +17,19 @@ import ./sessions { Session, SessionKey }
 import ./sign_in { Attempt }
 import ./state { State }
 
-// Another name for one farmer, and other records for everyone.
+// Another name for one farmer, and other records and closed follow-ups for everyone.
 pub data Swap {
   account: Account,
   name: Private<Name>,
   records: store.Table<(Account, Text), Private<Record>, store.OnDisk>,
+  closed_followups: store.Table<Account, ()>,
 }
 
 fn swapped(state: State, swap: Swap) -> State {
   var other = copy state
   _ = other.farmers.update(swap.account, farmer => { farmer.name = swap.name })
   other.records = copy swap.records
+  other.closed_followups = copy swap.closed_followups
   other
 }
 

@@ -100,6 +100,23 @@ pub fn State.has_fresh_pin(self, number: Number, account: Account) -> Bool {
   @notices.all().under(number).values().all(notice => notice.id < farmer.pin_id)
 }
 
+// Whether every PIN that was used on a number since a reassignment is marked as exposed.
+pub spec fn State.knows_exposures(self) -> Bool {
+  every key: (Number, Account), at: Moment {
+    if @links.row(key) is some(link) and link.is_exposed_by(at) {
+      @notices.row((key.0, at)) is none or @exposed.row(key.1) is not none
+    }
+  }
+}
+
+pub proof fn a_new_state_knows_exposures() { claim State {}.knows_exposures() }
+
+pub spec fn State.keeps_exposures_of(self, earlier: State) -> Bool {
+  every account: Account {
+    earlier.exposed.row(account) is none or @exposed.row(account) is not none
+  }
+}
+
 pub State is saved_state.Stored {
   fn rules(before: State, after: State, edit tx: Tx) {
     State {
@@ -287,6 +304,11 @@ pub State is saved_state.Stored {
 
     kept_uses = tx.keeps_rule("a link keeps its PIN's latest use", uses_are_noted and uses_stay)
     proved require kept_uses
+
+    // Whichever route saves a notice, it exposes those PINs.
+    if not tx.skips_proof {
+      proved require if before.knows_exposures() { after.knows_exposures() }
+    }
 
     records_stay = records.all_old_rows(before.records, _ => false)
     kept_records = tx.keeps_rule("a record is never forgotten", records_stay)

@@ -106,6 +106,9 @@ fn save_all(edit state: State, edit tx: Tx, rows: [Reassignment]) -> List<LateNo
       or ((old state).notices.row(key) is none and any row in rows { key == (row.number, row.at) })
   }
 
+  claim state.keeps_exposures_of(old state)
+  claim if (old state).knows_exposures() { state.knows_exposures() }
+
   var late = List<LateNotice>()
   for Reassignment { number, at } in rows {
     notice = notices.save(edit state, edit tx, number, at)
