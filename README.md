@@ -19,6 +19,10 @@ new PIN. `HOST`, `PORT` and `DATA` default to 127.0.0.1, 8080 and data/.
 Notices are kept in memory, and a `STET_MEMORY` of 128M holds about 900,000. Once it's full, uploads
 get 507 while sign-ins go on, so raise it and send the file again.
 
+The first start on data from before follow-ups reads every session, which takes about 3 seconds for
+each million. If memory is nearly full it may stop, so raise `STET_MEMORY` and start it again. Back
+up first, since an earlier release won't open the data afterwards.
+
 An agent enrolls a farmer, someone calls as her, and then a late notice arrives:
 
     as() { curl -s -H "authorization: Bearer $1" "127.0.0.1:8080$2" "${@:3}"; echo; }
@@ -29,6 +33,7 @@ An agent enrolls a farmer, someone calls as her, and then a late notice arrives:
     printf 'number,reassigned_at\n254712345678,2026-12-01T00:00:00+03:00\n' |
       as $office /notices/upload -H 'content-type: text/csv' --data-binary @-    # "sessions":1
     as $gateway /sessions --json '{'$who',"pin":"4821"}'    # "access":"see_agent"
+    as $agent /followups    # "reason":"exposed"
 
 ## Routes
 
@@ -39,16 +44,18 @@ A *gateway* is the USSD or voice service that takes farmers' calls. *Staff* are 
 | Gateway | `POST /sessions` `{number, account?, pin?}` | Signs a call in, and returns its `id` and `access` |
 | Gateway | `DELETE /sessions/:id` | Ends it. Otherwise it lasts 30 minutes |
 | Gateway | `GET /sessions/:id/farmer` | With full access, returns the farmer's name |
-| Gateway | `GET /sessions/:id/records` | With full access, lists their records, newest first |
+| Gateway | `GET /sessions/:id/records` | With full access, lists their records, newest first, each with `suspect` |
 | Gateway | `POST /sessions/:id/records` `{text}` | With full access, adds one |
 | Agent | `POST /farmers` `{name, pin}` | Enrolls a farmer, and returns their `account` code |
 | Agent | `POST /farmers/:account/pin` `{pin}` | Changes a PIN, which is 4 to 8 digits |
 | Agent | `POST /links` `{number, account, role, since}` | Links a farmer as `owner`, `household` or `borrower` |
 | Agent | `POST /visits` `{number, account, still_uses}` | Confirms a link, or ends it |
+| Agent | `POST /followups/:account/close` | Takes a farmer off the list of follow-ups |
 | Office | `POST /notices/upload` | Saves a carrier's CSV of up to 10,000 rows, or none of it. `late` lists the notices whose numbers have been used since |
 | Staff | `POST /notices` `{number, reassigned_at}` | Reports one reassignment |
 | Staff | `GET /notices/:id/sessions` | Lists the sessions since it. `exposed_account` marks those that unlocked an earlier user |
 | Staff | `GET /numbers/:number/links`, `/visits`, `/notices` | Lists a number's history |
+| Staff | `GET /followups` | Lists the farmers who need an agent |
 | Anyone | `GET /healthz` | Says whether the server is ready |
 
 A number may begin with 0, 254 or +254. Times are RFC 3339, with an offset. A list is
@@ -57,7 +64,8 @@ A number may begin with 0, 254 or +254. Times are RFC 3339, with an offset. A li
 **Agents: for `since`, give the date when the farmer really began using the number,** and not the
 day of your visit. A notice only cuts off those who were using the number by its date, so a `since`
 that's too late leaves her account open to its new holder. If you've ended her link and are making
-another, date it no earlier than that end. The service remembers her first date.
+another, date it no earlier than that end. The service remembers her first date. No route backdates
+a link, so end any whose date is too late.
 
 ## What a call unlocks
 
@@ -73,7 +81,7 @@ another, date it no earlier than that end. The service remembers her first date.
 |-|-|-|
 | The number is reassigned at or after the time that the farmer began using it | `reassigned` | A new PIN, and then a new link |
 | An agent finds that they no longer use it | `ended` | A new link |
-| Their PIN has had 30 wrong guesses on it in all | `needs_new_pin` | A new PIN |
+| Their PIN is exposed, or has had 30 wrong guesses on it in all | `needs_new_pin` | A new PIN |
 | They haven't signed in on it for 180 days (owner), 120 (household) or 30 (borrower) | `silent` | An agent's visit |
 | It has had 2 wrong PINs in a long silence, which is once half of that time has passed | `locked` | An agent's visit |
 | It has had 5 wrong PINs in a row | `paused` | 24 hours, or an agent's visit |
@@ -98,11 +106,46 @@ service can't tell them from me.
 Data from before pauses opens with totals of 0. A link that had five wrong PINs then stays `locked`
 until a visit. Fewer count in a row, but not toward the limit of two.
 
+## After a late notice
+
+A farmer is *exposed* while a notice lists a session that has her as `exposed_account`, and that was
+opened with her present PIN. Each of her links that isn't `reassigned` or `ended` then stands as
+`needs_new_pin`, on every number, and her calls under way lose full access. A confirming visit or a
+new link gets 409 `needs_new_pin`, though an agent can still end a link. Only a new PIN ends it.
+
+A record is `suspect` if a notice lists its session with her as `exposed_account`, so a stranger may
+have written it. It's still shown to her, and nothing clears the mark.
+
+## Who needs an agent
+
+`GET /followups` has an item `{account, name, reason, links}` for each farmer who needs an agent now.
+`links` has her latest link to each number, as `{number, role, standing}`. Her `reason` is the first
+of these that applies. The list goes in this order, and then by account code.
+
+| `reason` | When | What the agent does |
+|-|-|-|
+| `exposed` | She's exposed | Meet her in person, since a stranger may have both her old number and her PIN. Give her a new PIN, and ask her to check her `suspect` records when she next calls. If she has no other phone, link the one that she uses now |
+| `needs_new_pin` | One of her links has that standing | Give her a new PIN, and tell her that someone may have been guessing at the old one |
+| `locked` | One has that standing | Find out whether she still uses the number, and record a visit that confirms or ends the link. If she has forgotten her PIN, give her a new one too |
+| `silent` | One is `silent`, and a call under her code has come from that number since its allowed silence ran out | Record a visit in the same way. The caller may not have been her, so if the number has gone to someone else, report that |
+| `cut_off` | None holds or is `paused`, and one that no agent ended is `reassigned` | Link the phone that she uses now, or confirm a `silent` link that she still uses. If the notice was mistaken, give her a new PIN and link that number again |
+
+She leaves the list as soon as no reason applies, so look again after each step: a new PIN may leave
+a link `silent`. A pause alone lists nobody, and nor does a silence in which nobody called. Each page
+looks at every farmer, which takes about 0.3 seconds for 100,000 who each have two links.
+
+**If she has moved away or given up her phone, close her follow-up.** That gets 404 if she isn't
+listed, and 409 `exposed` if she's exposed. It isn't a visit, and changes no standing or count. She
+stays off the list until one of these happens, and then the table decides again:
+- She becomes exposed.
+- A notice cuts off a link of hers that wasn't already `reassigned` or `ended`.
+- A call under her code gets `see_agent` on a number that she has a link to.
+
 ## Whose word is taken
 
 - **A carrier's word beats an agent's,** even if the agent confirmed the link after the date in the
   notice. A notice can't be withdrawn, so after a mistaken one, each farmer needs a new PIN and a
-  new link.
+  new link, and the records that they added from that number since its date stay `suspect`.
 - **A notice needs a time.** If a carrier gives only a date, the office has to choose one. The start
   of the day misses no session, but takes anyone who began to use the number later that day for a
   new holder.
@@ -114,7 +157,7 @@ until a visit. Fewer count in a row, but not toward the limit of two.
 
 ## What's proved, and what isn't
 
-NOTES.md lists the seven rules. The proofs assume that the store works as its library says: for
+NOTES.md lists the ten rules. The proofs assume that the store works as its library says: for
 instance, that a change is saved before its reply is sent, and that later ids sort after earlier ones.
 They also trust the server's clock.
 
@@ -188,6 +231,31 @@ They also trust the server's clock.
 - *Where that stops:* A notice, an agent or the length of a silence may stop the link meanwhile. It's
   only tested that a paused call gets `general_advice`, which of several standings is shown, and
   that older data opens as described above.
+
+**8. An exposed PIN never works again, on any phone.**
+- *Proved* for every route: A sign-in that unlocks leaves its time on its link, and only a new PIN
+  clears that or makes it earlier. A farmer is marked as exposed whenever a notice falls between her
+  first use of a number and that time. Only a new PIN removes the mark, and no PIN comes back.
+- *Proved:* A notice marks nobody else. While she's marked, every sign-in under her code gets
+  `see_agent` and isn't counted, and none of her sessions is let in.
+- *Where that stops:* That the marks agree with the notices' lists of sessions is proved for a sign-in
+  that's followed at once by a notice. For longer histories it's only tested, and so are reading older
+  data's sessions and the 409s. A PIN that was replaced before past ones were kept, or under a lost
+  `PIN_KEY`, isn't recognized, and could be chosen again.
+- Given a record's session, whether a notice lists it as exposing her is proved. Finding that
+  session, and so `suspect` itself, is only tested.
+
+**9. If I'm sent to an agent on a link that isn't over, I'm on the list.**
+- *Proved:* When such a sign-in is saved, a reason applies to its farmer, even if her follow-up had
+  been closed. A farmer's reason follows the table above, from her links' standings and what's saved.
+- *Where that stops:* It's only tested that the pages show every farmer who has a reason, and in
+  order, that a call counts toward `silent` only when it should, and just what reopens a follow-up.
+  A `locked` link that goes on to fall silent lists her again only once she calls.
+
+**10. Closing a follow-up never changes what a call unlocks.**
+- *Proved:* A close changes nothing but that farmer's place among the closed follow-ups. Those make
+  no difference to a sign-in's outcome or counts, to whether a session is let in, or to whom a notice
+  exposes.
 
 **Checked at run time, and not proved:** that a new PIN or link has a later id than the one that it
 replaces, which is what shuts the old one's sessions, and the quota on records. Each read of a name
