@@ -242,7 +242,7 @@ They also trust the server's clock.
   that's followed at once by a notice. For longer histories it's only tested, and so are reading older
   data's sessions and the 409s. A PIN that was replaced before past ones were kept, or under a lost
   `PIN_KEY`, isn't recognized, and could be chosen again.
-- Given a record's session, whether a notice lists it as exposing her is proved. Finding that
+- *Records:* Whether any notice lists a given session as exposing her is proved. Finding a record's
   session, and so `suspect` itself, is only tested.
 
 **9. If I'm sent to an agent on a link that isn't over, I'm on the list.**
