@@ -1,12 +1,10 @@
 # Notes
 
 ## Open questions
-- **Should a locked farmer stay on the agents' list once her link falls silent too?** `silent` comes
-  before `locked` among standings, and only lists her if she has called since. So for now she drops
-  off the list, unvisited, until her next call.
-- **Should a new link or a visit undo the closing of a follow-up?** Neither is among the three things
-  that do. So for now, a farmer who was closed, was linked to a new phone and then fell silent there
-  isn't listed as `cut_off` until she calls.
+- **May a wrong `old_pin` go on counting toward the total of 30?** The ticket lets a farmer try again
+  "as often as she needs", but then anyone who picked up her open call could try every PIN, against
+  rule 5. So the rule wins: each wrong `old_pin` adds to that number's total, and the 30th stops the
+  link, and so the call, until she has a new PIN. Below 30 it's as the ticket says.
 
 ## Rules that must always hold
 1. Once my old number is reported as reassigned, its new holder never sees my name or records.
@@ -23,6 +21,8 @@
 9. If my call gets `see_agent` on a link that isn't `reassigned` or `ended`, I'm on the agents' list
    straight afterwards.
 10. Closing a follow-up never changes what any call unlocks.
+11. A caller can change my PIN only with full access to my account, and only by giving my present PIN.
+12. Once I've changed my PIN, the old one works on no phone.
 
 ## Other rules
 - A farmer keys in a random eight-digit account code, and then a PIN. A wrong PIN counts against the
@@ -44,6 +44,8 @@
   links. A new PIN ends that, but not a pause, a lock or a silence that lay under it.
 - A call from a number whose silence has run out counts toward `silent` whatever the link's standing
   was then, so it can list her once a new PIN has ended `needs_new_pin`.
+- A link that falls silent while it's locked lists its farmer as `silent` without a call, even if
+  `needs_new_pin` hid the lock at the time.
 - A farmer whose reason changes while staff page through the list may be on two pages, or on none.
 - A notice also lists the sessions opened after it arrived, with `before_notice` false.
 - A notice with the same number and time as an earlier one is that notice, so a file can be sent twice.
@@ -51,6 +53,11 @@
   replaced or the PIN changes. Only the gateway that opened it can use it.
 - A new PIN has to differ from every one that the farmer has had, and doesn't unlock a locked link.
   PINs that were replaced before past ones were kept, or under a lost `PIN_KEY`, aren't recognized.
+- A PIN that's chosen in a call counts as used when that call began, and not when it was chosen. So a
+  reassignment that's dated in between doesn't expose it.
+- A PIN that's chosen in a call after a notice is the new PIN that a cut-off farmer needs, to be
+  linked to that number again.
+- A right `old_pin` isn't a sign-in, so it neither clears the count in a row nor shortens a silence.
 - Data that has no record of its `PIN_KEY` takes the key that it's next started with.
 - A sign-in, an enrollment or a PIN change that repeats an `idempotency-key` gets 409 instead of its
   first reply, and isn't done or counted again.
