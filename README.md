@@ -127,16 +127,17 @@ of these that applies. The list goes in this order, and then by account code.
 | `exposed` | She's exposed | Meet her in person, since a stranger may have both her old number and her PIN. Give her a new PIN, and ask her to check her `suspect` records when she next calls. If she has no other phone, link the one that she uses now |
 | `needs_new_pin` | One of her links has that standing | Give her a new PIN, and tell her that someone may have been guessing at the old one |
 | `locked` | One has that standing | Find out whether she still uses the number, and record a visit that confirms or ends the link. If she has forgotten her PIN, give her a new one too |
-| `silent` | One is `silent`, and a call under her code has come from that number since its allowed silence ran out | Record a visit in the same way. The caller may not have been her, so if the number has gone to someone else, report that |
+| `silent` | One is `silent`, and either it was locked when its allowed silence ran out, or a call under her code has come from that number since | Record a visit in the same way. The caller may not have been her, so if the number has gone to someone else, report that |
 | `cut_off` | None holds or is `paused`, and one that no agent ended is `reassigned` | Link the phone that she uses now, or confirm a `silent` link that she still uses. If the notice was mistaken, give her a new PIN and link that number again |
 
 She leaves the list as soon as no reason applies, so look again after each step: a new PIN may leave
-a link `silent`. A pause alone lists nobody, and nor does a silence in which nobody called. Each page
+a link `silent`. A pause alone lists nobody, and nor does a silence with no lock or call. Each page
 looks at every farmer, which takes about 0.3 seconds for 100,000 who each have two links.
 
 **If she has moved away or given up her phone, close her follow-up.** That gets 404 if she isn't
-listed, and 409 `exposed` if she's exposed. It isn't a visit, and changes no standing or count. She
-stays off the list until one of these happens, and then the table decides again:
+listed, and 409 `exposed` if she's exposed. It isn't a visit, and changes no standing or count. A new
+link or a visit doesn't undo it. She stays off the list until one of these happens, and then the
+table decides again:
 - She becomes exposed.
 - A notice cuts off a link of hers that wasn't already `reassigned` or `ended`.
 - A call under her code gets `see_agent` on a number that she has a link to.
@@ -250,7 +251,6 @@ They also trust the server's clock.
   been closed. A farmer's reason follows the table above, from her links' standings and what's saved.
 - *Where that stops:* It's only tested that the pages show every farmer who has a reason, and in
   order, that a call counts toward `silent` only when it should, and just what reopens a follow-up.
-  A `locked` link that goes on to fall silent lists her again only once she calls.
 
 **10. Closing a follow-up never changes what a call unlocks.**
 - *Proved:* A close changes nothing but that farmer's place among the closed follow-ups. Those make

@@ -32,7 +32,7 @@ pub fn reason_for(state: State, account: Account, now: Moment) -> Reason? {
       some(Reason.needs_new_pin)
     } else if has_link(state, account, now, :locked) {
       some(Reason.locked)
-    } else if has_called_in_silence(state, account, now) {
+    } else if has_call_or_lock_in_silence(state, account, now) {
       some(Reason.silent)
     } else if has_link(state, account, now, :holds) or has_link(state, account, now, :paused) {
       none
@@ -48,13 +48,18 @@ pub fn reason_for(state: State, account: Account, now: Moment) -> Reason? {
   links = judged_links(state, account, now)
   if links.any(it => it.standing is :needs_new_pin) { return :needs_new_pin }
   if links.any(it => it.standing is :locked) { return :locked }
-  if links.any(it => it.standing is :silent and it.link.was_called_when_silent) { return :silent }
+  if links.any(it => it.is_silence_to_visit()) { return :silent }
   if links.any(it => it.standing is :holds | :paused) { return none }
   if links.any(it => it.standing is :reassigned and it.link.ended_at is none) { return :cut_off }
   none
 }
 
 data JudgedLink { number: Number, link: Link, standing: Standing }
+
+// Only a link that holds can be locked, so a silent link's lock came before its silence ran out.
+fn JudgedLink.is_silence_to_visit(self) -> Bool {
+  @standing is :silent and (@link.was_called_when_silent or @link.is_locked())
+}
 
 // Returns the farmer's latest link to each number, in order of number.
 fn judged_links(state: State, account: Account, now: Moment) -> List<JudgedLink> {
@@ -81,10 +86,13 @@ spec fn has_link(state: State, account: Account, now: Moment, standing: Standing
   any number: Number { standing_on(state, number, account, now) == standing }
 }
 
-spec fn has_called_in_silence(state: State, account: Account, now: Moment) -> Bool {
+spec fn has_call_or_lock_in_silence(state: State, account: Account, now: Moment) -> Bool {
   any number: Number {
     standing_on(state, number, account, now) == :silent
-      and state.links.row((number, account))?.was_called_when_silent == true
+      and state.links.row((number, account)) is some(link)
+      and (link.was_called_when_silent
+        or link.quiet_wrong_pins >= 2
+        or (link.wrong_pins >= 5 and link.paused_at is none))
   }
 }
 

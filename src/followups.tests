@@ -94,7 +94,7 @@ test "a farmer who changed her PIN before the notice came isn't exposed" {
   })
 }
 
-test "a silence only lists a farmer who has called from that number since it ran out" {
+test "a silence alone lists nobody, until she calls from that number after it has run out" {
   with_two_phones((_, _, akinyi) => {
     stop_clock_at(on_day(30))
     expect listed(akinyi).standing == "silent" and followups().is_empty()
@@ -105,6 +105,31 @@ test "a silence only lists a farmer who has called from that number since it ran
 
     stop_clock_at(on_day(60))
     expect listed(akinyi).standing == "silent" and followups().is_empty()
+  })
+}
+
+test "a link that falls silent while it's locked keeps its farmer on the list" {
+  with_two_phones((_, _, akinyi) => {
+    stop_clock_at(on_day(16))
+    for _ in 0..2 { _ = guess(akinyi) }
+    expect followups() == ["Akinyi locked"]
+    stop_clock_at(on_day(30) - 1ms)
+    expect followups() == ["Akinyi locked"]
+    stop_clock_at(on_day(30))
+    expect followups() == ["Akinyi silent"]
+    expect visit(akinyi, still_uses: true).status() == 201 and followups().is_empty()
+  })
+}
+
+test "a silence doesn't list a farmer who was only paused, or whose lock's follow-up was closed" {
+  with_two_phones((wanjiku, _, akinyi) => {
+    stop_clock_at(on_day(16))
+    for _ in 0..5 { _ = guess(wanjiku) }
+    for _ in 0..2 { _ = guess(akinyi) }
+    expect close_followup(akinyi).status() == 204
+    stop_clock_at(on_day(180))
+    expect listed(wanjiku).standing == "silent" and listed(akinyi).standing == "silent"
+    expect followups().is_empty()
   })
 }
 

@@ -81,12 +81,8 @@ pub fn Link.standing(self, was_reassigned: Bool, now: Moment) -> Standing {
   if @ended_at is not none { return :ended }
   if @needs_new_pin() { return :needs_new_pin }
   if @has_lapsed(now) { return :silent }
-  if @quiet_wrong_pins >= pin_tries_when_quiet { return :locked }
-  match @paused_at {
-    some(began) if now - began < pause => :paused
-    none if @wrong_pins >= pin_tries => :locked  // by a release that had no pauses
-    else => :holds
-  }
+  if @is_locked() { return :locked }
+  if @paused_at is some(began) and now - began < pause { :paused } else { :holds }
 }
 
 // With no call in between, a link that holds can only fall silent.
@@ -99,6 +95,12 @@ pub proof fn time_alone_never_locks(link: Link, now: Moment, later: Moment) {
 pub fn Link.has_lapsed(self, now: Moment) -> Bool { now - @last_heard >= @role.lapses_after }
 
 pub fn Link.needs_new_pin(self) -> Bool { @total_wrong_pins >= pin_tries_in_all }
+
+// This stays true while another standing hides the lock.
+pub fn Link.is_locked(self) -> Bool {
+  @quiet_wrong_pins >= pin_tries_when_quiet
+    or (@paused_at is none and @wrong_pins >= pin_tries)  // by a release that had no pauses
+}
 
 // The end of a pause starts the count again, though nothing is saved then.
 pub fn Link.wrong_pins_in_a_row(self, now: Moment) -> Size {

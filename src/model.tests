@@ -142,7 +142,8 @@ fn Model.reason(self, who: Who) -> Text? {
   for phone in phones {
     use = @links[(who, phone)]
     called_late = use.called_on is some(called_on) and called_on >= use.heard_on + who.lapse_days
-    if @standing(who, phone) == "silent" and called_late { return "silent" }
+    was_locked = use.wrong_when_quiet == 2
+    if @standing(who, phone) == "silent" and (called_late or was_locked) { return "silent" }
   }
 
   if standings.has("holds") or standings.has("paused") { return none }

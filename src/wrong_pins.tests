@@ -205,3 +205,12 @@ test "an older release's lock stays, and its wrong PINs only count in a row" {
     expect access(wanjiku.with_pin("5678")) == "full"
   })
 }
+
+test "an older release's lock also keeps its farmer on the list once it falls silent" {
+  scenes.with_files([("data/state.0", old_state_0), ("data/state.1", old_state_1)], () => {
+    stop_clock_at(moment("2027-01-10T19:00:00Z"))
+    expect scenes.followups() == ["Wanjiku locked"]
+    move_clock(day * 180)
+    expect scenes.followups() == ["Wanjiku silent"]
+  })
+}
