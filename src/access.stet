@@ -71,7 +71,7 @@ pub fn open_account(state: State, key: SessionKey, session: Session, now: Moment
 
 fn no_full_access() -> error.Error { error.forbidden(code: "no_full_access") }
 
-pub check Viewer { pub account: Account, reader: Reader }
+pub check Viewer { pub account: Account, pub session: SessionKey, reader: Reader }
 
 pub fn viewer_for(state: State, gateway: Gateway, id: Str, now: Moment) -> Viewer {
   claim if succeeds { open_account returned some(result.account) }
@@ -105,7 +105,7 @@ pub fn viewer_for(state: State, gateway: Gateway, id: Str, now: Moment) -> Viewe
 
   (key, session) = find_session(state, gateway, id)
   account = open_account(state, key, session, now) else fail no_full_access()
-  Viewer { account, reader: private_rows.read_as(accounts.owner(account)) }
+  Viewer { account, session: key, reader: private_rows.read_as(accounts.owner(account)) }
 }
 
 pub fn Viewer.read<T>(self, row: Private<T>) -> read T {

@@ -3,10 +3,11 @@ import error
 import json { Json }
 import server/http { Request, Response }
 import server/private_rows { Private }
+import server/saved_state { Tx }
 import server/verbs { Verbs }
 import ./accounts { Account, Farmer, Name }
 import ./callers { Agent }
-import ./pins { Pin }
+import ./pins { Pin, PinHash }
 import ./links { Link }
 import ./phones { Number }
 import ./state { State, database }
@@ -45,19 +46,28 @@ data NewPin is Json { pin: Pin }
 fn change_pin(agent: Agent, request: Request, account: Account, new: NewPin) -> Response {
   pin_hash = pins.hash(account, new.pin)
   database.write(request, agent.caller, (state, tx) => {
-    var farmer = error.found(state.farmers.get(account))
-    if pin_hash == farmer.pin_hash or farmer.past_pins.has(pin_hash) {
-      fail error.conflict("Choose a PIN that this farmer hasn't had.", code: "same_pin")
-    }
-
-    farmer.past_pins.push(farmer.pin_hash)
-    farmer.pin_hash = pin_hash
-    farmer.pin_id = tx.new_id()
-    state.farmers.put(account, farmer)
-    state.exposed.remove(account)
-    clear_old_pin_from_links(edit state, account)
+    if not replace_pin(edit state, edit tx, account, pin_hash) { fail same_pin() }
     http.empty(204)
   })
+}
+
+pub fn same_pin() -> error.Error {
+  error.conflict("Choose a PIN that this farmer hasn't had.", code: "same_pin")
+}
+
+// All that a new PIN does, whether an agent gives it or the farmer chooses it. Returns false
+// if she has had that PIN.
+pub fn replace_pin(edit state: State, edit tx: Tx, account: Account, pin_hash: PinHash) -> Bool {
+  var farmer = error.found(state.farmers.get(account))
+  if pin_hash == farmer.pin_hash or farmer.past_pins.has(pin_hash) { return false }
+
+  farmer.past_pins.push(farmer.pin_hash)
+  farmer.pin_hash = pin_hash
+  farmer.pin_id = tx.new_id()
+  state.farmers.put(account, farmer)
+  state.exposed.remove(account)
+  clear_old_pin_from_links(edit state, account)
+  true
 }
 
 fn clear_old_pin_from_links(edit state: State, account: Account) {

@@ -21,6 +21,7 @@ import ./followups
 import ./history
 import ./notices
 import ./older_data
+import ./own_pin
 import ./pins
 import ./privacy
 import ./records
@@ -37,6 +38,7 @@ fn add_routes(edit router: http.Router<Text>) {
   history.add_routes(edit router)
   calling.add_routes(edit router)
   records.add_routes(edit router)
+  own_pin.add_routes(edit router)
   notices.add_routes(edit router)
   exposure.add_routes(edit router)
   uploads.add_routes(edit router)

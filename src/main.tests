@@ -24,6 +24,7 @@ test "each route takes only its own kinds of caller" {
     ("GET", "/sessions/1/farmer", "gateway"),
     ("GET", "/sessions/1/records", "gateway"),
     ("POST", "/sessions/1/records", "gateway"),
+    ("POST", "/sessions/1/pin", "gateway"),
   ]
 
   with_server(() => {
@@ -52,6 +53,7 @@ fn use_every_route(name: Str) -> Customer {
   opened = scenes.session(person)
   _ = scenes.add_record(opened, "{name} planted maize")
   _ = gateway().delete(scenes.session(person))
+  _ = scenes.change_pin(scenes.session(scenes.linked(name, "household")), "1234", "7305")
   _ = scenes.choose_pin(scenes.linked(name, "borrower"), "5678")
   _ = scenes.report_reassigned("2027-01-01T00:00:00Z")
   _ = office().post("/notices/upload", "number,reassigned_at\n{phone},2027-01-02T00:00:00Z", :text)

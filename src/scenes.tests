@@ -111,6 +111,12 @@ pub fn choose_pin(person: Person, pin: Str) -> Reply {
   agent().post("/farmers/{person.account}/pin", json.object().put("pin", pin).finish())
 }
 
+// The farmer's own change, during a call.
+pub fn change_pin(session_path: Str, old_pin: Str, pin: Str) -> Reply {
+  body = json.object().put("old_pin", old_pin).put("pin", pin)
+  gateway().post("{session_path}/pin", body.finish())
+}
+
 // A farmer's item in a number's list of links, without its names and dates.
 pub data Listed is json.Json { standing: Text, wrong_pins: Int, total_wrong_pins: Int }
 

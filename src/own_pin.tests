@@ -1,0 +1,233 @@
+// A farmer changes her PIN in a call, on two phones that three farmers share.
+import time
+import server/scenarios { Reply, checkpoint, count_writes_containing, day, kill, move_clock, start }
+import ./scenes {
+  Listed, Person, access, agent, change_pin, choose_pin, followups, gateway, is_shut, link, listed,
+  office, phone, session, stop_clock_at, with_server,
+}
+
+with scenarios
+
+const in_2024 = "2024-03-01T00:00:00+03:00"
+const otienos_phone = "0722000000"
+
+fn on_day(number: Int) -> Moment { scenes.moment("2027-03-02T09:00:00Z") + day * number }
+
+// Wanjiku owns `phone`, and Akinyi borrows it. Otieno owns his, and Wanjiku is in its household.
+fn with_two_phones(scene: fn(Person, Person)) {
+  with_server(() => {
+    wanjiku = scenes.enroll("Wanjiku", "4821")
+    otieno = scenes.enroll("Otieno", "2222")
+    akinyi = scenes.enroll("Akinyi", "3333")
+    stop_clock_at(on_day(0))
+    expect link(wanjiku, "owner", phone, in_2024).status() == 201
+    expect link(akinyi, "borrower", phone, in_2024).status() == 201
+    expect link(otieno, "owner", otienos_phone, in_2024).status() == 201
+    expect link(wanjiku, "household", otienos_phone, in_2024).status() == 201
+    scene(wanjiku, akinyi)
+  })
+}
+
+fn answer(reply: Reply) -> Text {
+  if reply.status() == 204 { "204" } else { "{reply.status()} {reply.text_at("error")}" }
+}
+
+fn name_shown(session_path: Str) -> Text { gateway().get("{session_path}/farmer").text_at("name") }
+
+fn visits() -> List<Text> {
+  [phone, otienos_phone].map(number => agent().get("/numbers/{number}/visits").body)
+}
+
+fn upload_late_notice() {
+  stop_clock_at(on_day(9))
+  file = "number,reassigned_at\n{phone},{time.format(on_day(3))}\n"
+  expect office().post("/notices/upload", file, :text).status() == 201
+}
+
+test "a farmer's new PIN replaces the old one on every phone, and shuts only her calls" {
+  with_two_phones((wanjiku, akinyi) => {
+    (here, elsewhere) = (session(wanjiku), session(wanjiku, otienos_phone))
+    (akinyis, earlier_visits) = (session(akinyi), visits())
+    expect answer(change_pin(here, "4821", "7305")) == "204"
+    for hers in [here, elsewhere] {
+      expect is_shut(hers) and answer(gateway().get("{hers}/farmer")) == "403 no_full_access"
+    }
+
+    expect name_shown(akinyis) == "Akinyi"
+    kill()
+    start([])
+    for number in [phone, otienos_phone] {
+      expect access(wanjiku, number) == "general_advice"
+      expect access(wanjiku.with_pin("7305"), number) == "full"
+    }
+
+    expect visits() == earlier_visits
+  })
+}
+
+test "a wrong old PIN doesn't count in a row, and the call goes on" {
+  with_two_phones((wanjiku, _) => {
+    opened = session(wanjiku)
+    for _ in 0..5 {
+      expect answer(change_pin(opened, "1111", "7305")) == "403 wrong_pin"
+    }
+
+    expect answer(change_pin(opened, "1111", "4821")) == "403 wrong_pin"
+    expect name_shown(opened) == "Wanjiku"
+    expect listed(wanjiku) == Listed { standing: "holds", wrong_pins: 0, total_wrong_pins: 6 }
+    expect answer(change_pin(opened, "4821", "7305")) == "204"
+    expect listed(wanjiku).total_wrong_pins == 0
+  })
+}
+
+test "wrong old PINs share a phone's 30 guesses with its sign-ins, even through a power loss" {
+  with_two_phones((wanjiku, akinyi) => {
+    for _ in 0..4 { expect access(wanjiku.with_pin("0000")) == "general_advice" }
+    opened = session(wanjiku)
+    for _ in 0..25 {
+      expect answer(change_pin(opened, "1111", "7305")) == "403 wrong_pin"
+    }
+
+    scenarios.power_loss()
+    start([])
+    expect name_shown(opened) == "Wanjiku"
+
+    expect answer(change_pin(opened, "1111", "7305")) == "403 wrong_pin"
+    for old_pin in ["1111", "4821"] {
+      expect answer(change_pin(opened, old_pin, "7305")) == "403 no_full_access"
+    }
+
+    expect listed(wanjiku)
+      == Listed { standing: "needs_new_pin", wrong_pins: 0, total_wrong_pins: 30 }
+    expect followups() == ["Wanjiku needs_new_pin"] and access(wanjiku) == "see_agent"
+    expect access(wanjiku, otienos_phone) == "full" and access(akinyi) == "full"
+  })
+}
+
+test "a farmer's new PIN is one that she hasn't had, of 4 to 8 digits" {
+  with_two_phones((wanjiku, _) => {
+    expect choose_pin(wanjiku, "5555").status() == 204
+    opened = session(wanjiku.with_pin("5555"))
+    for had in ["5555", "4821"] {
+      expect answer(change_pin(opened, "5555", had)) == "409 same_pin"
+    }
+
+    for bad in ["123", "123456789", "12a4"] {
+      expect change_pin(opened, "5555", bad).status() == 400
+      expect change_pin(opened, bad, "7305").status() == 400
+    }
+
+    expect gateway().post("{opened}/pin", `{"pin":"7305"}`).status() == 400
+    expect listed(wanjiku).total_wrong_pins == 0
+    expect answer(change_pin(opened, "5555", "7305")) == "204"
+    for had in ["5555", "7305"] { expect answer(choose_pin(wanjiku, had)) == "409 same_pin" }
+  })
+}
+
+test "only a call with full access changes a PIN, and only through its own gateway" {
+  with_two_phones((wanjiku, _) => {
+    too_old = session(wanjiku)
+    move_clock(30m)
+    hung_up = session(wanjiku)
+    expect gateway().delete(hung_up).status() == 204
+    for shut in [session(none), session(wanjiku.with_pin("0000")), hung_up, too_old] {
+      expect answer(change_pin(shut, "4821", "7305")) == "403 no_full_access"
+    }
+
+    (path, body) = ("{session(wanjiku)}/pin", `{"old_pin":"4821","pin":"7305"}`)
+    expect scenes.client("voice").post(path, body).status() == 404
+    for staff in [agent(), office()] { expect staff.post(path, body).status() == 403 }
+    expect access(wanjiku) == "full"
+  })
+}
+
+test "a change from one phone clears the total on another" {
+  with_two_phones((wanjiku, _) => {
+    stop_clock_at(on_day(1))
+    for count in 1..=30 {
+      _ = access(wanjiku.with_pin("0000"), otienos_phone)
+      if count % 4 == 0 { expect access(wanjiku, otienos_phone) == "full" }
+    }
+
+    expect followups() == ["Wanjiku needs_new_pin"]
+    stop_clock_at(on_day(3))
+    expect answer(change_pin(session(wanjiku), "4821", "7305")) == "204"
+    expect followups().is_empty()
+    expect access(wanjiku.with_pin("7305"), otienos_phone) == "full"
+  })
+}
+
+test "a late notice exposes a PIN that was chosen in a session that it lists" {
+  with_two_phones((wanjiku, _) => {
+    stop_clock_at(on_day(5))
+    expect answer(change_pin(session(wanjiku), "4821", "7305")) == "204"
+    upload_late_notice()
+    expect followups() == ["Wanjiku exposed", "Akinyi cut_off"]
+    expect access(wanjiku.with_pin("7305"), otienos_phone) == "see_agent"
+    expect choose_pin(wanjiku, "6060").status() == 204
+    expect access(wanjiku.with_pin("6060"), otienos_phone) == "full"
+  })
+}
+
+test "a late notice doesn't expose a PIN that was chosen from another number" {
+  with_two_phones((wanjiku, _) => {
+    stop_clock_at(on_day(5))
+    expect access(wanjiku) == "full"
+    stop_clock_at(on_day(7))
+    expect answer(change_pin(session(wanjiku, otienos_phone), "4821", "7305")) == "204"
+    upload_late_notice()
+    expect followups() == ["Akinyi cut_off"]
+    expect access(wanjiku.with_pin("7305"), otienos_phone) == "full"
+  })
+}
+
+test "a notice goes by when the call began, and not by when its PIN was chosen" {
+  with_two_phones((wanjiku, _) => {
+    (opened_at, then) = each((on_day(3) - 1ms, "full"), (on_day(3), "see_agent"))
+    stop_clock_at(opened_at)
+    opened = session(wanjiku)
+    move_clock(10m)
+    expect access(wanjiku) == "full"  // This later call only used the old PIN.
+    expect answer(change_pin(opened, "4821", "7305")) == "204"
+    upload_late_notice()
+    expect access(wanjiku.with_pin("7305"), otienos_phone) == then
+  })
+}
+
+test "a repeated request is neither counted nor done again, and tests no guess" {
+  with_two_phones((wanjiku, _) => {
+    path = "{session(wanjiku)}/pin"
+    (wrong, right) = (`{"old_pin":"1111","pin":"7305"}`, `{"old_pin":"4821","pin":"7305"}`)
+    first = gateway().with_header("idempotency-key", "one")
+    expect answer(first.post(path, wrong)) == "403 wrong_pin"
+    for body in [wrong, right] { expect answer(first.post(path, body)) == "409 already_done" }
+    expect listed(wanjiku).total_wrong_pins == 1
+
+    second = gateway().with_header("idempotency-key", "two")
+    expect answer(second.post(path, right)) == "204"
+    for body in [wrong, right] {
+      expect answer(second.post(path, body)) == "403 no_full_access"
+    }
+  })
+}
+
+test "while a guess can't be counted, a right old PIN gets the same answer as a wrong one" {
+  with_two_phones((wanjiku, _) => {
+    opened = session(wanjiku)
+    scenarios.set_disk_fault(:full)
+    (old_pin, pin) = (each("1111", "4821"), each("4821", "7305"))
+    expect answer(change_pin(opened, old_pin, pin)) == "507 full"
+  })
+}
+
+test "neither PIN is saved or logged" {
+  with_two_phones((wanjiku, _) => {
+    since = checkpoint()
+    opened = session(wanjiku)
+    expect answer(change_pin(opened, "08642975", "07315926")) == "403 wrong_pin"
+    expect answer(change_pin(opened, "4821", "07315926")) == "204"
+    for pin in ["08642975", "07315926"] {
+      expect count_writes_containing(pin) == 0 and since.places_reached(pin).is_empty()
+    }
+  })
+}
