@@ -31,12 +31,16 @@ type Step =
   | close_followups
   | new_pin(Who)
   | old_pin(Who, changes_back: Few)
+  // These use the last session that unlocked an account, which may be shut by now.
+  | own_pin(changes_back: Few?)
+  | guess_in_call(times: Few)
   | notice(Phone, steps_late: Few)
   | upload(first_late: Few, second_late: Few)
   // These are pairs of the others, which would seldom be drawn in that order.
   | leave_and_link(Who, Phone)
   | new_pin_and_link(Who, Phone, steps_back: Few?)
   | new_pin_and_old(Who, changes_back: Few)
+  | sign_in_and_own_pin(Who, Phone)
   | wait(half_months: Few)
   | next_day
   | crash
@@ -68,6 +72,7 @@ data Opened {
   access: Text,
   who: Who?,   // whose account it unlocked
   pin: Text?,  // and with which PIN
+  chosen_pin: Text? = none,
   user_since_step: Int,
   is_over: Bool = false,
 }
@@ -101,7 +106,8 @@ fn Model.did_expose(self, session: Opened, who: Who) -> Bool {
 }
 
 fn Model.is_exposed(self, who: Who) -> Bool {
-  @sessions.any(session => session.pin == @person(who).pin and @did_expose(session, who))
+  pin = @person(who).pin
+  @sessions.any(it => (it.pin == pin or it.chosen_pin == pin) and @did_expose(it, who))
 }
 
 fn Model.needs_new_pin(self, who: Who, phone: Phone) -> Bool {
@@ -254,11 +260,15 @@ fn Model.note_session(edit self, reply: scenarios.Reply, phone: Phone, access: S
   @try_session(session)
 }
 
-// Uses each route that takes full access.
+fn Model.has_full_access(self, session: Opened) -> Bool {
+  is_live = not session.is_over and @step - session.step < steps_in_a_session
+  session.who is some(who) and is_live and @holds(who, session.phone)
+}
+
+// Uses each route that shows a name or records.
 fn Model.try_session(edit self, session: Opened) {
   path = "/sessions/{session.id}"
-  is_live = not session.is_over and @step - session.step < steps_in_a_session
-  if session.who is some(who) and is_live and @holds(who, session.phone) {
+  if session.who is some(who) and @has_full_access(session) {
     expect gateway().get("{path}/farmer").text_at("name") == "the {who}"
     expect scenes.add_record(path, "by the {who}").status() == 201
     @farmers[Int(who)].records.push(session.id)
@@ -324,6 +334,10 @@ fn Model.visit(edit self, who: Who, phone: Phone, still_uses: Bool) {
 fn Model.new_pin(edit self, who: Who) {
   pin = "{5000 + @step}"
   expect scenes.choose_pin(@person(who), pin).status() == 204
+  @note_new_pin(who, pin)
+}
+
+fn Model.note_new_pin(edit self, who: Who, pin: Str) {
   @farmers[Int(who)].old_pins.push(@person(who).pin)
   @farmers[Int(who)].person.pin = pin
   @needs_pin.retain(((farmer, _)) => farmer != who)
@@ -336,6 +350,28 @@ fn Model.old_pin(edit self, who: Who, changes_back: Few) {
   pin = old_pins.last_items(changes_back).first() else person.pin
   reply = scenes.choose_pin(person, pin)
   expect reply.status() == 409 and reply.text_at("error") == "same_pin"
+}
+
+fn Model.own_pin(edit self, knows_pin: Bool, changes_back: Few?) {
+  last = @sessions.find_last_where(session => session.who is not none) else return
+  session = @sessions[last]
+  who = session.who else panic("it unlocked an account")
+  had = @farmers[Int(who)].old_pins + [@person(who).pin]
+  pin = if changes_back is some(count) { had.last_items(count)[0] } else { "{7000 + @step}" }
+  old_pin = if knows_pin { @person(who).pin } else { "0000" }
+  reply = scenes.change_pin("/sessions/{session.id}", old_pin, pin)
+  if not @has_full_access(session) {
+    expect reply.status() == 403 and reply.text_at("error") == "no_full_access"
+  } else if not knows_pin {
+    expect reply.status() == 403 and reply.text_at("error") == "wrong_pin"
+    @guesses.increment((who, session.phone, @person(who).pin))
+  } else if had.has(pin) {
+    expect reply.status() == 409 and reply.text_at("error") == "same_pin"
+  } else {
+    expect reply.status() == 204
+    @sessions[last].chosen_pin = pin
+    @note_new_pin(who, pin)
+  }
 }
 
 // Returns the step that a reassignment came just before, and its time. The milliseconds keep two
@@ -446,6 +482,8 @@ fn Model.take_step(edit self, step: Step) {
     :close_followups => for who in Who.all { @close_followup(who) }
     :new_pin(who) => @new_pin(who)
     :old_pin(who, changes_back) => @old_pin(who, changes_back)
+    :own_pin(changes_back) => @own_pin(knows_pin: true, changes_back: changes_back)
+    :guess_in_call(times) => for _ in 0..times { @own_pin(knows_pin: false, changes_back: none) }
     :notice(phone, steps_late) => {
       (first, at) = @reassigned(steps_late)
       @note_notice(scenes.report_reassigned(at, phone.for_carrier).text_at("id"), phone, first)
@@ -462,6 +500,10 @@ fn Model.take_step(edit self, step: Step) {
     :new_pin_and_old(who, changes_back) => {
       @new_pin(who)
       @old_pin(who, changes_back)
+    }
+    :sign_in_and_own_pin(who, phone) => {
+      @call(who, phone, knows_pin: true)
+      @own_pin(knows_pin: true, changes_back: none)
     }
     :wait(half_months) => @wait(15 * half_months)
     :next_day => @wait(1)
@@ -523,5 +565,21 @@ test "the server agrees with the model about a farmer who is cut off twice" {
     :notice(:second, steps_late: 5),
     :link(:borrower, :second, steps_back: none),
     :new_pin_and_link(:borrower, :second, steps_back: none),
+  ])
+}
+
+test "the server agrees with the model about PINs that are chosen in calls" {
+  play([
+    :keep_guessing(:owner, :second, short_by: 2),
+    :sign_in(:owner, :second),
+    :guess_in_call(times: 3),
+    :sign_in_and_own_pin(:owner, :first),
+    :sign_in(:owner, :second),
+    :own_pin(changes_back: 2),
+    :own_pin(changes_back: none),
+    :notice(:first, steps_late: 6),
+    :notice(:second, steps_late: 3),
+    :link(:owner, :first, steps_back: none),
+    :notice(:second, steps_late: 6),
   ])
 }

@@ -1,4 +1,5 @@
 // A farmer changes her PIN in a call, on two phones that three farmers share.
+import tasks
 import time
 import server/scenarios { Reply, checkpoint, count_writes_containing, day, kill, move_clock, start }
 import ./scenes {
@@ -229,5 +230,61 @@ test "neither PIN is saved or logged" {
     for pin in ["08642975", "07315926"] {
       expect count_writes_containing(pin) == 0 and since.places_reached(pin).is_empty()
     }
+  })
+}
+
+test "guesses made at once, in several calls, stop at the 30th" {
+  with_two_phones((wanjiku, _) => {
+    calls = [session(wanjiku), session(wanjiku)]
+    for _ in 0..27 { _ = change_pin(calls[0], "1111", "7305") }
+    answers = simulate(only: [], () => {
+      tasks.map_index(6, i => answer(change_pin(calls[i % 2], "1111", "7305")))
+    })
+
+    expect answers.count(it => it == "403 wrong_pin") == 3
+    expect answers.count(it => it == "403 no_full_access") == 3
+    expect listed(wanjiku).total_wrong_pins == 30
+  })
+}
+
+test "of two calls that change a PIN at once, one does and the other is shut" {
+  with_two_phones((wanjiku, _) => {
+    (calls, pins) = ([session(wanjiku), session(wanjiku, otienos_phone)], ["7305", "6060"])
+    answers = simulate(only: [], () => {
+      tasks.map_index(2, i => answer(change_pin(calls[i], "4821", pins[i])))
+    })
+
+    expect answers.sorted() == ["204", "403 no_full_access"]
+    for i, pin in pins {
+      expect (access(wanjiku.with_pin(pin)) == "full") == (answers[i] == "204")
+    }
+  })
+}
+
+test "a change that races a notice leaves its caller no PIN that works" {
+  with_two_phones((wanjiku, _) => {
+    stop_clock_at(on_day(5))
+    opened = session(wanjiku)
+    replies = simulate(only: [], () => tasks.map_index(2, i => {
+      if i == 0 { return change_pin(opened, "4821", "7305") }
+      scenes.report_reassigned(time.format(on_day(3)))
+    }))
+
+    expect answer(replies[0]) is "204" | "403 no_full_access"
+    expect followups() == ["Wanjiku exposed", "Akinyi cut_off"]
+    for pin in ["4821", "7305"] {
+      expect access(wanjiku.with_pin(pin), otienos_phone) == "see_agent"
+    }
+  })
+}
+
+test "whatever fails, just one PIN works, and after a 204 it's the new one" {
+  with_server(() => {
+    wanjiku = scenes.linked("Wanjiku", pin: "4821")
+    opened = session(wanjiku)
+    reply = simulate(() => change_pin(opened, "4821", "7305"))
+    answers = ["4821", "7305"].map(pin => access(wanjiku.with_pin(pin)))
+    expect answers.sorted() == ["full", "general_advice"]
+    if reply.end is :status(204) { expect answers[1] == "full" }
   })
 }
