@@ -76,6 +76,14 @@ pub check Viewer { pub account: Account, pub session: SessionKey, reader: Reader
 pub fn viewer_for(state: State, gateway: Gateway, id: Str, now: Moment) -> Viewer {
   claim if succeeds { open_account returned some(result.account) }
 
+  // The viewer's session is this gateway's, has this id, and opens that account now.
+  claim if succeeds {
+    result.session.2 == id
+      and state.sessions.row(result.session) is some(saved)
+      and saved.gateway == gateway.caller.id
+      and open_account(state, result.session, saved, now) == result.account
+  }
+
   // It's asked about this gateway's session with this id, as that's saved now.
   claim before open_account(asked, key, session, at) {
     identical(asked, state)

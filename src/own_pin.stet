@@ -6,9 +6,13 @@ import server/http { Request, Response }
 import server/saved_state { Tx }
 import server/verbs { Verbs }
 import ./access
+import ./accounts { Account }
 import ./callers { Gateway }
 import ./farmers
+import ./links { Link }
+import ./phones { Number }
 import ./pins { Pin, PinHash }
+import ./sign_in { Attempt }
 import ./state { State, database }
 
 pub fn add_routes(edit router: http.Router<Text>) {
@@ -20,6 +24,13 @@ pub fn add_routes(edit router: http.Router<Text>) {
 data PinChange is Json { old_pin: Pin, pin: Pin }
 
 fn change(gateway: Gateway, request: Request, id: Str, wanted: PinChange) -> Response {
+  // The change is about this session, and gets the hashes of the two PINs that were sent.
+  claim before try_change(_, _, _, session_id, present, chosen) {
+    session_id == id
+      and pins.hash(pin: wanted.old_pin) returned present
+      and pins.hash(pin: wanted.pin) returned chosen
+  }
+
   // The hashes need the account's code, and can't be made inside a change.
   now = Clock.now()
   account = database.read(request, state => access.viewer_for(state, gateway, id, now).account)
@@ -48,6 +59,68 @@ fn try_change(
   old_hash: PinHash,
   new_hash: PinHash,
 ) -> Answer {
+  // Nothing happens unless this session has full access now.
+  claim before access.viewer_for(asked, by, session_id, at) {
+    identical(asked, old state)
+      and by.caller.id == gateway.caller.id
+      and session_id == id
+      and at == (old tx).now
+  }
+
+  claim succeeds == (access.viewer_for returned _)
+  claim identical(state, State {
+    ..old state,
+    farmers: state.farmers,
+    links: state.links,
+    exposed: state.exposed,
+  })
+
+  // Only that session's farmer gets a new PIN, and just if her present one was given.
+  claim if succeeds {
+    any access.viewer_for returned viewer {
+      state.farmers.differs_only_at(old state.farmers, viewer.account)
+        and (old state).farmers.row(viewer.account) is some(was)
+        and state.farmers.row(viewer.account) is some(farmer)
+        and match result {
+          :wrong_pin => old_hash != was.pin_hash and identical(farmer, was)
+          :same_pin => old_hash == was.pin_hash
+            and (new_hash == old_hash or was.past_pins.has(new_hash))
+            and identical(farmer, was)
+          :changed => old_hash == was.pin_hash
+            and new_hash != old_hash
+            and not was.past_pins.has(new_hash)
+            and farmer.pin_hash == new_hash
+            and farmer.past_pins == was.past_pins + [old_hash]
+        }
+    }
+  }
+
+  // No guess is judged after a phone's 30th. A wrong one adds to that total and to nothing else,
+  // and a new PIN counts as used when its session was opened.
+  claim if succeeds {
+    any access.viewer_for returned viewer {
+      (calling, began, _) = viewer.session
+      (old state).links.row((calling, viewer.account)) is some(was)
+        and was.total_wrong_pins < 30
+        and state.links.row((calling, viewer.account)) == match result {
+          :wrong_pin => Link { ..was, total_wrong_pins: was.total_wrong_pins + 1 }
+          :same_pin => was
+          :changed => Link { ..was, total_wrong_pins: 0, pin_used_at: began }
+        }
+    }
+  }
+
+  // Her other numbers only change with her PIN, and nobody else's link ever does.
+  claim if succeeds {
+    any access.viewer_for returned viewer {
+      every other: (Number, Account) {
+        other == (viewer.session.0, viewer.account)
+          or (result is :changed and other.1 == viewer.account)
+          or state.links.row(other) == (old state).links.row(other)
+      }
+    }
+  }
+
   viewer = access.viewer_for(state, gateway, id, tx.now)
   (number, opened_at, _) = viewer.session
   key = (number, viewer.account)
@@ -68,4 +141,23 @@ fn try_change(
   // So a notice that lists this session exposes the new PIN.
   _ = state.links.update(key, link => link.note_pin_used(opened_at))
   :changed
+}
+
+// Once a PIN has been changed, it opens that account from no number. Nothing calls this proof.
+pub fn old_pin_works_nowhere(
+  edit state: State,
+  edit tx: Tx,
+  gateway: Gateway,
+  id: Str,
+  old_pin: Attempt,
+  new_hash: PinHash,
+  number: Number,
+  later: Moment,
+) -> Bool {
+  claim if succeeds { result }
+
+  earlier = state.farmer(old_pin.account).pin_hash
+  _ = try_change(edit state, edit tx, gateway, id, old_pin.pin_hash, new_hash)
+  is_changed = state.farmer(old_pin.account).pin_hash != earlier
+  not is_changed or sign_in.try_pin(edit state, number, old_pin, later) is not :unlocked(_)
 }
