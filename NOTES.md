@@ -57,10 +57,12 @@
   reassignment that's dated in between doesn't expose it.
 - A PIN that's chosen in a call after a notice is the new PIN that a cut-off farmer needs, to be
   linked to that number again.
+- While the disk is full, a change of PIN in a call gets 507 whether `old_pin` is right or wrong.
 - A right `old_pin` isn't a sign-in, so it neither clears the count in a row nor shortens a silence.
 - Data that has no record of its `PIN_KEY` takes the key that it's next started with.
 - A sign-in, an enrollment or a PIN change that repeats an `idempotency-key` gets 409 instead of its
-  first reply, and isn't done or counted again.
+  first reply, and isn't done or counted again. In a call, that goes for a try that got `wrong_pin` or
+  `same_pin` too, but a session that has lost full access gets 403 first.
 - A request to add a record that repeats an `idempotency-key` gets its first reply only while the
   session has full access. After that it gets 403, though the record was saved.
 - A name has up to 400 bytes and a record up to 4,000. A farmer has at most 10,000 records.

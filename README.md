@@ -46,6 +46,7 @@ A *gateway* is the USSD or voice service that takes farmers' calls. *Staff* are 
 | Gateway | `GET /sessions/:id/farmer` | With full access, returns the farmer's name |
 | Gateway | `GET /sessions/:id/records` | With full access, lists their records, newest first, each with `suspect` |
 | Gateway | `POST /sessions/:id/records` `{text}` | With full access, adds one |
+| Gateway | `POST /sessions/:id/pin` `{old_pin, pin}` | With full access, changes the farmer's PIN |
 | Agent | `POST /farmers` `{name, pin}` | Enrolls a farmer, and returns their `account` code |
 | Agent | `POST /farmers/:account/pin` `{pin}` | Changes a PIN, which is 4 to 8 digits |
 | Agent | `POST /links` `{number, account, role, since}` | Links a farmer as `owner`, `household` or `borrower` |
@@ -106,12 +107,29 @@ service can't tell them from me.
 Data from before pauses opens with totals of 0. A link that had five wrong PINs then stays `locked`
 until a visit. Fewer count in a row, but not toward the limit of two.
 
+## Changing a PIN in a call
+
+`POST /sessions/:id/pin` is refused as adding a record is. After that, the first of these applies:
+
+| When | Answer |
+|-|-|
+| `old_pin` isn't her present PIN | 403 `wrong_pin`. The call goes on, and she can try again |
+| She has `pin` now, or has had it | 409 `same_pin` |
+| Otherwise | 204, with the same effects as a new PIN from an agent. All of her calls lose full access, this one too, so she signs in again. It isn't a visit |
+
+A wrong `old_pin` never pauses or locks her link. **It does count in that number's total of 30,** or
+anyone who picked up her open call could try every PIN. The 30th stops the link, and so the call.
+
+Give each try its own `idempotency-key`. A request under a used key gets 409 `already_done`, which
+doesn't mean that the PIN was changed. If it was, the session is shut and gets 403 `no_full_access`.
+
 ## After a late notice
 
-A farmer is *exposed* while a notice lists a session that has her as `exposed_account`, and that was
-opened with her present PIN. Each of her links that isn't `reassigned` or `ended` then stands as
-`needs_new_pin`, on every number, and her calls under way lose full access. A confirming visit or a
-new link gets 409 `needs_new_pin`, though an agent can still end a link. Only a new PIN ends it.
+A farmer is *exposed* while a notice lists a session that has her as `exposed_account`, and her
+present PIN opened that session or was chosen in it. Each of her links that isn't `reassigned` or
+`ended` then stands as `needs_new_pin`, on every number, and her calls under way lose full access. A
+confirming visit or a new link gets 409 `needs_new_pin`, though an agent can still end a link. Only a
+new PIN from an agent ends it.
 
 A record is `suspect` if a notice lists its session with her as `exposed_account`, so a stranger may
 have written it. It's still shown to her, and nothing clears the mark.
@@ -158,7 +176,7 @@ table decides again:
 
 ## What's proved, and what isn't
 
-NOTES.md lists the ten rules. The proofs assume that the store works as its library says: for
+NOTES.md lists the twelve rules. The proofs assume that the store works as its library says: for
 instance, that a change is saved before its reply is sent, and that later ids sort after earlier ones.
 They also trust the server's clock.
 
@@ -182,7 +200,7 @@ They also trust the server's clock.
 **2. Wrong PINs under another code, or on another phone, never count against me.**
 - *Proved:* A sign-in changes no link but that of the account code that was keyed in, on the number
   that called, and all of the counts are kept in the link. The right PIN on a link that holds always
-  unlocks.
+  unlocks. A wrong `old_pin` changes no link but the one that its session came through.
 - *Where that stops:* Wrong PINs under my code on my phone count, whoever keys them in. If they stop
   my link, they also shut the calls that I have under way on it.
 
@@ -211,12 +229,15 @@ They also trust the server's clock.
 - *Proved:* A sign-in tries one PIN at most. Each wrong try on a link that holds is counted, in a row
   and in the total, and no link holds at a total of 30. No route lowers a total unless it gives that
   farmer a new PIN, and no PIN comes back.
+- *Proved:* A wrong `old_pin` adds one to the same total, and to no other count. None is judged once
+  that total is 30.
 - *Proved:* No route lifts a lock, a pause or a silence without recording a visit to the number. Nor
   does any lower a link's other two counts or shorten its silence, unless it records such a visit,
   or a sign-in that unlocked that link.
 - *Where that stops:* Each number that I'm linked to has its own 30. Guesses from before totals were
   kept aren't in them, and a PIN that's chosen again after `PIN_KEY` was lost gets 30 more. Agents
-  are trusted, and aren't limited.
+  are trusted, and aren't limited. It's only tested that a wrong `old_pin`'s count is saved before its
+  403 is sent, and that a full disk or a repeated request tells nothing about a guess.
 
 **6. Nothing is forgotten.**
 - *Proved* for every route, and also checked on every change: No account, link, visit, notice,
@@ -237,6 +258,7 @@ They also trust the server's clock.
 - *Proved* for every route: A sign-in that unlocks leaves its time on its link, and only a new PIN
   clears that or makes it earlier. A farmer is marked as exposed whenever a notice falls between her
   first use of a number and that time. Only a new PIN removes the mark, and no PIN comes back.
+- *Proved:* A PIN that's chosen in a call leaves the time at which that call began on its link.
 - *Proved:* A notice marks nobody else. While she's marked, every sign-in under her code gets
   `see_agent` and isn't counted, and none of her sessions is let in.
 - *Where that stops:* That the marks agree with the notices' lists of sessions is proved for a sign-in
@@ -256,6 +278,19 @@ They also trust the server's clock.
 - *Proved:* A close changes nothing but that farmer's place among the closed follow-ups. Those make
   no difference to a sign-in's outcome or counts, to whether a session is let in, or to whom a notice
   exposes.
+
+**11. A caller changes my PIN only with full access, and by giving my present PIN.**
+- *Proved:* `POST /sessions/:id/pin` saves nothing unless that session is this gateway's, and is let
+  in at the time of the change, as in rule 4. It changes no farmer but that session's. It gives her
+  the new PIN exactly if `old_pin` is her present one, and she hasn't had the new one.
+- *Where that stops:* PINs are judged by their hashes. The statuses are only tested, and so is who
+  may call the agents' route. No claim stops a route that's added later from changing a PIN.
+
+**12. Once I've changed my PIN, the old one works on no phone.**
+- *Proved:* Straight after the change, the old PIN unlocks my account from no number. It's then among
+  my past PINs, which no route brings back, and only the present PIN unlocks.
+- *Where that stops:* Under a lost `PIN_KEY`, the old one isn't recognized, and could be chosen again.
+  Shutting the calls that it had opened rests on the check below.
 
 **Checked at run time, and not proved:** that a new PIN or link has a later id than the one that it
 replaces, which is what shuts the old one's sessions, and the quota on records. Each read of a name

@@ -50,7 +50,8 @@ pub data Link {
   ended_at: Moment? = none,    // when an agent found that the farmer had stopped using the number
   past: List<PastLink> = [],
   // The latest time at which the farmer's present PIN unlocked this number, counting their past
-  // links. It lets a notice find whom it exposes without reading the sessions.
+  // links. It lets a notice find whom it exposes without reading the sessions. A PIN that was
+  // chosen in a call counts as having unlocked that call.
   pin_used_at: Moment? = none,
   // Whether a call under the farmer's code has come since the allowed silence ran out.
   was_called_when_silent: Bool = false,
