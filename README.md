@@ -178,7 +178,16 @@ table decides again:
 
 NOTES.md lists the twelve rules. The proofs assume that the store works as its library says: for
 instance, that a change is saved before its reply is sent, and that later ids sort after earlier ones.
-They also trust the server's clock.
+They also trust the server's clock. Several rules share these gaps:
+- **PINs are judged by their hashes.** Hashing is only tested, and so is hashing each PIN for the
+  right account.
+- **Some past PINs aren't recognized:** those that were replaced before past ones were kept, and those
+  from under a lost `PIN_KEY`. Such a PIN can be chosen again, and then gets 30 more guesses.
+- **It's only tested that a new PIN or link shuts the calls that are under way.** That rests on the order
+  of ids, and a check at run time covers only part of it: each has a later id than the one it replaces.
+- **For a change of PIN in a call, what's proved is the step that decides and makes the change.** It's
+  only tested that the route takes just that step, saves it before replying, and sends the right status.
+- **Who may call each route is only tested.**
 
 **1. A new holder never sees an earlier user's name or records.**
 - *Proved:* Once a reassignment is saved, no session from that number is let into the account of
@@ -188,10 +197,11 @@ They also trust the server's clock.
 - *Proved:* No route moves the date of a farmer's first use of a number until a notice has cut them
   off, and then only by a new link, with a PIN that was set after every notice that had come about
   the number. No route brings back a PIN that the farmer has replaced.
-- *Proved:* Whether a PIN unlocks, and whether a session that's been found is let in, don't depend
-  on anyone's name or records. A session is refused in one of two fixed ways. The name that it's
-  shown doesn't depend on anyone else's, a page lists only the ids of its own account's records, and
-  a new record is filed under that account. A request to add one passes the check even if it's a repeat.
+- *Proved:* Whether a PIN unlocks, and whether a given session is let in, don't depend on anyone's
+  name or records. A refusal is always the same 403 or the same 404.
+- *Proved:* The name that a session is shown doesn't depend on anyone else's. Its pages list only the
+  ids of its own account's records, and its new records are filed under that account. A repeated
+  request to add one needs full access too.
 - *Where that stops:* It goes by the dates on record, so it takes an agent's word for `since`. A link
   that was made without one, before it was required, keeps the day that it was made. Whole
   replies, with their statuses, cursors and repeats, are only tested, by comparing two servers that
@@ -215,15 +225,15 @@ They also trust the server's clock.
   and an upload's `late` are only tested.
 
 **4. My account opens only with my PIN, from a link that holds.**
-- *Proved:* Nothing else unlocks, and a link holds exactly as the table above says. A session that's
-  let in is this gateway's, with this id. One that's been found is let in exactly if it unlocked the
-  account, is still open and under 30 minutes old, its link is the same and still holds, and it's no
-  older than the PIN. An owner is only linked once every earlier owner's link is over.
-- *Where that stops:* The proofs go by what's saved, and judge a PIN by its hash. It's only tested
-  that a visit ends or confirms its link, that the right PIN ends a silence, that the right PIN, a
-  visit and a new PIN clear their counts, that a hang-up and a new PIN are saved, and that a read is
-  judged at the time that it's made. So are hashing, the check on `PIN_KEY`, finding a good session
-  by its id, and who may call each route.
+- *Proved:* Nothing else unlocks, and a link holds exactly as the table above says. An owner is only
+  linked once every earlier owner's link is over.
+- *Proved:* Only the gateway that opened a session can use it. The session is let in exactly if it
+  unlocked the account, is still open and under 30 minutes old, and its link is the same and still
+  holds, unless it's on record as older than the PIN.
+- *Where that stops:* The proofs go by what's saved. It's only tested that a visit ends or confirms
+  its link, that the right PIN ends a silence, that the right PIN, a visit and a new PIN clear their
+  counts, that a hang-up and an agent's new PIN are saved, and that a read is judged at the time that
+  it's made. So are the check on `PIN_KEY`, and finding a good session by its id.
 
 **5. No phone gets more than 30 wrong guesses at any one PIN of mine.**
 - *Proved:* A sign-in tries one PIN at most. Each wrong try on a link that holds is counted, in a row
@@ -235,9 +245,9 @@ They also trust the server's clock.
   does any lower a link's other two counts or shorten its silence, unless it records such a visit,
   or a sign-in that unlocked that link.
 - *Where that stops:* Each number that I'm linked to has its own 30. Guesses from before totals were
-  kept aren't in them, and a PIN that's chosen again after `PIN_KEY` was lost gets 30 more. Agents
-  are trusted, and aren't limited. It's only tested that a wrong `old_pin`'s count is saved before its
-  403 is sent, and that a full disk or a repeated request tells nothing about a guess.
+  kept aren't in them. Agents are trusted, and aren't limited. Nor is a caller who has my present PIN
+  and uses `same_pin` to find my past ones. It's only tested that a full disk or a repeated request
+  tells nothing about a guess.
 
 **6. Nothing is forgotten.**
 - *Proved* for every route, and also checked on every change: No account, link, visit, notice,
@@ -248,25 +258,28 @@ They also trust the server's clock.
 - *Proved:* The fifth wrong PIN in a row begins a pause, which lasts exactly 24 hours. A sign-in
   during it changes nothing in the link, and no route moves it without recording a visit to the
   number. Afterwards the count in a row is 0.
-- *Proved:* Whatever is keyed in on a link that holds, it holds 24 hours later, unless that was the
-  30th wrong PIN or came in a long silence. Time alone never locks a link.
+- *Proved:* Whatever is keyed in on a link that holds, it holds 24 hours later, unless it already had
+  29 wrong PINs or was in a long silence. Time alone never locks a link.
 - *Where that stops:* A notice, an agent or the length of a silence may stop the link meanwhile. It's
   only tested that a paused call gets `general_advice`, which of several standings is shown, and
   that older data opens as described above.
 
 **8. An exposed PIN never works again, on any phone.**
-- *Proved* for every route: A sign-in that unlocks leaves its time on its link, and only a new PIN
-  clears that or makes it earlier. A farmer is marked as exposed whenever a notice falls between her
-  first use of a number and that time. Only a new PIN removes the mark, and no PIN comes back.
-- *Proved:* A PIN that's chosen in a call leaves the time at which that call began on its link.
-- *Proved:* A notice marks nobody else. While she's marked, every sign-in under her code gets
-  `see_agent` and isn't counted, and none of her sessions is let in.
-- *Where that stops:* That the marks agree with the notices' lists of sessions is proved for a sign-in
-  that's followed at once by a notice. For longer histories it's only tested, and so are reading older
-  data's sessions and the 409s. A PIN that was replaced before past ones were kept, or under a lost
-  `PIN_KEY`, isn't recognized, and could be chosen again.
-- *Records:* Whether any notice lists a given session as exposing her is proved. Finding a record's
-  session, and so `suspect` itself, is only tested.
+- *Proved* for every route: Each link remembers when my present PIN last unlocked it. I'm marked as
+  exposed whenever a reported reassignment falls between my first use of that number and that time.
+  Only a new PIN removes the mark, and no PIN comes back.
+- *Proved:* A PIN that's chosen in a call counts as having unlocked that call's link when the call
+  began.
+- *Proved:* While I'm marked, every sign-in under my code gets `see_agent` and isn't counted, and none
+  of my sessions is let in.
+- *Proved:* If a sign-in is followed at once by a notice that lists it as exposing me, its PIN then
+  unlocks nothing.
+- *Where that stops:* For longer histories, and for older data, it's only tested that a listed session
+  leads to a mark. **It's only tested that a notice marks nobody who wasn't exposed,** and that a marked
+  farmer's visits and links get 409. If a stranger changes my PIN from another of my phones before the
+  notice comes, I'm not marked, and his PIN works.
+- *Records:* The check of whether a notice lists a given session as exposing me is proved correct.
+  Finding a record's session, and so `suspect` itself, is only tested.
 
 **9. If I'm sent to an agent on a link that isn't over, I'm on the list.**
 - *Proved:* When such a sign-in is saved, a reason applies to its farmer, even if her follow-up had
@@ -280,21 +293,19 @@ They also trust the server's clock.
   exposes.
 
 **11. A caller changes my PIN only with full access, and by giving my present PIN.**
-- *Proved:* `POST /sessions/:id/pin` saves nothing unless that session is this gateway's, and is let
-  in at the time of the change, as in rule 4. It changes no farmer but that session's. It gives her
-  the new PIN exactly if `old_pin` is her present one, and she hasn't had the new one.
-- *Where that stops:* PINs are judged by their hashes. The statuses are only tested, and so is who
-  may call the agents' route. No claim stops a route that's added later from changing a PIN.
+- *Proved:* A change of PIN in a call does nothing unless its session has full access at that moment,
+  as in rule 4. It changes no farmer but that session's. It gives her the new PIN exactly if `old_pin`
+  is her present one, and she hasn't had the new one.
+- *Where that stops:* An agent can set my PIN without a call or the old PIN. No proof stops a route
+  that's added later from changing one.
 
 **12. Once I've changed my PIN, the old one works on no phone.**
 - *Proved:* Straight after the change, the old PIN unlocks my account from no number. It's then among
   my past PINs, which no route brings back, and only the present PIN unlocks.
-- *Where that stops:* Under a lost `PIN_KEY`, the old one isn't recognized, and could be chosen again.
-  Shutting the calls that it had opened rests on the check below.
+- *Where that stops:* This is about new sign-ins. For calls that are under way, see the shared gaps.
 
-**Checked at run time, and not proved:** that a new PIN or link has a later id than the one that it
-replaces, which is what shuts the old one's sessions, and the quota on records. Each read of a name
-or a record also checks whose it is.
+**Checked at run time, and not proved:** the limit of 10,000 records. Each read of a name or a record
+also checks whose it is.
 
 The tests include generated stories on two numbers, which are compared with a plain model, as well
 as calls at the same time, crashes, a full disk, and a bad change for each rule on the stored data.
