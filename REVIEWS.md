@@ -1,5 +1,56 @@
 # Reviews
 
+## 2027-01-09, second review, of e7746be
+
+**No bug was found.** The code is the same as in the review below, so this one looked elsewhere.
+
+### What was tried
+On the built server, or in scratch tests that move the clock:
+- **Size:** with 100,000 farmers and 2 million sessions, 10,000 notices about different numbers took
+  0.2 s, and paging found all 90,000 farmers who were then listed. While 200 requests read that list at
+  once, no sign-in took over about 10 ms. At 600, some of those reads got 503, and no sign-in did.
+- **An upgrade from the first release** (fe436c0), with 500,000 sessions and six kills before it was
+  ready. All 20,000 farmers had the right reason or none, and again after 9,998 more notices.
+- **Damaged data:** each data file was removed, emptied, cut short and given a flipped bit, and the
+  folder was reached through a link. The server refused to start or still found every session, but
+  see the journal's end, below.
+- **A clock that's set back across a power loss.** A new PIN still shut the earlier calls,
+  `before_notice` was right, and a cut-off farmer still needed a new PIN.
+- **Restarts with memory full.** Each of 200 links was still paused by its fifth wrong PIN.
+- **Input:** times before 1970, a leap second, nanoseconds, odd names and ids, a key reused on another
+  session or route, and CSV that's in UTF-16, cut short, ragged or has a column or its header twice.
+  Each was read rightly or refused. No PIN was found in the data or the log, and README.md's example works.
+
+### For the owner to decide
+Each of these was seen, and follows the rules as they're written. The worst come first, and the nine
+in the review below still stand.
+
+1. **A change of owner leaves the old household on the number.** An agent ends the owner's link and
+   links a new owner, with no notice. A member of the old owner's household still gets `full` there,
+   and isn't listed, so the new holder needs only her code and PIN. Should the agent be asked about
+   the number's other links?
+2. **A notice that's dated too early protects nobody, and looks as if it worked.** With 2016 typed
+   for 2026, the upload gets 201 and the number is in `late`. But a farmer who was linked since 2024 is
+   taken for the new holder, so her PIN still gets `full` and she isn't listed. Should the reply say
+   whom a notice cut off?
+3. **Nobody may be sent to tell her that a stranger was in her account.** A call on her recycled
+   number adds a record, she happens to get a new PIN, and then the notice comes. If she has another
+   phone, she isn't listed. The record is `suspect`, but no agent asks her to check it.
+4. **A stranger can use up her PINs for good.** Calls on a recycled number went through all 10,000
+   four-digit PINs in 35 s. After the notice, an agent's 6060 got 409 `same_pin`, and 60606 worked. Nothing
+   limits how often a PIN is changed, though that many real calls would take days.
+5. **A clock that was ahead does harm after it's put right.** A session that was opened while it was 100
+   days ahead still had full access 30 days later. A notice dated then listed it, and exposed its
+   farmer, though the call came before the reassignment.
+
+### For whoever runs it
+- **A journal that has lost its end opens without its last change,** as a bad copy might. With the last
+  100 bytes of its entries cut off, a notice that had got 201 was gone, and the earlier user's PIN got `full`
+  again. Only a line in the log says so. After restoring data, send the latest notices again.
+- **With memory full, a single `POST /notices` can get 507,** as it did after each of three restarts.
+  So can a farmer's own change of PIN, and so did 8 of 300,000 sign-ins. README.md names only uploads.
+- **A token of one letter is accepted,** with a warning in the log, and an agent's can set any PIN.
+
 ## 2027-01-09, of e4f0556
 
 **No bug was found.**
