@@ -1,10 +1,7 @@
 # Notes
 
 ## Open questions
-- **May a wrong `old_pin` go on counting toward the total of 30?** The ticket lets a farmer try again
-  "as often as she needs", but then anyone who picked up her open call could try every PIN, against
-  rule 5. So the rule wins: each wrong `old_pin` adds to that number's total, and the 30th stops the
-  link, and so the call, until she has a new PIN. Below 30 it's as the ticket says.
+None.
 
 ## Rules that must always hold
 1. Once my old number is reported as reassigned, its new holder never sees my name or records.
