@@ -4,31 +4,13 @@ import time
 import server/scenarios { day, kill, move_clock, start }
 import ./scenes {
   Person, access, add_record, agent, choose_pin, close_followup, followups, link, listed, now,
-  office, phone, session, stop_clock_at, suspects, visit, with_server,
+  office, on_day, otienos_phone, phone, session, stop_clock_at, suspects, visit, with_server,
+  with_two_phones,
 }
 
 with scenarios
 
-const in_2024 = "2024-03-01T00:00:00+03:00"
-const otienos_phone = "0722000000"
 const new_phone = "0733000000"
-
-fn on_day(number: Int) -> Moment { scenes.moment("2027-03-02T09:00:00Z") + day * number }
-
-// Wanjiku owns `phone`, and Akinyi borrows it. Otieno owns his, and Wanjiku is in its household.
-fn with_two_phones(scene: fn(Person, Person, Person)) {
-  with_server(() => {
-    wanjiku = scenes.enroll("Wanjiku", "1111")
-    otieno = scenes.enroll("Otieno", "2222")
-    akinyi = scenes.enroll("Akinyi", "3333")
-    stop_clock_at(on_day(0))
-    expect link(wanjiku, "owner", phone, in_2024).status() == 201
-    expect link(akinyi, "borrower", phone, in_2024).status() == 201
-    expect link(otieno, "owner", otienos_phone, in_2024).status() == 201
-    expect link(wanjiku, "household", otienos_phone, in_2024).status() == 201
-    scene(wanjiku, otieno, akinyi)
-  })
-}
 
 fn upload_late_notice() {
   file = "number,reassigned_at\n{phone},{time.format(on_day(3))}\n"

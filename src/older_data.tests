@@ -1,12 +1,12 @@
 import time
 import server/scenarios { day, kill, start }
 import ./links
-import ./scenes { Person, access, choose_pin, followups, listed, session, stop_clock_at }
+import ./scenes { Person, access, choose_pin, followups, listed, on_day, session, stop_clock_at }
 
 with scenarios
 
 // The last release without follow-ups wrote these in a scene. They have the links of
-// followups.tests, and Chebet and Kiprop, who each have a number to themselves.
+// `with_two_phones`, and Chebet and Kiprop, who each have a number to themselves.
 // - Day 5: Wanjiku signed in on her own phone, and Chebet added a record.
 // - Day 9: both of those numbers were reported as reassigned on day 3. Chebet got a new PIN, and
 //   was linked again.
@@ -18,8 +18,6 @@ const state_1: [u8] = embed "../test/before_followups/state.1"
 const wanjiku = Person { account: 73240616, pin: "1111" }
 const chebet = Person { account: 66176138, pin: "5678" }
 const kiprop = Person { account: 34937417, pin: "5555" }
-
-fn on_day(number: Int) -> Moment { scenes.moment("2027-03-02T09:00:00Z") + day * number }
 
 fn with_older_data(scene: fn()) {
   scenes.with_files([("data/state.0", state_0), ("data/state.1", state_1)], () => {

@@ -4,30 +4,10 @@ import time
 import server/scenarios { Reply, checkpoint, count_writes_containing, day, kill, move_clock, start }
 import ./scenes {
   Listed, Person, access, agent, change_pin, choose_pin, followups, gateway, is_shut, link, listed,
-  office, phone, session, stop_clock_at, with_server,
+  office, on_day, otienos_phone, phone, session, stop_clock_at, with_server, with_two_phones,
 }
 
 with scenarios
-
-const in_2024 = "2024-03-01T00:00:00+03:00"
-const otienos_phone = "0722000000"
-
-fn on_day(number: Int) -> Moment { scenes.moment("2027-03-02T09:00:00Z") + day * number }
-
-// Wanjiku owns `phone`, and Akinyi borrows it. Otieno owns his, and Wanjiku is in its household.
-fn with_two_phones(scene: fn(Person, Person)) {
-  with_server(() => {
-    wanjiku = scenes.enroll("Wanjiku", "4821")
-    otieno = scenes.enroll("Otieno", "2222")
-    akinyi = scenes.enroll("Akinyi", "3333")
-    stop_clock_at(on_day(0))
-    expect link(wanjiku, "owner", phone, in_2024).status() == 201
-    expect link(akinyi, "borrower", phone, in_2024).status() == 201
-    expect link(otieno, "owner", otienos_phone, in_2024).status() == 201
-    expect link(wanjiku, "household", otienos_phone, in_2024).status() == 201
-    scene(wanjiku, akinyi)
-  })
-}
 
 fn answer(reply: Reply) -> Text {
   if reply.status() == 204 { "204" } else { "{reply.status()} {reply.text_at("error")}" }
@@ -46,7 +26,7 @@ fn upload_late_notice() {
 }
 
 test "a farmer's new PIN replaces the old one on every phone, and shuts only her calls" {
-  with_two_phones((wanjiku, akinyi) => {
+  with_two_phones((wanjiku, _, akinyi) => {
     (here, elsewhere) = (session(wanjiku), session(wanjiku, otienos_phone))
     (akinyis, earlier_visits) = (session(akinyi), visits())
     expect answer(change_pin(here, "4821", "7305")) == "204"
@@ -67,7 +47,7 @@ test "a farmer's new PIN replaces the old one on every phone, and shuts only her
 }
 
 test "a wrong old PIN doesn't count in a row, and the call goes on" {
-  with_two_phones((wanjiku, _) => {
+  with_two_phones((wanjiku, _, _) => {
     opened = session(wanjiku)
     for _ in 0..5 {
       expect answer(change_pin(opened, "1111", "7305")) == "403 wrong_pin"
@@ -82,7 +62,7 @@ test "a wrong old PIN doesn't count in a row, and the call goes on" {
 }
 
 test "wrong old PINs share a phone's 30 guesses with its sign-ins, even through a power loss" {
-  with_two_phones((wanjiku, akinyi) => {
+  with_two_phones((wanjiku, _, akinyi) => {
     for _ in 0..4 { expect access(wanjiku.with_pin("0000")) == "general_advice" }
     opened = session(wanjiku)
     for _ in 0..25 {
@@ -106,7 +86,7 @@ test "wrong old PINs share a phone's 30 guesses with its sign-ins, even through 
 }
 
 test "a farmer's new PIN is one that she hasn't had, of 4 to 8 digits" {
-  with_two_phones((wanjiku, _) => {
+  with_two_phones((wanjiku, _, _) => {
     expect choose_pin(wanjiku, "5555").status() == 204
     opened = session(wanjiku.with_pin("5555"))
     for had in ["5555", "4821"] {
@@ -126,7 +106,7 @@ test "a farmer's new PIN is one that she hasn't had, of 4 to 8 digits" {
 }
 
 test "only a call with full access changes a PIN, and only through its own gateway" {
-  with_two_phones((wanjiku, _) => {
+  with_two_phones((wanjiku, _, _) => {
     too_old = session(wanjiku)
     move_clock(30m)
     hung_up = session(wanjiku)
@@ -143,7 +123,7 @@ test "only a call with full access changes a PIN, and only through its own gatew
 }
 
 test "a change from one phone clears the total on another" {
-  with_two_phones((wanjiku, _) => {
+  with_two_phones((wanjiku, _, _) => {
     stop_clock_at(on_day(1))
     for count in 1..=30 {
       _ = access(wanjiku.with_pin("0000"), otienos_phone)
@@ -159,7 +139,7 @@ test "a change from one phone clears the total on another" {
 }
 
 test "a late notice exposes a PIN that was chosen in a session that it lists" {
-  with_two_phones((wanjiku, _) => {
+  with_two_phones((wanjiku, _, _) => {
     stop_clock_at(on_day(5))
     expect answer(change_pin(session(wanjiku), "4821", "7305")) == "204"
     upload_late_notice()
@@ -171,7 +151,7 @@ test "a late notice exposes a PIN that was chosen in a session that it lists" {
 }
 
 test "a late notice doesn't expose a PIN that was chosen from another number" {
-  with_two_phones((wanjiku, _) => {
+  with_two_phones((wanjiku, _, _) => {
     stop_clock_at(on_day(5))
     expect access(wanjiku) == "full"
     stop_clock_at(on_day(7))
@@ -183,7 +163,7 @@ test "a late notice doesn't expose a PIN that was chosen from another number" {
 }
 
 test "a notice goes by when the call began, and not by when its PIN was chosen" {
-  with_two_phones((wanjiku, _) => {
+  with_two_phones((wanjiku, _, _) => {
     (opened_at, then) = each((on_day(3) - 1ms, "full"), (on_day(3), "see_agent"))
     stop_clock_at(opened_at)
     opened = session(wanjiku)
@@ -196,7 +176,7 @@ test "a notice goes by when the call began, and not by when its PIN was chosen" 
 }
 
 test "a repeated request is neither counted nor done again, and tests no guess" {
-  with_two_phones((wanjiku, _) => {
+  with_two_phones((wanjiku, _, _) => {
     path = "{session(wanjiku)}/pin"
     (wrong, right) = (`{"old_pin":"1111","pin":"7305"}`, `{"old_pin":"4821","pin":"7305"}`)
     first = gateway().with_header("idempotency-key", "one")
@@ -213,7 +193,7 @@ test "a repeated request is neither counted nor done again, and tests no guess" 
 }
 
 test "while a guess can't be counted, a right old PIN gets the same answer as a wrong one" {
-  with_two_phones((wanjiku, _) => {
+  with_two_phones((wanjiku, _, _) => {
     opened = session(wanjiku)
     scenarios.set_disk_fault(:full)
     (old_pin, pin) = (each("1111", "4821"), each("4821", "7305"))
@@ -222,7 +202,7 @@ test "while a guess can't be counted, a right old PIN gets the same answer as a 
 }
 
 test "neither PIN is saved or logged" {
-  with_two_phones((wanjiku, _) => {
+  with_two_phones((wanjiku, _, _) => {
     since = checkpoint()
     opened = session(wanjiku)
     expect answer(change_pin(opened, "08642975", "07315926")) == "403 wrong_pin"
@@ -234,7 +214,7 @@ test "neither PIN is saved or logged" {
 }
 
 test "guesses made at once, in several calls, stop at the 30th" {
-  with_two_phones((wanjiku, _) => {
+  with_two_phones((wanjiku, _, _) => {
     calls = [session(wanjiku), session(wanjiku)]
     for _ in 0..27 { _ = change_pin(calls[0], "1111", "7305") }
     answers = simulate(only: [], () => {
@@ -248,7 +228,7 @@ test "guesses made at once, in several calls, stop at the 30th" {
 }
 
 test "of two calls that change a PIN at once, one does and the other is shut" {
-  with_two_phones((wanjiku, _) => {
+  with_two_phones((wanjiku, _, _) => {
     (calls, pins) = ([session(wanjiku), session(wanjiku, otienos_phone)], ["7305", "6060"])
     answers = simulate(only: [], () => {
       tasks.map_index(2, i => answer(change_pin(calls[i], "4821", pins[i])))
@@ -262,7 +242,7 @@ test "of two calls that change a PIN at once, one does and the other is shut" {
 }
 
 test "a change that races a notice leaves its caller no PIN that works" {
-  with_two_phones((wanjiku, _) => {
+  with_two_phones((wanjiku, _, _) => {
     stop_clock_at(on_day(5))
     opened = session(wanjiku)
     replies = simulate(only: [], () => tasks.map_index(2, i => {

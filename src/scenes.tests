@@ -2,7 +2,7 @@
 // clock, which starts on 2027-03-01.
 import json
 import time
-import server/scenarios { Reply, TestClient, as_user, checkpoint, move_clock }
+import server/scenarios { Reply, TestClient, as_user, checkpoint, day, move_clock }
 import ./main
 
 pub const pin_key = "a-key-that-is-only-used-in-these-tests"
@@ -99,6 +99,26 @@ pub fn moment(text: Str) -> Moment { time.parse(text) else panic("a test has a b
 pub fn stop_clock_at(at: Moment) {
   scenarios.main_host().set_clock_speed(0)
   move_clock(at - Moment.from_ms(checkpoint().at))
+}
+
+pub const in_2024 = "2024-03-01T00:00:00+03:00"
+pub const otienos_phone = "0722000000"
+
+pub fn on_day(number: Int) -> Moment { moment("2027-03-02T09:00:00Z") + day * number }
+
+// Wanjiku owns `phone`, and Akinyi borrows it. Otieno owns his, and Wanjiku is in its household.
+pub fn with_two_phones(scene: fn(Person, Person, Person)) {
+  with_server(() => {
+    wanjiku = enroll("Wanjiku", "4821")
+    otieno = enroll("Otieno", "2222")
+    akinyi = enroll("Akinyi", "3333")
+    stop_clock_at(on_day(0))
+    expect link(wanjiku, "owner", phone, in_2024).status() == 201
+    expect link(akinyi, "borrower", phone, in_2024).status() == 201
+    expect link(otieno, "owner", otienos_phone, in_2024).status() == 201
+    expect link(wanjiku, "household", otienos_phone, in_2024).status() == 201
+    scene(wanjiku, otieno, akinyi)
+  })
 }
 
 // By default this spells `phone` another way, as a carrier would.
