@@ -1,0 +1,109 @@
+// Someone else has learned a farmer's PIN, and changes it in a call.
+import tasks
+import server/scenarios { kill, start }
+import ./scenes {
+  Person, access, change_pin, choose_pin, close_followup, followups, listed, on_day, otienos_phone,
+  phone, session, stop_clock_at, visit, with_two_phones,
+}
+
+with scenarios
+
+// Returns the farmer as she has to sign in afterwards.
+fn change_from_otienos_phone(person: Person, pin: Str) -> Person {
+  expect change_pin(session(person, otienos_phone), person.pin, pin).status() == 204
+  person.with_pin(pin)
+}
+
+fn key_in_wrongly(person: Person, times: Int) {
+  for _ in 0..times { expect access(person) == "general_advice" }
+}
+
+// A housemate changes her PIN, and she goes on keying in the old one. Returns his way in.
+fn take_over(wanjiku: Person) -> Person {
+  stop_clock_at(on_day(1))
+  stolen = change_from_otienos_phone(wanjiku, "7305")
+  stop_clock_at(on_day(2))
+  key_in_wrongly(wanjiku, times: 4)
+  expect followups().is_empty()
+  key_in_wrongly(wanjiku, times: 1)
+  expect followups() == ["Wanjiku pin_changed"]
+  stolen
+}
+
+test "a pause after a change of PIN in a call lists her, until an agent gives her a new one" {
+  with_two_phones((wanjiku, _, _) => {
+    stolen = take_over(wanjiku)
+    stop_clock_at(on_day(4))
+    kill()
+    start([])
+    for number in [phone, otienos_phone] { expect access(stolen, number) == "full" }
+    _ = change_from_otienos_phone(stolen, "1357")
+    for number in [phone, otienos_phone] { expect visit(wanjiku, true, number).status() == 201 }
+    expect choose_pin(wanjiku, "4821").text_at("error") == "same_pin"
+    expect followups() == ["Wanjiku pin_changed"]
+
+    expect choose_pin(wanjiku, "6060").status() == 204 and followups().is_empty()
+    key_in_wrongly(wanjiku, times: 5)
+    expect listed(wanjiku).standing == "paused" and followups().is_empty()
+  })
+}
+
+test "only another such pause of her own reopens that follow-up, which comes before a lock's" {
+  with_two_phones((wanjiku, _, akinyi) => {
+    _ = take_over(wanjiku)
+    key_in_wrongly(akinyi.with_pin("0000"), times: 5)
+    expect followups() == ["Wanjiku pin_changed"]
+    expect close_followup(wanjiku).status() == 204
+    key_in_wrongly(wanjiku, times: 1)
+    expect followups().is_empty()
+
+    stop_clock_at(on_day(4))
+    key_in_wrongly(wanjiku, times: 5)
+    expect followups() == ["Wanjiku pin_changed"]
+
+    stop_clock_at(on_day(16))
+    for _ in 0..2 { _ = access(akinyi.with_pin("0000")) }
+    for limit in [1, 100] {
+      expect followups(limit) == ["Wanjiku pin_changed", "Akinyi locked"]
+    }
+  })
+}
+
+test "a pause counts even if the same wrong PIN locks her link" {
+  with_two_phones((wanjiku, _, _) => {
+    _ = change_from_otienos_phone(wanjiku, "7305")
+    key_in_wrongly(wanjiku, times: 3)
+    stop_clock_at(on_day(90))
+    key_in_wrongly(wanjiku, times: 1)
+    expect access(wanjiku) == "see_agent" and listed(wanjiku).standing == "locked"
+    expect followups() == ["Wanjiku pin_changed"]
+  })
+}
+
+test "a pause counts even at the 30th wrong PIN, and a call that clears the 30 leaves her listed" {
+  with_two_phones((wanjiku, _, _) => {
+    stolen = change_from_otienos_phone(wanjiku, "7305")
+    for _ in 0..25 {
+      key_in_wrongly(wanjiku, times: 1)
+      expect access(stolen) == "full"
+    }
+
+    key_in_wrongly(wanjiku, times: 4)
+    expect access(wanjiku) == "see_agent" and followups() == ["Wanjiku needs_new_pin"]
+    _ = change_from_otienos_phone(stolen, "1357")
+    expect followups() == ["Wanjiku pin_changed"]
+  })
+}
+
+test "a pause that races a close leaves her listed unless the close came after it" {
+  with_two_phones((wanjiku, _, _) => {
+    _ = change_from_otienos_phone(wanjiku, "7305")
+    key_in_wrongly(wanjiku, times: 4)
+    statuses = simulate(only: [], () => tasks.map_index(3, i => {
+      if i == 0 { close_followup(wanjiku).status() } else { scenes.call(wanjiku).status() }
+    }))
+
+    expect statuses[0] is 204 | 404
+    expect followups().has("Wanjiku pin_changed") == (statuses[0] == 404)
+  })
+}
