@@ -17,6 +17,9 @@ pub proof fn no_two_accounts_share_an_owner(a: Account, b: Account) {
 
 pub type Name = Text where not it.is_blank() and it.size <= 400, "must have 1 to 400 bytes"
 
+// An agent sets a PIN in person. Anyone who knows it can then choose another in a call.
+pub type PinSource = agent | call
+
 // Each PIN gets an id when it's chosen. Ids sort in the order that they were made, whatever the
 // clock does, so this tells whether a session or a notice is older than the PIN.
 pub data Farmer {
@@ -24,6 +27,7 @@ pub data Farmer {
   pin_hash: PinHash,
   pin_id: Text,
   past_pins: List<PinHash> = [],
+  pin_source: PinSource = :agent,  // A PIN from before this was kept counts as an agent's.
 }
 
 pub type RecordText = Text where 1 <= it.size <= 4_000

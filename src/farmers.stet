@@ -5,7 +5,7 @@ import server/http { Request, Response }
 import server/private_rows { Private }
 import server/saved_state { Tx }
 import server/verbs { Verbs }
-import ./accounts { Account, Farmer, Name }
+import ./accounts { Account, Farmer, Name, PinSource }
 import ./callers { Agent }
 import ./pins { Pin, PinHash }
 import ./links { Link }
@@ -46,7 +46,7 @@ data NewPin is Json { pin: Pin }
 fn change_pin(agent: Agent, request: Request, account: Account, new: NewPin) -> Response {
   pin_hash = pins.hash(account, new.pin)
   database.write(request, agent.caller, (state, tx) => {
-    if not replace_pin(edit state, edit tx, account, pin_hash) { fail same_pin() }
+    if not replace_pin(edit state, edit tx, account, pin_hash, :agent) { fail same_pin() }
     http.empty(204)
   })
 }
@@ -57,13 +57,20 @@ pub fn same_pin() -> error.Error {
 
 // All that a new PIN does, whether an agent gives it or the farmer chooses it. Returns false
 // if she has had that PIN.
-pub fn replace_pin(edit state: State, edit tx: Tx, account: Account, pin_hash: PinHash) -> Bool {
+pub fn replace_pin(
+  edit state: State,
+  edit tx: Tx,
+  account: Account,
+  pin_hash: PinHash,
+  source: PinSource,
+) -> Bool {
   var farmer = error.found(state.farmers.get(account))
   if pin_hash == farmer.pin_hash or farmer.past_pins.has(pin_hash) { return false }
 
   farmer.past_pins.push(farmer.pin_hash)
   farmer.pin_hash = pin_hash
   farmer.pin_id = tx.new_id()
+  farmer.pin_source = source
   state.farmers.put(account, farmer)
   state.exposed.remove(account)
   clear_old_pin_from_links(edit state, account)

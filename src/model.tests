@@ -41,6 +41,7 @@ type Step =
   | new_pin_and_link(Who, Phone, steps_back: Few?)
   | new_pin_and_old(Who, changes_back: Few)
   | sign_in_and_own_pin(Who, Phone)
+  | own_pin_and_guess(Who, changed_on: Phone, guessed_on: Phone)
   | wait(half_months: Few)
   | next_day
   | crash
@@ -84,6 +85,8 @@ data Model {
   links: Map<(Who, Phone), Use> = Map(),
   guesses: Map<(Who, Phone, Text), Int> = Map(),  // how many wrong ones each PIN has had
   needs_pin: Set<(Who, Phone)> = Set(),
+  chose_pin: Set<Who> = Set(),
+  pin_changed: Set<Who> = Set(),
   closed: Set<Who> = Set(),
   sessions: List<Opened> = [],
   notices: List<Reported> = [],
@@ -144,6 +147,7 @@ fn Model.reason(self, who: Who) -> Text? {
   if @closed.has(who) { return none }
   if @is_exposed(who) { return "exposed" }
   if standings.has("needs_new_pin") { return "needs_new_pin" }
+  if @pin_changed.has(who) { return "pin_changed" }
   if standings.has("locked") { return "locked" }
   for phone in phones {
     use = @links[(who, phone)]
@@ -159,7 +163,7 @@ fn Model.reason(self, who: Who) -> Text? {
 
 fn Model.compare_followups(self) {
   var expected = List<scenes.Followup>()
-  for reason in ["exposed", "needs_new_pin", "locked", "silent", "cut_off"] {
+  for reason in ["exposed", "needs_new_pin", "pin_changed", "locked", "silent", "cut_off"] {
     for who in Who.all.sorted_by(who => @person(who).account) {
       if @reason(who) != reason { continue }
       phones = [Phone.second, Phone.first].filter(phone => @links.has((who, phone)))
@@ -201,6 +205,11 @@ fn Model.count_guess(edit self, who: Who, phone: Phone) {
   edit use = @links[(who, phone)]
   use.wrong_pins += 1
   if @today - use.heard_on >= who.quiet_days { use.wrong_when_quiet += 1 }
+  if use.wrong_pins == 5 and @chose_pin.has(who) {
+    @pin_changed.add(who)
+    @reopen(who)
+    expect scenes.followup_items().any(item => item.account == @person(who).account)
+  }
 }
 
 fn Model.end_sessions(edit self, is_ended: fn(Opened) -> Bool) {
@@ -335,6 +344,8 @@ fn Model.new_pin(edit self, who: Who) {
   pin = "{5000 + @step}"
   expect scenes.choose_pin(@person(who), pin).status() == 204
   @note_new_pin(who, pin)
+  @chose_pin.retain(other => other != who)
+  @pin_changed.retain(other => other != who)
 }
 
 fn Model.note_new_pin(edit self, who: Who, pin: Str) {
@@ -371,6 +382,7 @@ fn Model.own_pin(edit self, knows_pin: Bool, changes_back: Few?) {
     expect reply.status() == 204
     @sessions[last].chosen_pin = pin
     @note_new_pin(who, pin)
+    @chose_pin.add(who)
   }
 }
 
@@ -505,6 +517,10 @@ fn Model.take_step(edit self, step: Step) {
       @call(who, phone, knows_pin: true)
       @own_pin(knows_pin: true, changes_back: none)
     }
+    :own_pin_and_guess(who, changed_on, guessed_on) => {
+      @take_step(:sign_in_and_own_pin(who, changed_on))
+      @take_step(:guess(who, guessed_on, times: 5))
+    }
     :wait(half_months) => @wait(15 * half_months)
     :next_day => @wait(1)
     :crash => {
@@ -581,5 +597,20 @@ test "the server agrees with the model about PINs that are chosen in calls" {
     :notice(:second, steps_late: 3),
     :link(:owner, :first, steps_back: none),
     :notice(:second, steps_late: 6),
+  ])
+}
+
+test "the server agrees with the model about pauses after a PIN is chosen in a call" {
+  play([
+    :guess(:owner, :second, times: 5),
+    :own_pin_and_guess(:owner, changed_on: :first, guessed_on: :second),
+    :own_pin_and_guess(:borrower, changed_on: :first, guessed_on: :first),
+    :close_followups,
+    :next_day,
+    :guess(:owner, :second, times: 6),
+    :visit(:owner, :second, still_uses: false),
+    :sign_in(:borrower, :second),
+    :notice(:first, steps_late: 1),
+    :new_pin(:owner),
   ])
 }

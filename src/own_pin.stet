@@ -90,6 +90,7 @@ fn try_change(
             and new_hash != old_hash
             and not was.past_pins.has(new_hash)
             and farmer.pin_hash == new_hash
+            and farmer.pin_source is :call
             and farmer.past_pins == was.past_pins + [old_hash]
         }
     }
@@ -131,7 +132,7 @@ fn try_change(
     return :wrong_pin
   }
 
-  if not farmers.replace_pin(edit state, edit tx, viewer.account, new_hash) {
+  if not farmers.replace_pin(edit state, edit tx, viewer.account, new_hash, :call) {
     // This answer confirms a guess. Saving the link again means that it isn't given while a wrong
     // guess couldn't be counted, as when the disk is full.
     _ = state.links.update(key, _ => {})

@@ -3,6 +3,7 @@ import server/private_rows { Private }
 import server/saved_state { Tx }
 import server/store
 import ./accounts { Account, Farmer, Record }
+import ./followups
 import ./links { Link, Standing, Visit }
 import ./phones { Number }
 import ./sessions { Session, SessionKey }
@@ -155,6 +156,14 @@ pub State is saved_state.Stored {
     kept_past_pins = tx.keeps_rule("a PIN that was replaced never comes back", pins_stay_past)
     proved require kept_past_pins
 
+    // Otherwise a caller's PIN could pass for an agent's.
+    sources_stay = farmers.all_changes(before.farmers, (_, was, farmer) => {
+      farmer?.pin_source == was?.pin_source or farmer?.pin_hash != was?.pin_hash
+    })
+
+    kept_sources = tx.keeps_rule("a PIN's source never changes", sources_stay)
+    proved require kept_sources
+
     links_stay = links.all_changes(before.links, (_, old_link, new_link) => {
       was = old_link else return true
       link = new_link else return false
@@ -197,6 +206,18 @@ pub State is saved_state.Stored {
 
     kept_pauses = tx.keeps_rule("only a visit changes a pause", pauses_stay)
     proved require kept_pauses
+
+    // She may be keying in her own PIN, which someone else has replaced.
+    pauses_are_heard = links.all_changes(before.links, ((_, account), was, link) => {
+      link?.paused_at is none
+        or link?.paused_at == was?.paused_at
+        or farmers.get(account)?.pin_source != :call
+        or followups.reason_for(after, account, tx.now) is not none
+    })
+
+    kept_listing =
+      tx.keeps_rule("a pause lists a farmer whose PIN was chosen in a call", pauses_are_heard)
+    proved require kept_listing
 
     // Otherwise a guesser could keep a link from ever locking, and a stranger from falling silent.
     counts_run_on = links.all_changes(before.links, ((number, account), old_link, new_link) => {

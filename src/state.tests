@@ -60,6 +60,12 @@ fn with_new_pin() -> State {
   state
 }
 
+fn with_own_pin() -> State {
+  var state = with_no_notice()
+  state.edit_farmer(farmer => { farmer.pin_source = :call })
+  state
+}
+
 // Returns the first rule that the edit breaks. Tests name it, since one rule can cover for another.
 fn broken_rule(before: State, make_edit: fn(edit State)) -> Text? {
   var after = copy before, tx = saved_state.fake_tx("", now)
@@ -146,6 +152,16 @@ test "a pause keeps its end, and a lock doesn't become a pause" {
     == "only a visit changes a pause"
 }
 
+fn State.pause_link(edit self) {
+  @edit_link(link => { link = Link { ..link, wrong_pins: 5, paused_at: now } })
+}
+
+test "a pause has to list a farmer whose PIN was chosen in a call" {
+  unheard = "a pause lists a farmer whose PIN was chosen in a call"
+  expect broken_rule(with_no_notice(), state => state.pause_link()) is none
+  expect broken_rule(with_own_pin(), state => state.pause_link()) == unheard
+}
+
 test "wrong PINs and silence are only forgotten at a visit, or at that farmer's own sign-in" {
   restarts = "only the right PIN or a visit starts a link's counts again"
   var guessed = with_no_notice()
@@ -215,6 +231,11 @@ test "a PIN and its id change together" {
   expect broken_by_pin([], "6") == "only a new PIN gets a new id"
   expect broken_by_pin([7], "1") == needs_later_id
   expect broken_by_pin([7], "0") == needs_later_id
+}
+
+test "a PIN that was chosen in a call doesn't become an agent's" {
+  expect broken_rule(with_own_pin(), state => state.edit_farmer(it => { it.pin_source = :agent }))
+    == "a PIN's source never changes"
 }
 
 test "a total of wrong PINs only falls with that farmer's new PIN" {
