@@ -20,6 +20,8 @@ None.
 10. Closing a follow-up never changes what any call unlocks.
 11. A caller can change my PIN only with full access to my account, and only by giving my present PIN.
 12. Once I've changed my PIN, the old one works on no phone.
+13. If a pause begins while my PIN is one that was chosen in a call, I'm on the agents' list straight
+    afterwards.
 
 ## Other rules
 - A farmer keys in a random eight-digit account code, and then a PIN. A wrong PIN counts against the
@@ -34,6 +36,8 @@ None.
   Making a link counts as a visit, whatever its `since`, so a new link isn't paused or locked.
 - A fifth wrong PIN in a row begins a pause even if it's also the 30th, so a new PIN within 24 hours
   still has to wait for it, or for a visit.
+- Such a pause counts toward `pin_changed`, and so does one whose fifth wrong PIN also locks the link.
+- A farmer stays `pin_changed` even once all of her links are over.
 - During a pause, `wrong_pins` shows 5.
 - A confirming visit to a link that's over gets 409 `link_over`, whatever its total, and even if its
   farmer is exposed.

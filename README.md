@@ -115,7 +115,7 @@ until a visit. Fewer count in a row, but not toward the limit of two.
 |-|-|
 | `old_pin` isn't her present PIN | 403 `wrong_pin`. The call goes on, and she can try again |
 | She has `pin` now, or has had it | 409 `same_pin` |
-| Otherwise | 204, with the same effects as a new PIN from an agent. All of her calls lose full access, this one too, so she signs in again. It isn't a visit |
+| Otherwise | 204. As with a new PIN from an agent, her totals are cleared and all of her calls lose full access, this one too, so she signs in again. It isn't a visit, and doesn't end `pin_changed` |
 
 A wrong `old_pin` never pauses or locks her link. **It does count in that number's total of 30,** or
 anyone who picked up her open call could try every PIN. The 30th stops the link, and so the call.
@@ -144,19 +144,26 @@ of these that applies. The list goes in this order, and then by account code.
 |-|-|-|
 | `exposed` | She's exposed | Meet her in person, since a stranger may have both her old number and her PIN. Give her a new PIN, and ask her to check her `suspect` records when she next calls. If she has no other phone, link the one that she uses now |
 | `needs_new_pin` | One of her links has that standing | Give her a new PIN, and tell her that someone may have been guessing at the old one |
-| `locked` | One has that standing | Find out whether she still uses the number, and record a visit that confirms or ends the link. If she has forgotten her PIN, give her a new one too |
+| `pin_changed` | A pause began on one of her links while her PIN was one that was chosen in a call, and no agent has given her a PIN since | Meet her in person, since someone else may have changed her PIN and may answer her phone. Give her a new one, even if she made the change herself, and ask her to check her records. Record a visit too, if her link is still paused |
+| `locked` | One of her links has that standing | Find out whether she still uses the number, and record a visit that confirms or ends the link. If she has forgotten her PIN, give her a new one too |
 | `silent` | One is `silent`, and either it was locked when its allowed silence ran out, or a call under her code has come from that number since | Record a visit in the same way. The caller may not have been her, so if the number has gone to someone else, report that |
 | `cut_off` | None holds or is `paused`, and one that no agent ended is `reassigned` | Link the phone that she uses now, or confirm a `silent` link that she still uses. If the notice was mistaken, give her a new PIN and link that number again |
 
 She leaves the list as soon as no reason applies, so look again after each step: a new PIN may leave
-a link `silent`. A pause alone lists nobody, and nor does a silence with no lock or call. Each page
-looks at every farmer, which takes about 0.3 seconds for 100,000 who each have two links.
+a link `silent`. A pause under an agent's PIN lists nobody, and nor does a silence with no lock or
+call. Each page looks at every farmer, which takes about 0.3 seconds for 100,000 who each have two links.
+
+**`pin_changed` is only a sign of a takeover.** It also lists a farmer who forgot a PIN that she chose.
+It changes no call's answer, so whoever changed her PIN keeps full access until an agent gives her
+another. And it needs a pause: she isn't listed if she gives up before her fifth try, or if he signs
+in on that phone between her tries.
 
 **If she has moved away or given up her phone, close her follow-up.** That gets 404 if she isn't
 listed, and 409 `exposed` if she's exposed. It isn't a visit, and changes no standing or count. A new
 link or a visit doesn't undo it. She stays off the list until one of these happens, and then the
 table decides again:
 - She becomes exposed.
+- A pause begins on one of her links while her PIN is one that was chosen in a call.
 - A notice cuts off a link of hers that wasn't already `reassigned` or `ended`.
 - A call under her code gets `see_agent` on a number that she has a link to.
 
@@ -176,7 +183,7 @@ table decides again:
 
 ## What's proved, and what isn't
 
-NOTES.md lists the twelve rules. The proofs assume that the store works as its library says: for
+NOTES.md lists the thirteen rules. The proofs assume that the store works as its library says: for
 instance, that a change is saved before its reply is sent, and that later ids sort after earlier ones.
 They also trust the server's clock. Several rules share these gaps:
 - **PINs are judged by their hashes.** Hashing is only tested, and so is hashing each PIN for the
@@ -303,6 +310,15 @@ They also trust the server's clock. Several rules share these gaps:
 - *Proved:* Straight after the change, the old PIN unlocks my account from no number. It's then among
   my past PINs, which no route brings back, and only the present PIN unlocks.
 - *Where that stops:* This is about new sign-ins. For calls that are under way, see the shared gaps.
+
+**13. A pause under a PIN that was chosen in a call puts me on the list.**
+- *Proved* for every route: When such a pause is saved, a reason applies to its farmer, even if her
+  follow-up had been closed. Only a new PIN that's on record as an agent's ends `pin_changed`, and a
+  change in a call is never recorded as that.
+- *Proved:* A sign-in makes nobody else `pin_changed`, and being so makes no difference to a sign-in's
+  outcome or counts, or to whether a session is let in.
+- *Where that stops:* As in rule 9, the pages are only tested. So is that an agent's new PIN does end
+  the reason. A PIN that was saved before its source was kept counts as an agent's.
 
 **Checked at run time, and not proved:** the limit of 10,000 records. Each read of a name or a record
 also checks whose it is.

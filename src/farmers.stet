@@ -73,6 +73,7 @@ pub fn replace_pin(
   farmer.pin_source = source
   state.farmers.put(account, farmer)
   state.exposed.remove(account)
+  if source is :agent { state.paused_after_change.remove(account) }
   clear_old_pin_from_links(edit state, account)
   true
 }

@@ -18,7 +18,7 @@ pub fn add_routes(edit router: http.Router<Text>) {
 }
 
 // The first that applies is a farmer's reason, and the list goes in this order too.
-pub type Reason = exposed | needs_new_pin | locked | silent | cut_off
+pub type Reason = exposed | needs_new_pin | pin_changed | locked | silent | cut_off
 
 // Time alone can change a reason, so it's worked out at each use.
 pub fn reason_for(state: State, account: Account, now: Moment) -> Reason? {
@@ -30,6 +30,8 @@ pub fn reason_for(state: State, account: Account, now: Moment) -> Reason? {
       none
     } else if has_link(state, account, now, :needs_new_pin) {
       some(Reason.needs_new_pin)
+    } else if state.paused_after_change.row(account) is not none {
+      some(Reason.pin_changed)
     } else if has_link(state, account, now, :locked) {
       some(Reason.locked)
     } else if has_call_or_lock_in_silence(state, account, now) {
@@ -47,6 +49,7 @@ pub fn reason_for(state: State, account: Account, now: Moment) -> Reason? {
 
   links = judged_links(state, account, now)
   if links.any(it => it.standing is :needs_new_pin) { return :needs_new_pin }
+  if state.paused_after_change.has(account) { return :pin_changed }
   if links.any(it => it.standing is :locked) { return :locked }
   if links.any(it => it.is_silence_to_visit()) { return :silent }
   if links.any(it => it.standing is :holds | :paused) { return none }
@@ -112,6 +115,13 @@ pub fn note_call(edit state: State, number: Number, outcome: Outcome, at: Moment
     link.was_called_when_silent = true
     state.links.put((number, account), link)
   }
+}
+
+// Call this as a pause begins. A sign-in's outcome doesn't tell that from a call during one.
+pub fn note_pause(edit state: State, account: Account) {
+  if state.farmer(account).pin_source is :agent { return }
+  state.paused_after_change.put(account, ())
+  state.closed_followups.remove(account)
 }
 
 // Call this before the notice is saved, while it's still plain which links it cuts off.

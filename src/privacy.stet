@@ -2,7 +2,8 @@
 // takes one step of a request, swaps those for any others, and takes the step again. Nothing calls
 // this code.
 //
-// They swap the closed follow-ups as well, which shows that closing one changes no access.
+// They swap what's kept for the agents' list as well, which shows that neither closing a follow-up
+// nor `pin_changed` changes any access.
 //
 // The steps are proved apart, since two lookups of a session by its id aren't known to agree.
 // privacy.tests compares whole replies.
@@ -17,11 +18,12 @@ import ./sessions { Session, SessionKey }
 import ./sign_in { Attempt }
 import ./state { State }
 
-// Another name for one farmer, and other records and closed follow-ups for everyone.
+// Another name for one farmer, and other records and follow-ups for everyone.
 pub data Swap {
   account: Account,
   name: Private<Name>,
   records: store.Table<(Account, Text), Private<Record>, store.OnDisk>,
+  paused_after_change: store.Table<Account, ()>,
   closed_followups: store.Table<Account, ()>,
 }
 
@@ -29,6 +31,7 @@ fn swapped(state: State, swap: Swap) -> State {
   var other = copy state
   _ = other.farmers.update(swap.account, farmer => { farmer.name = swap.name })
   other.records = copy swap.records
+  other.paused_after_change = copy swap.paused_after_change
   other.closed_followups = copy swap.closed_followups
   other
 }

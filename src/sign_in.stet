@@ -1,6 +1,7 @@
 // Deciding how much a call may unlock.
 import sha256
 import ./accounts { Account }
+import ./followups
 import ./phones { Number }
 import ./pins { PinHash }
 import ./sessions { Grant, Outcome }
@@ -12,7 +13,22 @@ pub data Attempt { account: Account, pin_hash: PinHash }
 pub fn try_pin(edit state: State, number: Number, attempt: Attempt, now: Moment) -> Outcome {
   // Nobody else's link changes, and nor do this farmer's links to other phones.
   claim state.links.differs_only_at(old state.links, (number, attempt.account))
-  claim identical(state, State { ..old state, links: state.links })
+  claim identical(state, State {
+    ..old state,
+    links: state.links,
+    paused_after_change: state.paused_after_change,
+    closed_followups: state.closed_followups,
+  })
+
+  // A farmer becomes `pin_changed` just if her own pause begins, under a PIN from a call.
+  claim every other: Account {
+    (state.paused_after_change.row(other) is not none)
+      == ((old state).paused_after_change.row(other) is not none
+        or (other == attempt.account
+          and (old state).farmers.row(other)?.pin_source == :call
+          and wrong_pins(old state, number, other, now) == 4
+          and wrong_pins(state, number, other, now) == 5))
+  }
 
   // The right PIN on a link that holds always unlocks, and nothing else does.
   spec did_hold = (old state).links.row((number, attempt.account)) is some(named)
@@ -85,6 +101,7 @@ pub fn try_pin(edit state: State, number: Number, attempt: Attempt, now: Moment)
     link.note_pin_used(now)
   } else {
     link.count_wrong_pin(now)
+    if link.paused_at is not none { followups.note_pause(edit state, account) }
   }
 
   state.links.put((number, account), link)

@@ -20,6 +20,9 @@ pub type State {
   pub sessions: store.Table<SessionKey, Session, store.OnDisk, SessionIndexes> = store.Table(),
   // The farmers whose present PIN opened a session that a notice lists as having exposed them.
   pub exposed: store.Table<Account, ()> = store.Table(),
+  // The farmers who have had a link paused under a PIN that was chosen in a call, and no PIN from
+  // an agent since.
+  pub paused_after_change: store.Table<Account, ()> = store.Table(),
   // The farmers whom an agent has taken off the list of follow-ups.
   pub closed_followups: store.Table<Account, ()> = store.Table(),
   // False until older_data.stet has read the sessions that an older release saved.
@@ -101,6 +104,11 @@ pub fn State.has_fresh_pin(self, number: Number, account: Account) -> Bool {
   @notices.all().under(number).values().all(notice => notice.id < farmer.pin_id)
 }
 
+fn State.has_new_pin_from_agent(self, earlier: State, account: Account) -> Bool {
+  farmer = @farmers.get(account) else return false
+  farmer.pin_source is :agent and farmer.pin_hash != earlier.farmers.get(account)?.pin_hash
+}
+
 // Whether every PIN that was used on a number since a reassignment is marked as exposed.
 pub spec fn State.knows_exposures(self) -> Bool {
   every key: (Number, Account), at: Moment {
@@ -128,6 +136,7 @@ pub State is saved_state.Stored {
       notices,
       sessions,
       exposed,
+      paused_after_change,
       closed_followups: _,
       has_noted_sessions: _,
       key_fingerprint: _,
@@ -218,6 +227,17 @@ pub State is saved_state.Stored {
     kept_listing =
       tx.keeps_rule("a pause lists a farmer whose PIN was chosen in a call", pauses_are_heard)
     proved require kept_listing
+
+    // Otherwise whoever took her account could take her off the list.
+    reports_stay = paused_after_change.all_changes(
+      before.paused_after_change,
+      (account, _, row) => {
+        row is not none or after.has_new_pin_from_agent(before, account)
+      },
+    )
+
+    kept_reports = tx.keeps_rule("only an agent's new PIN ends pin_changed", reports_stay)
+    proved require kept_reports
 
     // Otherwise a guesser could keep a link from ever locking, and a stranger from falling silent.
     counts_run_on = links.all_changes(before.links, ((number, account), old_link, new_link) => {

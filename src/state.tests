@@ -1,6 +1,6 @@
 // These tests break each rule in `State.rules` on purpose. The routes never do, so nothing else
 // would notice if a rule were weakened or removed.
-import ./accounts { Name }
+import ./accounts { Name, PinSource }
 import ./sessions { Grant, Outcome }
 
 const phone: Number = 712_345_678
@@ -160,6 +160,36 @@ test "a pause has to list a farmer whose PIN was chosen in a call" {
   unheard = "a pause lists a farmer whose PIN was chosen in a call"
   expect broken_rule(with_no_notice(), state => state.pause_link()) is none
   expect broken_rule(with_own_pin(), state => state.pause_link()) == unheard
+
+  var reported = with_own_pin()
+  reported.paused_after_change.put(wanjiku, ())
+  expect broken_rule(reported, state => state.pause_link()) is none
+  reported.closed_followups.put(wanjiku, ())
+  expect broken_rule(reported, state => state.pause_link()) == unheard
+}
+
+fn State.give_pin(edit self, account: Account, source: PinSource) {
+  _ = @farmers.update(account, farmer => {
+    farmer.set_pin([7], "6")
+    farmer.pin_source = source
+  })
+}
+
+test "pin_changed only ends with that farmer's new PIN from an agent" {
+  var reported = with_own_pin()
+  reported.paused_after_change.put(wanjiku, ())
+  reported.farmers.put(otieno, farmer_owned_by(otieno))
+  ends = some("only an agent's new PIN ends pin_changed")
+  (account, source, broken) = each<(Account, PinSource, Text?)>(
+    (wanjiku, :agent, none),
+    (wanjiku, :call, ends),
+    (otieno, :agent, ends),
+  )
+
+  expect broken == broken_rule(reported, state => {
+    state.give_pin(account, source)
+    state.paused_after_change.remove(wanjiku)
+  })
 }
 
 test "wrong PINs and silence are only forgotten at a visit, or at that farmer's own sign-in" {
