@@ -4,18 +4,13 @@ import time
 import server/scenarios { day, kill, move_clock, start }
 import ./scenes {
   Person, access, add_record, agent, choose_pin, close_followup, followups, link, listed, now,
-  office, on_day, otienos_phone, phone, session, stop_clock_at, suspects, visit, with_server,
-  with_two_phones,
+  office, on_day, otienos_phone, phone, session, stop_clock_at, suspects, upload_late_notice, visit,
+  with_server, with_two_phones,
 }
 
 with scenarios
 
 const new_phone = "0733000000"
-
-fn upload_late_notice() {
-  file = "number,reassigned_at\n{phone},{time.format(on_day(3))}\n"
-  expect office().post("/notices/upload", file, :text).status() == 201
-}
 
 fn add_record_on(day_number: Int, person: Person, number: Str = phone) -> Text {
   stop_clock_at(on_day(day_number))

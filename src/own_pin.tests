@@ -4,7 +4,8 @@ import time
 import server/scenarios { Reply, checkpoint, count_writes_containing, day, kill, move_clock, start }
 import ./scenes {
   Listed, Person, access, agent, change_pin, choose_pin, followups, gateway, is_shut, link, listed,
-  office, on_day, otienos_phone, phone, session, stop_clock_at, with_server, with_two_phones,
+  office, on_day, otienos_phone, phone, session, stop_clock_at, upload_late_notice, with_server,
+  with_two_phones,
 }
 
 with scenarios
@@ -17,12 +18,6 @@ fn name_shown(session_path: Str) -> Text { gateway().get("{session_path}/farmer"
 
 fn visits() -> List<Text> {
   [phone, otienos_phone].map(number => agent().get("/numbers/{number}/visits").body)
-}
-
-fn upload_late_notice() {
-  stop_clock_at(on_day(9))
-  file = "number,reassigned_at\n{phone},{time.format(on_day(3))}\n"
-  expect office().post("/notices/upload", file, :text).status() == 201
 }
 
 test "a farmer's new PIN replaces the old one on every phone, and shuts only her calls" {
@@ -142,23 +137,12 @@ test "a late notice exposes a PIN that was chosen in a session that it lists" {
   with_two_phones((wanjiku, _, _) => {
     stop_clock_at(on_day(5))
     expect answer(change_pin(session(wanjiku), "4821", "7305")) == "204"
+    stop_clock_at(on_day(9))
     upload_late_notice()
     expect followups() == ["Wanjiku exposed", "Akinyi cut_off"]
     expect access(wanjiku.with_pin("7305"), otienos_phone) == "see_agent"
     expect choose_pin(wanjiku, "6060").status() == 204
     expect access(wanjiku.with_pin("6060"), otienos_phone) == "full"
-  })
-}
-
-test "a late notice doesn't expose a PIN that was chosen from another number" {
-  with_two_phones((wanjiku, _, _) => {
-    stop_clock_at(on_day(5))
-    expect access(wanjiku) == "full"
-    stop_clock_at(on_day(7))
-    expect answer(change_pin(session(wanjiku, otienos_phone), "4821", "7305")) == "204"
-    upload_late_notice()
-    expect followups() == ["Akinyi cut_off"]
-    expect access(wanjiku.with_pin("7305"), otienos_phone) == "full"
   })
 }
 
@@ -170,6 +154,7 @@ test "a notice goes by when the call began, and not by when its PIN was chosen" 
     move_clock(10m)
     expect access(wanjiku) == "full"  // This later call only used the old PIN.
     expect answer(change_pin(opened, "4821", "7305")) == "204"
+    stop_clock_at(on_day(9))
     upload_late_notice()
     expect access(wanjiku.with_pin("7305"), otienos_phone) == then
   })

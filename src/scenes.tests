@@ -127,6 +127,11 @@ pub fn report_reassigned(at: Str, number: Str = "254712345678") -> Reply {
   office().post("/notices", body.finish())
 }
 
+pub fn upload_late_notice() {
+  file = "number,reassigned_at\n{phone},{time.format(on_day(3))}\n"
+  expect office().post("/notices/upload", file, :text).status() == 201
+}
+
 pub fn choose_pin(person: Person, pin: Str) -> Reply {
   agent().post("/farmers/{person.account}/pin", json.object().put("pin", pin).finish())
 }

@@ -1,9 +1,10 @@
 // Someone else has learned a farmer's PIN, and changes it in a call.
 import tasks
+import time
 import server/scenarios { kill, start }
 import ./scenes {
   Person, access, change_pin, choose_pin, close_followup, followups, listed, on_day, otienos_phone,
-  phone, session, stop_clock_at, visit, with_two_phones,
+  phone, session, stop_clock_at, upload_late_notice, visit, with_two_phones,
 }
 
 with scenarios
@@ -105,5 +106,87 @@ test "a pause that races a close leaves her listed unless the close came after i
 
     expect statuses[0] is 204 | 404
     expect followups().has("Wanjiku pin_changed") == (statuses[0] == 404)
+  })
+}
+
+test "changes in calls don't hide a session from a late notice, but an agent's PIN does" {
+  with_two_phones((wanjiku, _, _) => {
+    stop_clock_at(on_day(5))
+    expect access(wanjiku) == "full"
+    stop_clock_at(on_day(6))
+    agent_came = each(false, true)
+    if agent_came { expect choose_pin(wanjiku, "5555").status() == 204 }
+    stop_clock_at(on_day(7))
+    before_calls = wanjiku.with_pin(if agent_came { "5555" } else { "4821" })
+    changed = change_from_otienos_phone(change_from_otienos_phone(before_calls, "7305"), "1357")
+    stop_clock_at(on_day(9))
+    upload_late_notice()
+    if agent_came {
+      expect followups() == ["Akinyi cut_off"] and access(changed, otienos_phone) == "full"
+    } else {
+      expect followups() == ["Wanjiku exposed", "Akinyi cut_off"]
+      expect access(changed, otienos_phone) == "see_agent"
+    }
+
+    expect choose_pin(wanjiku, "6060").status() == 204
+    expect access(wanjiku.with_pin("6060"), otienos_phone) == "full"
+  })
+}
+
+// She signs in on day 1, is cut off, chooses a PIN in a call, and is linked again on day 10.
+fn come_back(wanjiku: Person) -> Person {
+  stop_clock_at(on_day(1))
+  expect access(wanjiku) == "full"
+  stop_clock_at(on_day(9))
+  upload_late_notice()
+  expect followups() == ["Akinyi cut_off"]
+  stop_clock_at(on_day(10))
+  changed = change_from_otienos_phone(wanjiku, "7305")
+  expect scenes.link(wanjiku, "owner").status() == 201
+  for number in [phone, otienos_phone] { expect access(changed, number) == "full" }
+  changed
+}
+
+fn report_day(day_number: Int) {
+  expect scenes.report_reassigned(time.format(on_day(day_number))).status() == 201
+}
+
+test "a notice exposes her by a session from before she was cut off and linked again" {
+  with_two_phones((wanjiku, _, _) => {
+    changed = come_back(wanjiku)
+    kill()
+    start([])
+    report_day(2)  // No session of hers lies between this and her new link.
+    expect followups() == ["Akinyi cut_off"] and access(changed) == "full"
+
+    report_day(each(0, 1))
+    expect followups() == ["Wanjiku exposed", "Akinyi cut_off"]
+    for number in [phone, otienos_phone] { expect access(changed, number) == "see_agent" }
+  })
+}
+
+test "an agent's PIN leaves those earlier sessions behind too" {
+  with_two_phones((wanjiku, _, _) => {
+    _ = come_back(wanjiku)
+    expect choose_pin(wanjiku, "6060").status() == 204
+    expect access(wanjiku.with_pin("6060")) == "full"
+    report_day(0)
+    expect followups() == ["Akinyi cut_off"] and access(wanjiku.with_pin("6060")) == "full"
+  })
+}
+
+test "a change from another phone that races a notice leaves no PIN that works" {
+  with_two_phones((wanjiku, _, _) => {
+    stop_clock_at(on_day(5))
+    expect access(wanjiku) == "full"
+    opened = session(wanjiku, otienos_phone)
+    simulate(only: [], () => {
+      _ = tasks.all(() => change_pin(opened, "4821", "7305"), () => report_day(3))
+    })
+
+    expect followups() == ["Wanjiku exposed", "Akinyi cut_off"]
+    for pin in ["4821", "7305"] {
+      expect access(wanjiku.with_pin(pin), otienos_phone) == "see_agent"
+    }
   })
 }
