@@ -53,7 +53,12 @@ type Story = List<Step> where it.size <= 30
 const steps_in_a_session = 8
 
 // `records` has the id of each record's session.
-data Farmer { person: Person, records: List<Text> = [], old_pins: List<Text> = [] }
+data Farmer {
+  person: Person,
+  records: List<Text> = [],
+  old_pins: List<Text> = [],
+  sessions_before_agents_pin: Size = 0,
+}
 
 // One farmer's use of one phone.
 data Use {
@@ -71,9 +76,7 @@ data Opened {
   phone: Phone,
   step: Int,
   access: Text,
-  who: Who?,   // whose account it unlocked
-  pin: Text?,  // and with which PIN
-  chosen_pin: Text? = none,
+  who: Who?,  // whose account it unlocked
   user_since_step: Int,
   is_over: Bool = false,
 }
@@ -109,8 +112,7 @@ fn Model.did_expose(self, session: Opened, who: Who) -> Bool {
 }
 
 fn Model.is_exposed(self, who: Who) -> Bool {
-  pin = @person(who).pin
-  @sessions.any(it => (it.pin == pin or it.chosen_pin == pin) and @did_expose(it, who))
+  @sessions[@farmers[Int(who)].sessions_before_agents_pin..].any(it => @did_expose(it, who))
 }
 
 fn Model.needs_new_pin(self, who: Who, phone: Phone) -> Bool {
@@ -254,17 +256,7 @@ fn Model.keep_guessing(edit self, who: Who, phone: Phone, short_by: Couple) {
 fn Model.note_session(edit self, reply: scenarios.Reply, phone: Phone, access: Str, who: Who?) {
   expect reply.text_at("access") == access
   user_since_step = if who is some(user) { @links[(user, phone)].first_step } else { 0 }
-  pin = who.map(user => @person(user).pin)
-  session = Opened {
-    id: reply.text_at("id"),
-    phone,
-    step: @step,
-    access,
-    who,
-    pin,
-    user_since_step,
-  }
-
+  session = Opened { id: reply.text_at("id"), phone, step: @step, access, who, user_since_step }
   @sessions.push(session)
   @try_session(session)
 }
@@ -344,6 +336,7 @@ fn Model.new_pin(edit self, who: Who) {
   pin = "{5000 + @step}"
   expect scenes.choose_pin(@person(who), pin).status() == 204
   @note_new_pin(who, pin)
+  @farmers[Int(who)].sessions_before_agents_pin = @sessions.size
   @chose_pin.retain(other => other != who)
   @pin_changed.retain(other => other != who)
 }
@@ -380,7 +373,6 @@ fn Model.own_pin(edit self, knows_pin: Bool, changes_back: Few?) {
     expect reply.status() == 409 and reply.text_at("error") == "same_pin"
   } else {
     expect reply.status() == 204
-    @sessions[last].chosen_pin = pin
     @note_new_pin(who, pin)
     @chose_pin.add(who)
   }
@@ -612,5 +604,16 @@ test "the server agrees with the model about pauses after a PIN is chosen in a c
     :sign_in(:borrower, :second),
     :notice(:first, steps_late: 1),
     :new_pin(:owner),
+  ])
+}
+
+test "the server agrees with the model about a session under an earlier link and PIN" {
+  play([
+    :sign_in(:owner, :first),
+    :notice(:first, steps_late: 1),
+    :sign_in_and_own_pin(:owner, :second),
+    :link(:owner, :first, steps_back: none),
+    :sign_in_and_own_pin(:owner, :first),
+    :notice(:first, steps_late: 6),
   ])
 }

@@ -3,6 +3,7 @@ import server/private_rows { Private }
 import server/saved_state { Tx }
 import server/store
 import ./accounts { Account, Farmer, Record }
+import ./exposure
 import ./followups
 import ./links { Link, Standing, Visit }
 import ./phones { Number }
@@ -114,6 +115,28 @@ pub spec fn State.knows_exposures(self) -> Bool {
   every key: (Number, Account), at: Moment {
     if @links.row(key) is some(link) and link.is_exposed_by(at) {
       @notices.row((key.0, at)) is none or @exposed.row(key.1) is not none
+    }
+  }
+}
+
+// Whether each new session's link would lead a notice to the farmer whom it lists as exposed.
+spec fn State.notes_new_sessions(self, earlier: State) -> Bool {
+  every key: SessionKey, at: Moment {
+    if earlier.sessions.row(key) is none
+        and @sessions.row(key) is some(session)
+        and key.1 >= at
+        and exposure.exposed_account(session, at) is some(account) {
+      @links.row((key.0, account)) is some(link) and link.is_exposed_by(at)
+    }
+  }
+}
+
+// Whether a notice that would have exposed a farmer still would, unless an agent has set her PIN.
+spec fn State.keeps_uses_of(self, earlier: State) -> Bool {
+  every key: (Number, Account), at: Moment {
+    if earlier.links.row(key) is some(was) and was.is_exposed_by(at) {
+      (@links.row(key) is some(link) and link.is_exposed_by(at))
+        or @has_new_pin_from_agent(earlier, key.1)
     }
   }
 }
@@ -346,8 +369,11 @@ pub State is saved_state.Stored {
     kept_uses = tx.keeps_rule("a link keeps its PIN's latest use", uses_are_noted and uses_stay)
     proved require kept_uses
 
-    // Whichever route saves a notice, it exposes those PINs.
+    // So a notice exposes everyone whom it lists for a session since an agent set their PIN,
+    // whichever routes come in between.
     if not tx.skips_proof {
+      proved require after.notes_new_sessions(before)
+      proved require after.keeps_uses_of(before)
       proved require if before.knows_exposures() { after.knows_exposures() }
     }
 
