@@ -22,6 +22,8 @@ None.
 12. Once I've changed my PIN, the old one works on no phone.
 13. If a pause begins while my PIN is one that was chosen in a call, I'm on the agents' list straight
     afterwards.
+14. If a notice shows that my account was exposed since an agent last set my PIN, no PIN opens it
+    until an agent gives me another.
 
 ## Other rules
 - A farmer keys in a random eight-digit account code, and then a PIN. A wrong PIN counts against the
@@ -54,8 +56,8 @@ None.
   replaced or the PIN changes. Only the gateway that opened it can use it.
 - A new PIN has to differ from every one that the farmer has had, and doesn't unlock a locked link.
   PINs that were replaced before past ones were kept, or under a lost `PIN_KEY`, aren't recognized.
-- A PIN that's chosen in a call counts as used when that call began, and not when it was chosen. So a
-  reassignment that's dated in between doesn't expose it.
+- A notice goes by when a call began. So a reassignment that's dated during one doesn't expose its
+  farmer, even if the PIN was changed later in that call.
 - A PIN that's chosen in a call after a notice is the new PIN that a cut-off farmer needs, to be
   linked to that number again.
 - While the disk is full, a change of PIN in a call gets 507 whether `old_pin` is right or wrong.

@@ -115,7 +115,7 @@ until a visit. Fewer count in a row, but not toward the limit of two.
 |-|-|
 | `old_pin` isn't her present PIN | 403 `wrong_pin`. The call goes on, and she can try again |
 | She has `pin` now, or has had it | 409 `same_pin` |
-| Otherwise | 204. As with a new PIN from an agent, her totals are cleared and all of her calls lose full access, this one too, so she signs in again. It isn't a visit, and doesn't end `pin_changed` |
+| Otherwise | 204. As with a new PIN from an agent, her totals are cleared and all of her calls lose full access, this one too, so she signs in again. It isn't a visit, and doesn't end `pin_changed` or keep a notice from exposing her |
 
 A wrong `old_pin` never pauses or locks her link. **It does count in that number's total of 30,** or
 anyone who picked up her open call could try every PIN. The 30th stops the link, and so the call.
@@ -125,11 +125,15 @@ doesn't mean that the PIN was changed. If it was, the session is shut and gets 4
 
 ## After a late notice
 
-A farmer is *exposed* while a notice lists a session that has her as `exposed_account`, and her
-present PIN opened that session or was chosen in it. Each of her links that isn't `reassigned` or
-`ended` then stands as `needs_new_pin`, on every number, and her calls under way lose full access. A
-confirming visit or a new link gets 409 `needs_new_pin`, though an agent can still end a link. Only a
-new PIN from an agent ends it.
+A farmer is *exposed* while any notice lists, with her as `exposed_account`, a session that was opened
+since an agent last set her PIN. Enrolling counts as setting it, and changes in calls make no
+difference. Each of her links that isn't `reassigned` or `ended` then stands as `needs_new_pin`, on
+every number, and her calls under way lose full access. A confirming visit or a new link gets 409
+`needs_new_pin`, though an agent can still end a link. Only a new PIN from an agent ends it.
+
+The service can't tell who changed a PIN, so a farmer who changed her own needs an agent too. Until
+the notice comes, a stranger's PIN works. If an agent happens to give her a PIN before it does, she
+isn't exposed, so staff should read the notice's sessions to see who else to warn.
 
 A record is `suspect` if a notice lists its session with her as `exposed_account`, so a stranger may
 have written it. It's still shown to her, and nothing clears the mark.
@@ -183,7 +187,7 @@ table decides again:
 
 ## What's proved, and what isn't
 
-NOTES.md lists the thirteen rules. The proofs assume that the store works as its library says: for
+NOTES.md lists the fourteen rules. The proofs assume that the store works as its library says: for
 instance, that a change is saved before its reply is sent, and that later ids sort after earlier ones.
 They also trust the server's clock. Several rules share these gaps:
 - **PINs are judged by their hashes.** Hashing is only tested, and so is hashing each PIN for the
@@ -272,19 +276,13 @@ They also trust the server's clock. Several rules share these gaps:
   that older data opens as described above.
 
 **8. An exposed PIN never works again, on any phone.**
-- *Proved* for every route: Each link remembers when my present PIN last unlocked it. I'm marked as
-  exposed whenever a reported reassignment falls between my first use of that number and that time.
-  Only a new PIN removes the mark, and no PIN comes back.
-- *Proved:* A PIN that's chosen in a call counts as having unlocked that call's link when the call
-  began.
+- *Proved* for every route: I'm marked as exposed as in rule 14, and no PIN comes back.
 - *Proved:* While I'm marked, every sign-in under my code gets `see_agent` and isn't counted, and none
   of my sessions is let in.
 - *Proved:* If a sign-in is followed at once by a notice that lists it as exposing me, its PIN then
   unlocks nothing.
-- *Where that stops:* For longer histories, and for older data, it's only tested that a listed session
-  leads to a mark. **It's only tested that a notice marks nobody who wasn't exposed,** and that a marked
-  farmer's visits and links get 409. If a stranger changes my PIN from another of my phones before the
-  notice comes, I'm not marked, and his PIN works.
+- *Where that stops:* As in rule 14. A PIN that an agent replaced before the notice came is covered
+  only by never coming back.
 - *Records:* The check of whether a notice lists a given session as exposing me is proved correct.
   Finding a record's session, and so `suspect` itself, is only tested.
 
@@ -319,6 +317,15 @@ They also trust the server's clock. Several rules share these gaps:
   outcome or counts, or to whether a session is let in.
 - *Where that stops:* As in rule 9, the pages are only tested. So is that an agent's new PIN does end
   the reason. A PIN that was saved before its source was kept counts as an agent's.
+
+**14. Once I'm shown to have been exposed since an agent set my PIN, no PIN works until I get another.**
+- *Proved* for every route: A session that unlocks my account is noted in its link, for any notice
+  that could list it. The note stays, through new links and changes in calls, until I have a new PIN
+  that's on record as an agent's. A notice that fits a note marks me, and only such a PIN removes the
+  mark. While I'm marked, no PIN unlocks, as in rule 8.
+- *Where that stops:* For sessions that an earlier release saved, this is only tested. **It's only tested
+  that a notice marks nobody who wasn't exposed,** that an agent's new PIN does remove the mark, and
+  that a marked farmer's visits and links get 409.
 
 **Checked at run time, and not proved:** the limit of 10,000 records. Each read of a name or a record
 also checks whose it is.

@@ -72,35 +72,47 @@ pub fn replace_pin(
   farmer.pin_id = tx.new_id()
   farmer.pin_source = source
   state.farmers.put(account, farmer)
-  state.exposed.remove(account)
-  if source is :agent { state.paused_after_change.remove(account) }
-  clear_old_pin_from_links(edit state, account)
+  clear_old_pin_from_links(edit state, account, source)
+
+  // Whoever changes a PIN in a call may be the one who stole it.
+  if source is :agent {
+    state.exposed.remove(account)
+    state.paused_after_change.remove(account)
+  }
+
   true
 }
 
-fn clear_old_pin_from_links(edit state: State, account: Account) {
-  // Its wrong guesses and its last use are cleared on all of this farmer's numbers, and nothing
-  // else changes.
+fn clear_old_pin_from_links(edit state: State, account: Account, source: PinSource) {
+  // Its wrong guesses are cleared on all of this farmer's numbers, and so are its uses if the new
+  // PIN is an agent's. Nothing else changes.
   claim identical(state, State { ..old state, links: state.links })
   claim every key: (Number, Account) {
     was = (old state).links.row(key)
-    state.links.row(key) == if key.1 == account { cleared(was) } else { was }
+    state.links.row(key) == if key.1 == account { cleared(was, source) } else { was }
   }
 
   keys = state.links.all_with_key(it => it.account, account).keys()
   for done, key in keys {
     invariant every other: (Number, Account) {
       was = (old state).links.row(other)
-      state.links.row(other) == if keys[..done].has(other) { cleared(was) } else { was }
+      state.links.row(other) == if keys[..done].has(other) { cleared(was, source) } else { was }
     }
 
     _ = state.links.update(key, link => {
       link.total_wrong_pins = 0
-      link.pin_used_at = none
+      if source is :agent {
+        link.pin_used_at = none
+        link.earlier_uses = []
+      }
     })
   }
 }
 
-spec fn cleared(row: Link?) -> Link? {
-  if row is some(link) { Link { ..link, total_wrong_pins: 0, pin_used_at: none } } else { none }
+spec fn cleared(row: Link?, source: PinSource) -> Link? {
+  link = row else return none
+  match source {
+    :agent => Link { ..link, total_wrong_pins: 0, pin_used_at: none, earlier_uses: [] }
+    :call => Link { ..link, total_wrong_pins: 0 }
+  }
 }

@@ -59,7 +59,7 @@ test "an exposed farmer is listed first, until she has a new PIN" {
   })
 }
 
-test "a farmer who changed her PIN before the notice came isn't exposed" {
+test "a farmer whom an agent gave a new PIN before the notice came isn't exposed" {
   with_two_phones((wanjiku, _, _) => {
     _ = add_record_on(5, wanjiku)
     stop_clock_at(on_day(7))

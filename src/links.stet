@@ -33,6 +33,9 @@ const pin_tries_in_all = 30
 // A link that the same farmer once had to the same number.
 pub data PastLink { role: Role, since: Moment, user_since: Moment, ended_at: Moment? }
 
+// A reassignment between these two times means that a stranger may have been let in.
+pub data PinUse { user_since: Moment, used_at: Moment }
+
 pub data Link {
   id: Text,
   role: Role,
@@ -49,10 +52,11 @@ pub data Link {
   total_wrong_pins: Size = 0,  // since the farmer's PIN was chosen, counting their past links
   ended_at: Moment? = none,    // when an agent found that the farmer had stopped using the number
   past: List<PastLink> = [],
-  // The latest time at which the farmer's present PIN unlocked this number, counting their past
-  // links. It lets a notice find whom it exposes without reading the sessions. A PIN that was
-  // chosen in a call counts as having unlocked that call.
+  // The latest time at which a PIN unlocked this number since an agent last set the farmer's,
+  // counting their past links. It lets a notice find whom it exposes without reading the sessions.
   pin_used_at: Moment? = none,
+  // What `user_since` and `pin_used_at` were each time that a new link gave her a later date.
+  earlier_uses: List<PinUse> = [],
   // Whether a call under the farmer's code has come since the allowed silence ran out.
   was_called_when_silent: Bool = false,
 }
@@ -131,9 +135,11 @@ pub fn Link.note_pin_used(edit self, at: Moment) {
   @pin_used_at = max(@pin_used_at else at, at)  // The clock may have been set back.
 }
 
-// Whether the present PIN let a caller in after the number had left this farmer.
+// Whether a caller was let in after the number had left this farmer, and no agent has set her PIN
+// since.
 pub fn Link.is_exposed_by(self, reassigned_at: Moment) -> Bool {
-  @pin_used_at is some(used_at) and @user_since <= reassigned_at <= used_at
+  (@pin_used_at is some(used_at) and @user_since <= reassigned_at <= used_at)
+    or @earlier_uses.any(use => use.user_since <= reassigned_at <= use.used_at)
 }
 
 pub fn Link.as_past(self) -> PastLink {

@@ -68,12 +68,7 @@ fn try_change(
   }
 
   claim succeeds == (access.viewer_for returned _)
-  claim identical(state, State {
-    ..old state,
-    farmers: state.farmers,
-    links: state.links,
-    exposed: state.exposed,
-  })
+  claim identical(state, State { ..old state, farmers: state.farmers, links: state.links })
 
   // Only that session's farmer gets a new PIN, and just if her present one was given.
   claim if succeeds {
@@ -97,16 +92,16 @@ fn try_change(
   }
 
   // No guess is judged after a phone's 30th. A wrong one adds to that total and to nothing else,
-  // and a new PIN counts as used when its session was opened.
+  // and a new PIN only clears it.
   claim if succeeds {
     any access.viewer_for returned viewer {
-      (calling, began, _) = viewer.session
+      (calling, _, _) = viewer.session
       (old state).links.row((calling, viewer.account)) is some(was)
         and was.total_wrong_pins < 30
         and state.links.row((calling, viewer.account)) == match result {
           :wrong_pin => Link { ..was, total_wrong_pins: was.total_wrong_pins + 1 }
           :same_pin => was
-          :changed => Link { ..was, total_wrong_pins: 0, pin_used_at: began }
+          :changed => Link { ..was, total_wrong_pins: 0 }
         }
     }
   }
@@ -123,7 +118,7 @@ fn try_change(
   }
 
   viewer = access.viewer_for(state, gateway, id, tx.now)
-  (number, opened_at, _) = viewer.session
+  (number, _, _) = viewer.session
   key = (number, viewer.account)
 
   // Whoever picks up an open call gets no more guesses than the phone has left.
@@ -139,8 +134,6 @@ fn try_change(
     return :same_pin
   }
 
-  // So a notice that lists this session exposes the new PIN.
-  _ = state.links.update(key, link => link.note_pin_used(opened_at))
   :changed
 }
 

@@ -146,13 +146,18 @@ test "a late notice exposes a PIN that was chosen in a session that it lists" {
   })
 }
 
-test "a notice goes by when the call began, and not by when its PIN was chosen" {
+test "a notice goes by when each call began, and not by when a PIN was chosen" {
   with_two_phones((wanjiku, _, _) => {
-    (opened_at, then) = each((on_day(3) - 1ms, "full"), (on_day(3), "see_agent"))
+    (opened_at, calls_again, then) = each(
+      (on_day(3) - 1ms, false, "full"),
+      (on_day(3) - 1ms, true, "see_agent"),
+      (on_day(3), false, "see_agent"),
+    )
+
     stop_clock_at(opened_at)
     opened = session(wanjiku)
     move_clock(10m)
-    expect access(wanjiku) == "full"  // This later call only used the old PIN.
+    if calls_again { expect access(wanjiku) == "full" }
     expect answer(change_pin(opened, "4821", "7305")) == "204"
     stop_clock_at(on_day(9))
     upload_late_notice()

@@ -19,7 +19,7 @@ pub type State {
   pub visits: store.Table<(Number, Text), Visit, store.OnDisk> = store.Table(),
   pub notices: store.Table<(Number, Moment), Notice, store.InMemory, NoticeIndexes> = store.Table(),
   pub sessions: store.Table<SessionKey, Session, store.OnDisk, SessionIndexes> = store.Table(),
-  // The farmers whose present PIN opened a session that a notice lists as having exposed them.
+  // The farmers whom a notice lists as exposed by a session since an agent last set their PIN.
   pub exposed: store.Table<Account, ()> = store.Table(),
   // The farmers who have had a link paused under a PIN that was chosen in a call, and no PIN from
   // an agent since.
@@ -110,7 +110,7 @@ fn State.has_new_pin_from_agent(self, earlier: State, account: Account) -> Bool 
   farmer.pin_source is :agent and farmer.pin_hash != earlier.farmers.get(account)?.pin_hash
 }
 
-// Whether every PIN that was used on a number since a reassignment is marked as exposed.
+// Whether every farmer whose link shows a use since a reassignment is marked as exposed.
 pub spec fn State.knows_exposures(self) -> Bool {
   every key: (Number, Account), at: Moment {
     if @links.row(key) is some(link) and link.is_exposed_by(at) {
@@ -289,12 +289,12 @@ pub State is saved_state.Stored {
     kept_totals = tx.keeps_rule("only a new PIN lowers a total of wrong PINs", totals_run_on)
     proved require kept_totals
 
-    // No PIN comes back, so one that's exposed never works again.
+    // No PIN comes back, so none that a stranger knew or chose ever works again.
     exposures_stay = exposed.all_changes(before.exposed, (account, _, row) => {
-      row is not none or farmers.get(account)?.pin_hash != before.farmers.get(account)?.pin_hash
+      row is not none or after.has_new_pin_from_agent(before, account)
     })
 
-    kept_exposures = tx.keeps_rule("only a new PIN ends an exposure", exposures_stay)
+    kept_exposures = tx.keeps_rule("only an agent's new PIN ends an exposure", exposures_stay)
     proved require kept_exposures
 
     visits_stay = visits.all_old_rows(before.visits, _ => false)
@@ -363,7 +363,7 @@ pub State is saved_state.Stored {
     uses_stay = links.all_changes(before.links, ((_, account), old_link, link) => {
       was_used_at = old_link?.pin_used_at else return true
       (link?.pin_used_at is some(used_at) and used_at >= was_used_at)
-        or farmers.get(account)?.pin_hash != before.farmers.get(account)?.pin_hash
+        or after.has_new_pin_from_agent(before, account)
     })
 
     kept_uses = tx.keeps_rule("a link keeps its PIN's latest use", uses_are_noted and uses_stay)

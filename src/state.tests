@@ -328,19 +328,24 @@ test "a session is dated when it's opened, and only unlocks by its own number's 
   expect broken_by_session(exposed, now, grant) == untrue
 }
 
-test "an exposure only ends with that farmer's new PIN" {
+test "an exposure only ends with that farmer's new PIN from an agent" {
   var exposed = one_of_each()
   exposed.exposed.put(wanjiku, ())
   exposed.farmers.put(otieno, farmer_owned_by(otieno))
-  (account, broken) =
-    each<(Account, Text?)>((wanjiku, none), (otieno, some("only a new PIN ends an exposure")))
+  ends = some("only an agent's new PIN ends an exposure")
+  (account, source, broken) = each<(Account, PinSource, Text?)>(
+    (wanjiku, :agent, none),
+    (wanjiku, :call, ends),
+    (otieno, :agent, ends),
+  )
+
   expect broken == broken_rule(exposed, state => {
-    _ = state.farmers.update(account, farmer => farmer.set_pin([7], "6"))
+    state.give_pin(account, source)
     state.exposed.remove(wanjiku)
   })
 }
 
-test "a PIN's use is noted at each sign-in, and kept until there's a new PIN" {
+test "a PIN's use is noted at each sign-in, and kept until an agent sets a new one" {
   forgotten = "a link keeps its PIN's latest use"
   var used = with_no_notice()
   used.edit_link(link => link.note_pin_used(now - 1ms))
@@ -353,8 +358,9 @@ test "a PIN's use is noted at each sign-in, and kept until there's a new PIN" {
     expect broken_by_link(used, link => { link.pin_used_at = at }) == forgotten
   }
 
-  expect none == broken_rule(used, state => {
-    state.edit_farmer(farmer => farmer.set_pin([7], "6"))
+  (source, broken) = each<(PinSource, Text?)>((:agent, none), (:call, some(forgotten)))
+  expect broken == broken_rule(used, state => {
+    state.give_pin(wanjiku, source)
     state.edit_link(link => { link.pin_used_at = none })
   })
 }
