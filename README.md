@@ -23,6 +23,9 @@ The first start on data from before follow-ups reads every session, which takes 
 each million. If memory is nearly full it may stop, so raise `STET_MEMORY` and start it again. Back
 up first, since an earlier release won't open the data afterwards.
 
+A PIN that was saved before the service kept who set it counts as an agent's. A notice still exposes
+it if it opened a session that the notice lists, or was chosen in one.
+
 An agent enrolls a farmer, someone calls as her, and then a late notice arrives:
 
     as() { curl -s -H "authorization: Bearer $1" "127.0.0.1:8080$2" "${@:3}"; echo; }

@@ -1,7 +1,9 @@
 import time
 import server/scenarios { day, kill, start }
 import ./links
-import ./scenes { Person, access, choose_pin, followups, listed, on_day, session, stop_clock_at }
+import ./scenes {
+  Person, access, choose_pin, followups, listed, on_day, otienos_phone, session, stop_clock_at,
+}
 
 with scenarios
 
@@ -75,4 +77,42 @@ test "batches leave no session out" {
   limit = each(1..=6)
   while not state.has_noted_sessions { last = note_sessions(edit state, last, limit) }
   expect state.links.all().values().all(noted => noted.was_called_when_silent)
+}
+
+// The last release that didn't keep who set a PIN wrote these in a scene. They have the links of
+// `with_two_phones`. Chebet owns 0744000000, and is in the household of 0755000000.
+// - Day 2: an agent ended Kiprop's link as the owner of 0755000000.
+// - Day 5: Wanjiku signed in on her own phone. Chebet did too, and changed her PIN in that call.
+// - Day 7: a call from Otieno's phone changed Wanjiku's PIN.
+// - Day 9: Wanjiku's number was reported as reassigned on day 3.
+const unsourced_0: [u8] = embed "../test/before_pin_sources/state.0"
+const unsourced_1: [u8] = embed "../test/before_pin_sources/state.1"
+
+fn with_unsourced_pins(scene: fn(Person, Person)) {
+  scenes.with_files([("data/state.0", unsourced_0), ("data/state.1", unsourced_1)], () => {
+    stop_clock_at(on_day(10))
+    expect followups() == ["Akinyi cut_off"]
+    scene(Person { account: 53973286, pin: "7305" }, Person { account: 85290569, pin: "7305" })
+  })
+}
+
+test "a PIN that an older release saved counts as an agent's" {
+  with_unsourced_pins((her, _) => {
+    expect access(her, otienos_phone) == "full"
+    for _ in 0..5 { _ = access(her.with_pin("0000"), otienos_phone) }
+    expect listed(her, otienos_phone).standing == "paused" and followups() == ["Akinyi cut_off"]
+    expect scenes.report_reassigned(time.format(on_day(2))).status() == 201
+    expect followups() == ["Akinyi cut_off"]
+  })
+}
+
+test "a notice still exposes a PIN that was chosen in its session under an older release" {
+  with_unsourced_pins((_, her) => {
+    if each(false, true) {
+      expect scenes.change_pin(session(her, "0755000000"), "7305", "1357").status() == 204
+    }
+
+    _ = scenes.report_reassigned(time.format(on_day(3)), "0744000000")
+    expect followups() == ["Chebet exposed", "Akinyi cut_off"]
+  })
 }
