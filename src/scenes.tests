@@ -127,6 +127,13 @@ pub fn report_reassigned(at: Str, number: Str = "254712345678") -> Reply {
   office().post("/notices", body.finish())
 }
 
+pub data Pair is json.Json { number: Text, account: Int }
+
+pub fn still_linked(reply: Reply) -> List<Pair> {
+  expect reply.status() == 201
+  json.decode_strict<List<Pair>>(reply.json_at("still_linked"))
+}
+
 pub fn upload_late_notice() {
   file = "number,reassigned_at\n{phone},{time.format(on_day(3))}\n"
   expect office().post("/notices/upload", file, :text).status() == 201

@@ -1,5 +1,8 @@
 import server/scenarios { Reply, day, move_clock }
-import ./scenes { access, agent, call, linked, now, office, phone, with_server }
+import ./scenes {
+  Pair, access, agent, call, linked, now, office, on_day, phone, still_linked, stop_clock_at,
+  with_server,
+}
 
 with scenarios
 
@@ -23,6 +26,26 @@ test "an upload cuts off each number, names the late notices, and can be sent ag
     expect send(file).body == reply.body
     expect access(wanjiku) == "see_agent"
     expect office().get("/numbers/0733000000/notices").int_at("items.size") == 1
+  })
+}
+
+test "a notice's reply names those whom it leaves linked, so that a wrong date shows" {
+  scenes.with_two_phones((wanjiku, otieno, akinyi) => {
+    stop_clock_at(on_day(5))
+    expect scenes.link(otieno, "owner", "0733000000").status() == 201
+    stop_clock_at(on_day(9))
+    in_2017 = "2017-03-05T09:00:00Z"
+    (header, mistyped) = ("number,reassigned_at\n", "{phone},{in_2017}\n")
+    missed = [wanjiku.account, akinyi.account].sorted()
+      .map(account => Pair { number: "+254712345678", account })
+    expect still_linked(send("{header}0733000000,{on_day(3)}\n{mistyped}{mistyped}"))
+      == missed + [Pair { number: "+254733000000", account: otieno.account }]
+    expect still_linked(scenes.report_reassigned(in_2017)) == missed
+    expect access(wanjiku) == "full"
+    expect not office().get("/numbers/{phone}/notices").contains("still_linked")
+
+    expect still_linked(send("{header}{mistyped}{phone},{on_day(3)}\n")).is_empty()
+    expect still_linked(send(header)).is_empty()
   })
 }
 
