@@ -425,6 +425,19 @@ fn Model.compare_list(self, notice: Reported) {
   expect found.int_at("items.size") == count
 }
 
+// Staff are told of everyone who could still get in from a number that they've just reported.
+fn Model.compare_still_linked(self, reply: scenarios.Reply, reported: [Phone]) {
+  var expected = List<scenes.Pair>()
+  for phone in reported.sorted_by(phone => phone.for_carrier) {
+    for who in Who.all.sorted_by(who => @person(who).account) {
+      if @standing(who, phone) is "not linked" | "reassigned" | "ended" { continue }
+      expected.push(scenes.Pair { number: phone.for_carrier, account: @person(who).account })
+    }
+  }
+
+  expect scenes.still_linked(reply) == expected
+}
+
 fn Model.upload(edit self, steps_late: [Few]) {
   rows = Phone.all.map(phone => "{phone.for_carrier},{@reassigned(steps_late[Int(phone)]).1}\n")
   reply = office().post("/notices/upload", "number,reassigned_at\n{rows.join("")}", :text)
@@ -449,6 +462,7 @@ fn Model.upload(edit self, steps_late: [Few]) {
   }
 
   expect reply.int_at("late.size") == late
+  @compare_still_linked(reply, Phone.all)
 }
 
 // Nothing is judged or saved under another key, so the story goes on as if this hadn't happened.
@@ -490,7 +504,9 @@ fn Model.take_step(edit self, step: Step) {
     :guess_in_call(times) => for _ in 0..times { @own_pin(knows_pin: false, changes_back: none) }
     :notice(phone, steps_late) => {
       (first, at) = @reassigned(steps_late)
-      @note_notice(scenes.report_reassigned(at, phone.for_carrier).text_at("id"), phone, first)
+      reply = scenes.report_reassigned(at, phone.for_carrier)
+      @note_notice(reply.text_at("id"), phone, first)
+      @compare_still_linked(reply, [phone])
     }
     :upload(first_late, second_late) => @upload([first_late, second_late])
     :leave_and_link(who, phone) => {
@@ -615,5 +631,19 @@ test "the server agrees with the model about a session under an earlier link and
     :link(:owner, :first, steps_back: none),
     :sign_in_and_own_pin(:owner, :first),
     :notice(:first, steps_late: 6),
+  ])
+}
+
+test "the server agrees with the model about links that began after a notice's date" {
+  play([
+    :link(:household, :second, steps_back: none),
+    :link(:borrower, :second, steps_back: none),
+    :guess(:borrower, :second, times: 5),
+    :notice(:second, steps_late: 4),
+    :visit(:household, :second, still_uses: false),
+    :upload(first_late: 1, second_late: 6),
+    :leave_and_link(:household, :second),
+    :wait(half_months: 2),
+    :upload(first_late: 1, second_late: 1),
   ])
 }
