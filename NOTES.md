@@ -52,6 +52,8 @@ None.
 - A farmer whose reason changes while staff page through the list may be on two pages, or on none.
 - A notice also lists the sessions opened after it arrived, with `before_notice` false.
 - A notice with the same number and time as an earlier one is that notice, so a file can be sent twice.
+- A notice or an upload that repeats an `idempotency-key` gets its first reply, with `still_linked` as it
+  was then. If that reply was over 16 MiB, it gets 409 `already_done`.
 - A session has no full access while its link doesn't hold, and loses it for good if the link is
   replaced or the PIN changes. Only the gateway that opened it can use it.
 - A new PIN has to differ from every one that the farmer has had, and doesn't unlock a locked link.

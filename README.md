@@ -55,8 +55,8 @@ A *gateway* is the USSD or voice service that takes farmers' calls. *Staff* are 
 | Agent | `POST /links` `{number, account, role, since}` | Links a farmer as `owner`, `household` or `borrower` |
 | Agent | `POST /visits` `{number, account, still_uses}` | Confirms a link, or ends it |
 | Agent | `POST /followups/:account/close` | Takes a farmer off the list of follow-ups |
-| Office | `POST /notices/upload` | Saves a carrier's CSV of up to 10,000 rows, or none of it. `late` lists the notices whose numbers have been used since |
-| Staff | `POST /notices` `{number, reassigned_at}` | Reports one reassignment |
+| Office | `POST /notices/upload` | Saves a carrier's CSV of up to 10,000 rows, or none of it. `late` lists the notices whose numbers have been used since, and `still_linked` whom they didn't cut off |
+| Staff | `POST /notices` `{number, reassigned_at}` | Reports one reassignment. Its reply has `still_linked` too |
 | Staff | `GET /notices/:id/sessions` | Lists the sessions since it. `exposed_account` marks those that unlocked an earlier user |
 | Staff | `GET /numbers/:number/links`, `/visits`, `/notices` | Lists a number's history |
 | Staff | `GET /followups` | Lists the farmers who need an agent |
@@ -70,6 +70,16 @@ day of your visit. A notice only cuts off those who were using the number by its
 that's too late leaves her account open to its new holder. If you've ended her link and are making
 another, date it no earlier than that end. The service remembers her first date. No route backdates
 a link, so end any whose date is too late.
+
+**Staff: read `still_linked` in the reply to every notice and upload.** It has `{number, account}` for
+each farmer whose latest link to a reported number isn't `reassigned` or `ended` once the whole request
+is saved, in order of number and then of account code. Each should be the new holder, or someone who
+shares their phone. If one isn't, check the notice's date and send it again with the right one. If
+that was right, her `since` was too late, so have an agent end her link and give her a new PIN.
+
+Dates are still taken as given, so she keeps full access there until someone acts, and nothing puts
+her on the agents' list. Sessions that a late `since` hides from the notice aren't marked as exposing
+her. A date that's too late for the reassignment cuts everyone off, so `still_linked` doesn't show it.
 
 ## What a call unlocks
 
@@ -237,6 +247,8 @@ They also trust the server's clock. Several rules share these gaps:
   account, and wouldn't have if the notice had already come.
 - *Where that stops:* Reading numbers and CSV, that the pages leave no session out, `before_notice`
   and an upload's `late` are only tested.
+- *`still_linked`:* Finding just the links to a number that aren't over is proved. Putting them in the
+  reply, once each and in order, is only tested.
 
 **4. My account opens only with my PIN, from a link that holds.**
 - *Proved:* Nothing else unlocks, and a link holds exactly as the table above says. An owner is only

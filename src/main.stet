@@ -68,7 +68,9 @@ fn main() {
   tokens = callers.Tokens.from_settings()
   hasher = pins.Hasher.from_settings()
   may_replace_key = settings.bool("REPLACE_PIN_KEY") else false
-  http_config = http.Config { max_body: 65_536 }
+
+  // A repeated upload gets its first reply, which may list several farmers for each of its rows.
+  http_config = http.Config { max_body: 65_536, max_kept_response: 16 << 20 }
 
   // Check the settings first, since opening the data may upgrade it, and that can't be undone.
   http_config.validate(host)

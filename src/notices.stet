@@ -1,5 +1,6 @@
 // Reports that a number has gone to someone else.
 import error
+import format
 import json { Json }
 import server/http { Request, Response }
 import server/saved_state { Tx }
@@ -52,6 +53,16 @@ pub fn save(edit state: State, edit tx: Tx, number: Number, reassigned_at: Momen
   notice
 }
 
+pub data StillLinked { number: Text, account: Account }
+
+// Dates are taken as given, so it's for staff to judge whether a notice should have cut these off.
+pub fn still_linked(state: State, numbers: [Number], now: Moment) -> List<StillLinked> {
+  Set.of(numbers).keys().sorted().flat_map(number => {
+    state.linked_accounts(number, now)
+      .map(account => StillLinked { number: phones.international(number), account })
+  })
+}
+
 data NoticeView is Json {
   id: Text,
   number: Text,
@@ -71,6 +82,7 @@ fn view(number: Number, reassigned_at: Moment, notice: Notice) -> NoticeView {
 }
 
 data Report is Json { number: Text, reassigned_at: Moment }
+data Reported is Json { notice: format.Flat<NoticeView>, still_linked: List<StillLinked> }
 
 fn report(staff: Staff, request: Request, new: Report) -> Response {
   // The only answer is the one that the change returns, about the number and time that were sent.
@@ -88,7 +100,10 @@ fn report(staff: Staff, request: Request, new: Report) -> Response {
 
     tx.allow_when_full()
     notice = save(edit state, edit tx, number, new.reassigned_at)
-    http.json_of(201, view(number, new.reassigned_at, notice))
+    http.json_of(201, Reported {
+      notice: format.Flat(view(number, new.reassigned_at, notice)),
+      still_linked: still_linked(state, [number], tx.now),
+    })
   })
 }
 

@@ -91,6 +91,32 @@ fn State.standing_if_unexposed(self, number: Number, link: Link, now: Moment) ->
   link.standing(@reassignment(number, link.user_since) is not none, now)
 }
 
+// Returns the farmers whose latest link to `number` isn't over, in order of account code.
+pub fn State.linked_accounts(self, number: Number, now: Moment) -> List<Account> {
+  claim every account in result {
+    @links.row((number, account)) is some(link)
+      and not @standing(number, account, link, now).is_over()
+  }
+
+  claim every account: Account {
+    if @links.row((number, account)) is some(link) and not result.has(account) {
+      @standing(number, account, link, now).is_over()
+    }
+  }
+
+  var linked = List<Account>()
+  users = @links.all().under(number).to_list()
+  for done, ((_, account), link) in users {
+    invariant every (key, seen) in users[..done] {
+      linked.has(key.1) or @standing(number, key.1, seen, now).is_over()
+    }
+
+    if not @standing(number, account, link, now).is_over() { linked.push(account) }
+  }
+
+  linked
+}
+
 // Returns whether the farmer chose their PIN after every notice about `number`.
 // That's also true of a number with no notice yet, so it doesn't show that there has been one.
 pub fn State.has_fresh_pin(self, number: Number, account: Account) -> Bool {

@@ -8,7 +8,7 @@ import server/saved_state { Tx }
 import server/verbs { Verbs }
 import ./callers { Office }
 import ./exposure
-import ./notices
+import ./notices { StillLinked }
 import ./phones { Number }
 import ./state { State, database }
 
@@ -67,7 +67,7 @@ fn parse(file: [u8], now: Moment) -> List<Reassignment> {
 
 // A notice whose number has been used since its reassignment.
 data LateNotice { id: Text, number: Text, sessions: Int }
-data Uploaded is Json { rows: Int, late: List<LateNotice> }
+data Uploaded is Json { rows: Int, late: List<LateNotice>, still_linked: List<StillLinked> }
 
 fn upload(office: Office, request: Request, file: http.Body) -> Response {
   // The only answer is the one that the change returns, about all that was read from the file.
@@ -82,7 +82,8 @@ fn upload(office: Office, request: Request, file: http.Body) -> Response {
     claim if succeeds { save_all returned _ }
 
     late = save_all(edit state, edit tx, reassignments)
-    http.json_of(201, Uploaded { rows: reassignments.size, late })
+    still_linked = notices.still_linked(state, reassignments.map(row => row.number), tx.now)
+    http.json_of(201, Uploaded { rows: reassignments.size, late, still_linked })
   })
 }
 

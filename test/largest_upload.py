@@ -20,7 +20,7 @@ SETTINGS = {
 connections = threading.local()
 
 
-def send(token, method, path, body=None, status=201):
+def send(token, method, path, body=None, status=201, key=None):
     if not hasattr(connections, "current"):
         connections.current = http.client.HTTPConnection("127.0.0.1", os.environ["PORT"], timeout=60)
     is_csv = isinstance(body, str)
@@ -28,6 +28,8 @@ def send(token, method, path, body=None, status=201):
         "authorization": f"Bearer {token}",
         "content-type": "text/csv" if is_csv else "application/json",
     }
+    if key:
+        headers["idempotency-key"] = key
     connections.current.request(method, path, body if is_csv else body and json.dumps(body), headers)
     reply = connections.current.getresponse()
     text = reply.read()
@@ -57,18 +59,34 @@ def enroll_and_call(number):
     return call, session["id"]
 
 
+def timed_upload(file, key=None):
+    began = time.monotonic()
+    reply = send(OFFICE, "POST", "/notices/upload", file, key=key)
+    print(f"{MAX_ROWS} notices took {time.monotonic() - began:.2f} s")
+    return reply
+
+
 def upload():
     numbers = [f"07{i:08}" for i in range(MAX_ROWS)]
     with ThreadPoolExecutor(32) as pool:
-        call, session = list(pool.map(enroll_and_call, numbers))[-1]
+        calls = list(pool.map(enroll_and_call, numbers))
+    call, session = calls[-1]
     send(GATEWAY, "POST", f"/sessions/{session}/records", {"text": "m" * 4_000})
 
     rows = [f"{number},2021-01-01T00:00:00+03:00,{'x' * 160}\n" for number in numbers]
     file = "number,reassigned_at,remark\n" + "".join(rows)
     send(OFFICE, "POST", "/notices/upload", file + rows[0], status=413)
-    began = time.monotonic()
-    late = send(OFFICE, "POST", "/notices/upload", file)["late"]
-    print(f"{MAX_ROWS} notices took {time.monotonic() - began:.2f} s")
+
+    # The wrong year leaves everyone linked, so this is the longest reply. A repeat gets it too.
+    mistyped = file.replace(",2021-", ",2011-")
+    reply = timed_upload(mistyped, key="mistyped")
+    assert reply["still_linked"] == [{"number": "+254" + each["number"][1:], "account": each["account"]}
+                                     for each, _ in calls]
+    assert timed_upload(mistyped, key="mistyped") == reply
+
+    reply = timed_upload(file)
+    late = reply["late"]
+    assert reply["still_linked"] == []
     assert [notice["sessions"] for notice in late] == [1] * MAX_ROWS
     return call, session, late[-1]["id"]
 
