@@ -116,3 +116,13 @@ test "a notice still exposes a PIN that was chosen in its session under an older
     expect followups() == ["Chebet exposed", "Akinyi cut_off"]
   })
 }
+
+test "an owner's link that was ended under an older release holds up a new owner" {
+  with_unsourced_pins((_, her) => {
+    kamau = scenes.enroll("Kamau")
+    refused = scenes.link(kamau, "owner", "0755000000")
+    expect refused.status() == 409 and refused.text_at("error") == "unchecked_links"
+    expect scenes.visit(her, true, "0755000000").status() == 201
+    expect scenes.link(kamau, "owner", "0755000000").status() == 201
+  })
+}
