@@ -98,3 +98,143 @@ test "a new owner who races the visit is linked only after it" {
     expect visits.int_at("items.size") == if linking == "201" { 6 } else { 5 }
   })
 }
+
+// Generated stories in which one number changes hands. The model calls none of the server's code.
+// The clock only moves at a notice, so most steps have the same time.
+type Who = first | second | third
+type Role = owner | household
+
+type Step =
+  | link(Who, Role)
+  | visit(Who, still_uses: Bool)
+  | sign_in(Who)
+  | notice(is_late: Bool)
+  // These are pairs of the others, which would seldom be drawn in that order.
+  | change_role(Who, Role)
+  | change_owner(Who)
+
+type Story = List<Step> where it.size <= 25
+
+data Use {
+  role: Role,
+  first_day: Int,
+  visited_at_step: Int,
+  is_ended: Bool = false,
+  is_cut_off: Bool = false,
+}
+
+fn Use.is_over(self) -> Bool { @is_ended or @is_cut_off }
+
+data Owner { who: Who, ended_at_step: Int? = none }
+
+data Model {
+  people: List<Person>,
+  links: Map<Who, Use> = Map(),
+  last_owner: Owner? = none,
+  step: Int = 0,
+  today: Int = 0,
+}
+
+fn Model.answer_to_link(self, who: Who, role: Role) -> Text {
+  if @links.get(who) is some(use) and not use.is_over() { return "409 already_linked" }
+  if role is not :owner { return "201" }
+  if @links.any((_, use) => use.role is :owner and not use.is_over()) { return "409 has_owner" }
+  last = @last_owner else return "201"
+  ended_at_step = last.ended_at_step else return "201"
+  has_unchecked = @links.any((_, use) => not use.is_over() and use.visited_at_step < ended_at_step)
+  if last.who != who and has_unchecked { "409 unchecked_links" } else { "201" }
+}
+
+fn Model.link(edit self, who: Who, role: Role) {
+  @step += 1
+  expected = @answer_to_link(who, role)
+  expect take_phone(@people[Int(who)], role.name) == expected
+  if expected != "201" { return }
+  first_day = if @links.get(who) is some(last) and not last.is_cut_off {
+    last.first_day
+  } else {
+    @today
+  }
+
+  @links[who] = Use { role, first_day, visited_at_step: @step }
+  if role is :owner { @last_owner = Owner { who } }
+}
+
+fn Model.visit(edit self, who: Who, still_uses: Bool) {
+  @step += 1
+  if visit(@people[Int(who)], still_uses, otienos_phone).status() != 201 { return }
+  @links[who].visited_at_step = @step
+  if still_uses { return }
+  @links[who].is_ended = true
+  if @links[who].role is :owner { @last_owner = Owner { who, ended_at_step: @step } }
+}
+
+// A day then passes, and everyone gets a new PIN, so that they can be linked again.
+fn Model.notice(edit self, is_late: Bool) {
+  reassigned_on = if is_late { @today - 1 } else { @today }
+  expect scenes.report_reassigned("{on_day(reassigned_on)}", otienos_phone).status() == 201
+  for _, edit use in @links {
+    if use.first_day <= reassigned_on { use.is_cut_off = true }
+  }
+
+  @next_day()
+  for edit person in @people {
+    person.pin = "{5000 + @today}"
+    expect scenes.choose_pin(person, person.pin).status() == 204
+  }
+}
+
+fn Model.next_day(edit self) {
+  @today += 1
+  stop_clock_at(on_day(@today))
+}
+
+fn Model.take_step(edit self, step: Step) {
+  match step {
+    :link(who, role) => @link(who, role)
+    :visit(who, still_uses) => @visit(who, still_uses)
+    :sign_in(who) => _ = access(@people[Int(who)], otienos_phone)
+    :notice(is_late) => @notice(is_late)
+    :change_role(who, role) => {
+      @visit(who, still_uses: false)
+      @link(who, role)
+    }
+    :change_owner(who) => {
+      if @last_owner is some(last) { @visit(last.who, still_uses: false) }
+      @link(who, :owner)
+    }
+  }
+}
+
+fn play(story: [Step]) {
+  scenes.with_server(() => {
+    var model = Model { people: Who.all.map(who => scenes.enroll("the {who}")) }
+    stop_clock_at(on_day(0))
+    model.link(:first, :owner)
+    model.next_day()
+    model.link(:second, :household)
+    for step in story { model.take_step(step) }
+  })
+}
+
+test "a new owner is held up just while a link has had no visit since the last owner's end" (
+  story: Story,
+) {
+  play(story)
+}
+
+test "the last owner is the one who counts, whoever owned the number before" {
+  play([
+    :change_owner(:third),
+    :notice(is_late: true),
+    :link(:third, :owner),
+    :change_role(:second, :household),
+    :link(:third, :owner),
+    :change_role(:third, :household),
+    :link(:first, :owner),
+    :change_role(:third, :owner),
+    :notice(is_late: false),
+    :link(:second, :household),
+    :link(:first, :owner),
+  ])
+}
