@@ -30,6 +30,9 @@ None.
   account that was named, and only if its link holds.
 - A number has one owner at a time. Before linking another, an agent ends the first owner's link or
   reports a reassignment.
+- A number's last owner is whoever was linked as its owner most recently, whatever their `since`, and
+  even if they've since been linked in another role or a notice has cut them off. Whether a visit came
+  after their end goes by the order in which the two were saved.
 - To change a role, an agent ends the link and makes another, which can't begin before that end,
   or before the farmer began to use the number.
 - Neither a link nor a reassignment can be dated in the future, and a link can't be dated at or

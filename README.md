@@ -71,6 +71,15 @@ that's too late leaves her account open to its new holder. If you've ended her l
 another, date it no earlier than that end. The service remembers her first date. No route backdates
 a link, so end any whose date is too late.
 
+**Agents: before linking a new owner, ask about the number's other users.** If its last owner was someone
+else, and an agent ended that link, linking an owner gets 409 `unchecked_links` while any other link
+that isn't `reassigned` or `ended` has had no visit since that end. Making a link counts as a visit,
+but a sign-in doesn't. Every other refusal comes first. Find them in the number's list of links, and
+confirm or end each one, or report the reassignment if there was one.
+
+Ending an owner's link stops no other, so the old household keeps its access until that's done. Nothing
+asks about them if the new holder is never linked as the owner, or if the number had no owner on record.
+
 **Staff: read `still_linked` in the reply to every notice and upload.** It has `{number, account}` for
 each farmer whose latest link to a reported number isn't `reassigned` or `ended` once the whole request
 is saved, in order of number and then of account code. Each should be the new holder, or someone who
@@ -252,7 +261,8 @@ They also trust the server's clock. Several rules share these gaps:
 
 **4. My account opens only with my PIN, from a link that holds.**
 - *Proved:* Nothing else unlocks, and a link holds exactly as the table above says. An owner is only
-  linked once every earlier owner's link is over.
+  linked once every earlier owner's link is over, and a search for unchecked links has found none. That
+  search is only tested.
 - *Proved:* Only the gateway that opened a session can use it. The session is let in exactly if it
   unlocked the account, is still open and under 30 minutes old, and its link is the same and still
   holds, unless it's on record as older than the PIN.
@@ -345,5 +355,5 @@ They also trust the server's clock. Several rules share these gaps:
 **Checked at run time, and not proved:** the limit of 10,000 records. Each read of a name or a record
 also checks whose it is.
 
-The tests include generated stories on two numbers, which are compared with a plain model, as well
-as calls at the same time, crashes, a full disk, and a bad change for each rule on the stored data.
+The tests include generated stories on two numbers, and others of changes of owner, which are compared
+with plain models, as well as calls at the same time, crashes, a full disk, and a bad change for each rule on the stored data.

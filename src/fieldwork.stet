@@ -71,6 +71,11 @@ pub fn start_link(
   // An owner is only linked once every earlier owner's link is over.
   claim if succeeds and role is :owner { has_owner(_, number, tx.now) returned false }
 
+  // Nor does an owner inherit links that nobody has asked about.
+  claim if succeeds and role is :owner {
+    has_unchecked_links(_, number, account, tx.now) returned false
+  }
+
   // A farmer who is new to the number, or cut off with a new PIN since, can always share it. That
   // PIN has cleared their total. An exposed farmer has to wait for one.
   claim if state.farmers.row(account) is not none
@@ -131,6 +136,13 @@ pub fn start_link(
   }
 
   check_pin_is_usable(state, account, link)
+  if role is :owner and has_unchecked_links(state, number, account, tx.now) {
+    fail error.conflict(
+      "Confirm or end this number's other links first, since its last owner has left.",
+      code: "unchecked_links",
+    )
+  }
+
   state.links.put((number, account), link)
   log_visit(edit state, edit tx, number, account, :linked)
 }
@@ -163,6 +175,29 @@ fn has_owner(state: State, number: Number, now: Moment) -> Bool {
     link = row.value()
     link.role is :owner and not state.standing(number, row.key().1, link, now).is_over()
   })
+}
+
+// Returns whether an agent ended the link of the number's last owner, who isn't `new_owner`, and a
+// link that isn't over has had no visit since. This goes by the order of the visits and not their
+// times, which may be equal or out of order.
+fn has_unchecked_links(state: State, number: Number, new_owner: Account, now: Moment) -> Bool {
+  var unchecked = Set.of(state.linked_accounts(number, now))
+  var later_links = Map<Account, Size>()
+  for row in state.visits.all().under(number).reversed() {
+    if unchecked.is_empty() { return false }
+
+    // A link that's over gets no more visits, so the latest to any owner was to the last one.
+    visit = row.value()
+    link = state.links.get((number, visit.account)) else panic("a link is never forgotten")
+    if link.role_of(links_back: later_links.get(visit.account) else 0) is :owner {
+      return visit.finding is :ended and visit.account != new_owner
+    }
+
+    _ = unchecked.swap_remove(visit.account)
+    if visit.finding is :linked { later_links.get_or_insert(visit.account, 0) += 1 }
+  }
+
+  false
 }
 
 data NewVisit is Json { number: Text, account: Account, still_uses: Bool }

@@ -142,6 +142,11 @@ pub fn Link.is_exposed_by(self, reassigned_at: Moment) -> Bool {
     or @earlier_uses.any(use => use.user_since <= reassigned_at <= use.used_at)
 }
 
+// 0 is this link, and 1 is the one that it replaced.
+pub fn Link.role_of(self, links_back: Size) -> Role {
+  if links_back == 0 { @role } else { @past[@past.size - links_back].role }
+}
+
 pub fn Link.as_past(self) -> PastLink {
   PastLink { role: @role, since: @since, user_since: @user_since, ended_at: @ended_at }
 }
