@@ -17,8 +17,8 @@ SETTINGS = {
 }
 
 
-def send_all(token, method, requests, status=201):
-    """Sends each (path, body), 128 at a time, and returns the replies in order."""
+def send_all(token, method, requests, status=201, keys=None):
+    """Sends each (path, body), 128 at a time and under any `keys`, and returns the replies in order."""
     replies = [None] * len(requests)
     waiting = enumerate(requests)
 
@@ -26,7 +26,8 @@ def send_all(token, method, requests, status=201):
         reader, writer = await asyncio.open_connection("127.0.0.1", os.environ["PORT"])
         for i, (path, body) in waiting:
             kind, text = ("text/csv", body) if isinstance(body, str) else ("application/json", json.dumps(body))
-            writer.write(f"{method} {path} HTTP/1.1\r\nhost: localhost\r\nauthorization: Bearer {token}\r\n"
+            key = f"idempotency-key: {keys[i]}\r\n" if keys else ""
+            writer.write(f"{method} {path} HTTP/1.1\r\nhost: localhost\r\nauthorization: Bearer {token}\r\n{key}"
                          f"content-type: {kind}\r\ncontent-length: {len(text)}\r\n\r\n{text}".encode())
             head = (await reader.readuntil(b"\r\n\r\n")).lower()
             reply = await reader.readexactly(int(head.partition(b"content-length:")[2].partition(b"\r")[0] or 0))
@@ -92,12 +93,16 @@ def check_list():
     assert [(item["account"], item["reason"]) for item in first["items"] + second["items"]] == expected[:2_000]
 
 
-if __name__ == "__main__":
+def with_server(steps):
     server = subprocess.Popen([os.environ["PROGRAM"]], env=SETTINGS, stdout=subprocess.PIPE,
                               stderr=open("server.log", "a"))
     try:
         assert server.stdout.readline().startswith(b"ready")
-        check_list()
+        return steps()
     finally:
         server.kill()
         server.wait()
+
+
+if __name__ == "__main__":
+    with_server(check_list)
