@@ -19,6 +19,8 @@ new PIN. `HOST`, `PORT` and `DATA` default to 127.0.0.1, 8080 and data/.
 Notices are kept in memory, and a `STET_MEMORY` of 128M holds about 900,000. Once it's full, uploads
 get 507 while sign-ins go on, so raise it and send the file again.
 
+A caller may use any number of `idempotency-key`s. Each is kept on disk for a day.
+
 The first start on data from before follow-ups reads every session, which takes about 3 seconds for
 each million. If memory is nearly full it may stop, so raise `STET_MEMORY` and start it again. Back
 up first, since an earlier release won't open the data afterwards.

@@ -72,9 +72,13 @@ fn main() {
   // A repeated upload gets its first reply, which may list several farmers for each of its rows.
   http_config = http.Config { max_body: 65_536, max_kept_response: 16 << 20 }
 
+  // One gateway makes every farmer's sign-ins. The keys are kept on disk, and expire in a day.
+  options = saved_state.Options { max_idempotency_keys_per_caller: system.no_limit }
+
   // Check the settings first, since opening the data may upgrade it, and that can't be undone.
   http_config.validate(host)
-  with saved_state.Store = saved_state_disk.open(database), settings.Given = settings.give(hasher) {
+  with saved_state.Store = saved_state_disk.open(database, options),
+      settings.Given = settings.give(hasher) {
     check_pin_key(may_replace_key)
     older_data.catch_up()
     cores.each(config.core_count(port), _ => {
