@@ -71,6 +71,15 @@ pub fn State.reassignment(self, number: Number, since: Moment) -> Moment? {
   @notices.all().under(number).from((number, since)).keys().first().map(key => key.1)
 }
 
+fn State.latest_reassignment(self, number: Number) -> Moment? {
+  claim if result is some(at) { @notices.row((number, at)) is not none }
+  claim every at: Moment {
+    if @notices.row((number, at)) is not none { result is some(last) and last >= at }
+  }
+
+  @notices.all().under(number).reversed().limit(1).keys().first().map(key => key.1)
+}
+
 pub fn State.standing(self, number: Number, account: Account, link: Link, now: Moment) -> Standing {
   claim (result is :holds)
     == (@standing_if_unexposed(number, link, now) is :holds and @exposed.row(account) is none)
@@ -104,6 +113,8 @@ pub fn State.linked_accounts(self, number: Number, now: Moment) -> List<Account>
     }
   }
 
+  // An upload asks about 10,000 numbers, so the notices aren't searched again for each link.
+  latest = @latest_reassignment(number)
   var linked = List<Account>()
   users = @links.all().under(number).to_list()
   for done, ((_, account), link) in users {
@@ -111,7 +122,8 @@ pub fn State.linked_accounts(self, number: Number, now: Moment) -> List<Account>
       linked.has(key.1) or @standing(number, key.1, seen, now).is_over()
     }
 
-    if not @standing(number, account, link, now).is_over() { linked.push(account) }
+    was_reassigned = latest is some(at) and at >= link.user_since
+    if not link.standing(was_reassigned, now).is_over() { linked.push(account) }
   }
 
   linked
