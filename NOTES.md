@@ -47,7 +47,7 @@ None.
 - A confirming visit to a link that's over gets 409 `link_over`, whatever its total, and even if its
   farmer is exposed.
 - A farmer is exposed even if an agent has since ended the link that the session used, or all of her
-  links. A new PIN ends that, but not a pause, a lock or a silence that lay under it.
+  links. An agent's new PIN ends that, but not a pause, a lock or a silence that lay under it.
 - A call from a number whose silence has run out counts toward `silent` whatever the link's standing
   was then, so it can list her once a new PIN has ended `needs_new_pin`.
 - A link that falls silent while it's locked lists its farmer as `silent` without a call, even if

@@ -22,11 +22,11 @@ get 507 while sign-ins go on, so raise it and send the file again.
 A caller may use any number of `idempotency-key`s. Each is kept on disk for a day.
 
 The first start on data from before follow-ups reads every session, which takes about 3 seconds for
-each million. If memory is nearly full it may stop, so raise `STET_MEMORY` and start it again. Back
-up first, since an earlier release won't open the data afterwards.
+each million. If memory is nearly full it may stop, so raise `STET_MEMORY` and start it again.
 
 A PIN that was saved before the service kept who set it counts as an agent's. A notice still exposes
-it if it opened a session that the notice lists, or was chosen in one.
+it if it opened a session that the notice lists, or was chosen in one. Back up before any upgrade,
+since an earlier release may not open the data afterwards.
 
 An agent enrolls a farmer, someone calls as her, and then a late notice arrives:
 
@@ -73,11 +73,11 @@ that's too late leaves her account open to its new holder. If you've ended her l
 another, date it no earlier than that end. The service remembers her first date. No route backdates
 a link, so end any whose date is too late.
 
-**Agents: before linking a new owner, ask about the number's other users.** If its last owner was someone
-else, and an agent ended that link, linking an owner gets 409 `unchecked_links` while any other link
-that isn't `reassigned` or `ended` has had no visit since that end. Making a link counts as a visit,
-but a sign-in doesn't. Every other refusal comes first. Find them in the number's list of links, and
-confirm or end each one, or report the reassignment if there was one.
+**Agents: before linking a new owner, ask about the number's other users.** If its last owner was
+someone else, and an agent ended that link, linking an owner gets 409 `unchecked_links` while any
+other link that isn't `reassigned` or `ended` has had no visit since that end. Making a link counts as
+a visit, but a sign-in doesn't. Every other refusal comes first. Look at the number's lists of links
+and visits, and confirm or end each such link, or report the reassignment if there was one.
 
 Ending an owner's link stops no other, so the old household keeps its access until that's done. Nothing
 asks about them if the new holder is never linked as the owner, or if the number had no owner on record.
@@ -90,7 +90,7 @@ that was right, her `since` was too late, so have an agent end her link and give
 
 Dates are still taken as given, so she keeps full access there until someone acts, and nothing puts
 her on the agents' list. Sessions that a late `since` hides from the notice aren't marked as exposing
-her. A date that's too late for the reassignment cuts everyone off, so `still_linked` doesn't show it.
+her. And a notice that's dated too late misses earlier sessions, which `still_linked` doesn't show.
 
 ## What a call unlocks
 
@@ -177,9 +177,9 @@ of these that applies. The list goes in this order, and then by account code.
 | `silent` | One is `silent`, and either it was locked when its allowed silence ran out, or a call under her code has come from that number since | Record a visit in the same way. The caller may not have been her, so if the number has gone to someone else, report that |
 | `cut_off` | None holds or is `paused`, and one that no agent ended is `reassigned` | Link the phone that she uses now, or confirm a `silent` link that she still uses. If the notice was mistaken, give her a new PIN and link that number again |
 
-She leaves the list as soon as no reason applies, so look again after each step: a new PIN may leave
-a link `silent`. A pause under an agent's PIN lists nobody, and nor does a silence with no lock or
-call. Each page looks at every farmer, which takes about 0.3 seconds for 100,000 who each have two links.
+She leaves the list as soon as no reason applies, so look again after each step: a new PIN may leave a
+link `silent`. A pause under an agent's PIN lists nobody, and nor does a silence with no lock or call.
+Each page looks at every farmer, which takes about 0.3 seconds for 100,000 who each have two links.
 
 **`pin_changed` is only a sign of a takeover.** It also lists a farmer who forgot a PIN that she chose.
 It changes no call's answer, so whoever changed her PIN keeps full access until an agent gives her
@@ -222,6 +222,8 @@ They also trust the server's clock. Several rules share these gaps:
   of ids, and a check at run time covers only part of it: each has a later id than the one it replaces.
 - **For a change of PIN in a call, what's proved is the step that decides and makes the change.** It's
   only tested that the route takes just that step, saves it before replying, and sends the right status.
+- **It's only tested that a PIN is recorded as an agent's just when an agent set it.** The proofs go by
+  that record.
 - **Who may call each route is only tested.**
 
 **1. A new holder never sees an earlier user's name or records.**
@@ -340,8 +342,8 @@ They also trust the server's clock. Several rules share these gaps:
 - *Proved* for every route: When such a pause is saved, a reason applies to its farmer, even if her
   follow-up had been closed. Only a new PIN that's on record as an agent's ends `pin_changed`, and a
   change in a call is never recorded as that.
-- *Proved:* A sign-in makes nobody else `pin_changed`, and being so makes no difference to a sign-in's
-  outcome or counts, or to whether a session is let in.
+- *Proved:* The step that judges a sign-in's PIN makes nobody else `pin_changed`. Being so makes no
+  difference to a sign-in's outcome or counts, or to whether a session is let in.
 - *Where that stops:* As in rule 9, the pages are only tested. So is that an agent's new PIN does end
   the reason. A PIN that was saved before its source was kept counts as an agent's.
 
@@ -358,4 +360,5 @@ They also trust the server's clock. Several rules share these gaps:
 also checks whose it is.
 
 The tests include generated stories on two numbers, and others of changes of owner, which are compared
-with plain models, as well as calls at the same time, crashes, a full disk, and a bad change for each rule on the stored data.
+with plain models, as well as calls at the same time, crashes, a full disk, and a bad change for each
+rule that's checked on the stored data.
