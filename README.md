@@ -211,7 +211,7 @@ table decides again:
 
 ## What's proved, and what isn't
 
-NOTES.md lists the fourteen rules. The proofs assume that the store works as its library says: for
+NOTES.md lists the thirteen rules. The proofs assume that the store works as its library says: for
 instance, that a change is saved before its reply is sent, and that later ids sort after earlier ones.
 They also trust the server's clock. Several rules share these gaps:
 - **PINs are judged by their hashes.** Hashing is only tested, and so is hashing each PIN for the
@@ -304,14 +304,19 @@ They also trust the server's clock. Several rules share these gaps:
   only tested that a paused call gets `general_advice`, which of several standings is shown, and
   that older data opens as described above.
 
-**8. An exposed PIN never works again, on any phone.**
-- *Proved* for every route: I'm marked as exposed as in rule 14, and no PIN comes back.
+**8. An exposed PIN never works again, and nor does a later one until an agent gives me another.**
+- *Proved* for every route: A session that unlocks my account is noted in its link, for any notice
+  that could list it. The note stays, through new links and changes in calls, until I have a new PIN
+  that's on record as an agent's. A notice that fits a note marks me, only such a PIN removes the
+  mark, and no PIN comes back.
 - *Proved:* While I'm marked, every sign-in under my code gets `see_agent` and isn't counted, and none
   of my sessions is let in.
 - *Proved:* If a sign-in is followed at once by a notice that lists it as exposing me, its PIN then
   unlocks nothing.
-- *Where that stops:* As in rule 14. A PIN that an agent replaced before the notice came is covered
-  only by never coming back.
+- *Where that stops:* For sessions that an earlier release saved, this is only tested. **It's only tested
+  that a notice marks nobody who wasn't exposed,** that an agent's new PIN does remove the mark, and
+  that a marked farmer's visits and links get 409. A PIN that an agent replaced before the notice came
+  is covered only by never coming back.
 - *Records:* The check of whether a notice lists a given session as exposing me is proved correct.
   Finding a record's session, and so `suspect` itself, is only tested.
 
@@ -346,15 +351,6 @@ They also trust the server's clock. Several rules share these gaps:
   difference to a sign-in's outcome or counts, or to whether a session is let in.
 - *Where that stops:* As in rule 9, the pages are only tested. So is that an agent's new PIN does end
   the reason. A PIN that was saved before its source was kept counts as an agent's.
-
-**14. Once I'm shown to have been exposed since an agent set my PIN, no PIN works until I get another.**
-- *Proved* for every route: A session that unlocks my account is noted in its link, for any notice
-  that could list it. The note stays, through new links and changes in calls, until I have a new PIN
-  that's on record as an agent's. A notice that fits a note marks me, and only such a PIN removes the
-  mark. While I'm marked, no PIN unlocks, as in rule 8.
-- *Where that stops:* For sessions that an earlier release saved, this is only tested. **It's only tested
-  that a notice marks nobody who wasn't exposed,** that an agent's new PIN does remove the mark, and
-  that a marked farmer's visits and links get 409.
 
 **Checked at run time, and not proved:** the limit of 10,000 records. Each read of a name or a record
 also checks whose it is.
