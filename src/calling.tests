@@ -1,8 +1,8 @@
 import tasks
 import server/scenarios { day, move_clock, power_loss, start }
 import ./scenes {
-  Listed, access, agent, call, enroll, gateway, link, linked, listed, office, other_phone, phone,
-  with_server,
+  Listed, access, agent, call, enroll, gateway, guess, link, linked, listed, office, other_phone,
+  phone, with_server,
 }
 
 with scenarios
@@ -33,9 +33,9 @@ test "five wrong PINs pause one farmer's link to one phone, even through a power
   with_server(() => {
     (wanjiku, otieno) = (linked("Wanjiku"), linked("Otieno", "household"))
     _ = link(wanjiku, "borrower", other_phone)
-    for _ in 0..4 { expect access(wanjiku.with_pin("0000")) == "general_advice" }
+    for _ in 0..4 { expect guess(wanjiku) == "general_advice" }
     expect access(otieno) == "full"  // This doesn't win the guesser more tries.
-    expect access(wanjiku.with_pin("0000")) == "general_advice"
+    expect guess(wanjiku) == "general_advice"
 
     power_loss()
     start([])
@@ -92,7 +92,7 @@ test "only a farmer's own sign-ins end their silence" {
     (wanjiku, otieno) = (linked("Wanjiku"), linked("Otieno", "household"))
     move_clock(day * 100)
     _ = call(none)
-    expect access(wanjiku.with_pin("0000")) == "general_advice"
+    expect guess(wanjiku) == "general_advice"
     expect access(otieno) == "full"
 
     move_clock(day * 100)

@@ -1,8 +1,8 @@
 import tasks
 import server/scenarios { day, kill, move_clock, start }
 import ./scenes {
-  Person, access, agent, call, enroll, gateway, link, linked, office, other_phone, phone, visit,
-  with_server,
+  Person, access, agent, call, enroll, gateway, in_2024, link, linked, office, other_phone, phone,
+  visit, with_server,
 }
 
 with scenarios
@@ -44,7 +44,7 @@ test "a link needs the date of its first use, so that a late notice finds a stal
       expect agent().get("/numbers/{stale}/{list}").int_at("items.size") == 0
     }
 
-    expect link(wanjiku, "owner", stale, since: "2024-03-01T00:00:00+03:00").status() == 201
+    expect link(wanjiku, "owner", stale, since: in_2024).status() == 201
     opened = call(wanjiku, stale)
     expect opened.text_at("access") == "full"
 

@@ -3,9 +3,9 @@ import tasks
 import time
 import server/scenarios { day, kill, move_clock, start }
 import ./scenes {
-  Person, access, add_record, agent, choose_pin, close_followup, followups, link, listed, now,
-  office, on_day, otienos_phone, phone, session, stop_clock_at, suspects, upload_late_notice, visit,
-  with_server, with_two_phones,
+  Person, access, add_record, agent, choose_pin, close_followup, followups, guess,
+  guess_between_calls, link, listed, now, office, on_day, otienos_phone, phone, session,
+  stop_clock_at, suspects, upload_late_notice, visit, with_server, with_two_phones,
 }
 
 with scenarios
@@ -18,8 +18,6 @@ fn add_record_on(day_number: Int, person: Person, number: Str = phone) -> Text {
   expect add_record(opened, "Planted maize").status() == 201
   opened
 }
-
-fn guess(person: Person, number: Str = phone) -> Text { access(person.with_pin("0000"), number) }
 
 test "an exposed farmer is listed first, until she has a new PIN" {
   with_two_phones((wanjiku, otieno, akinyi) => {
@@ -126,10 +124,8 @@ test "a call counts toward a silence even if it was refused for another reason" 
 test "wrong PINs list a farmer once they need an agent, and a pause doesn't" {
   with_two_phones((wanjiku, otieno, akinyi) => {
     stop_clock_at(on_day(1))
-    for count in 1..=30 {
-      _ = guess(otieno, otienos_phone)
-      if count % 4 == 0 { expect access(otieno, otienos_phone) == "full" }
-    }
+    guess_between_calls(otieno, 29, otienos_phone)
+    expect guess(otieno, otienos_phone) == "see_agent"
 
     stop_clock_at(on_day(16))
     for _ in 0..2 { _ = guess(akinyi) }

@@ -1,13 +1,9 @@
 // A number gets a new owner, with no notice from the carrier.
 import tasks
-import server/scenarios { Reply, kill, start }
-import ./scenes { Person, access, agent, link, on_day, otienos_phone, stop_clock_at, visit }
+import server/scenarios { kill, start }
+import ./scenes { Person, access, agent, answer, link, on_day, otienos_phone, stop_clock_at, visit }
 
 with scenarios
-
-fn answer(reply: Reply) -> Text {
-  if reply.status() == 201 { "201" } else { "{reply.status()} {reply.text_at("error")}" }
-}
 
 fn take_phone(person: Person, role: Str = "owner") -> Text {
   answer(link(person, role, otienos_phone))

@@ -2,7 +2,8 @@ import time
 import server/scenarios { day, kill, start }
 import ./links
 import ./scenes {
-  Person, access, choose_pin, followups, listed, on_day, otienos_phone, session, stop_clock_at,
+  Person, access, choose_pin, followups, guess, listed, on_day, otienos_phone, session,
+  stop_clock_at,
 }
 
 with scenarios
@@ -99,7 +100,7 @@ fn with_unsourced_pins(scene: fn(Person, Person)) {
 test "a PIN that an older release saved counts as an agent's" {
   with_unsourced_pins((her, _) => {
     expect access(her, otienos_phone) == "full"
-    for _ in 0..5 { _ = access(her.with_pin("0000"), otienos_phone) }
+    for _ in 0..5 { _ = guess(her, otienos_phone) }
     expect listed(her, otienos_phone).standing == "paused" and followups() == ["Akinyi cut_off"]
     expect scenes.report_reassigned(time.format(on_day(2))).status() == 201
     expect followups() == ["Akinyi cut_off"]

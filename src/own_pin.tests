@@ -1,18 +1,14 @@
 // A farmer changes her PIN in a call, on two phones that three farmers share.
 import tasks
 import time
-import server/scenarios { Reply, checkpoint, count_writes_containing, day, kill, move_clock, start }
+import server/scenarios { checkpoint, count_writes_containing, day, kill, move_clock, start }
 import ./scenes {
-  Listed, Person, access, agent, change_pin, choose_pin, followups, gateway, is_shut, link, listed,
-  office, on_day, otienos_phone, phone, session, stop_clock_at, upload_late_notice, with_server,
-  with_two_phones,
+  Listed, Person, access, agent, answer, change_pin, choose_pin, followups, gateway, guess,
+  guess_between_calls, is_shut, link, listed, office, on_day, otienos_phone, phone, session,
+  stop_clock_at, upload_late_notice, with_server, with_two_phones,
 }
 
 with scenarios
-
-fn answer(reply: Reply) -> Text {
-  if reply.status() == 204 { "204" } else { "{reply.status()} {reply.text_at("error")}" }
-}
 
 fn name_shown(session_path: Str) -> Text { gateway().get("{session_path}/farmer").text_at("name") }
 
@@ -58,7 +54,7 @@ test "a wrong old PIN doesn't count in a row, and the call goes on" {
 
 test "wrong old PINs share a phone's 30 guesses with its sign-ins, even through a power loss" {
   with_two_phones((wanjiku, _, akinyi) => {
-    for _ in 0..4 { expect access(wanjiku.with_pin("0000")) == "general_advice" }
+    for _ in 0..4 { expect guess(wanjiku) == "general_advice" }
     opened = session(wanjiku)
     for _ in 0..25 {
       expect answer(change_pin(opened, "1111", "7305")) == "403 wrong_pin"
@@ -120,11 +116,8 @@ test "only a call with full access changes a PIN, and only through its own gatew
 test "a change from one phone clears the total on another" {
   with_two_phones((wanjiku, _, _) => {
     stop_clock_at(on_day(1))
-    for count in 1..=30 {
-      _ = access(wanjiku.with_pin("0000"), otienos_phone)
-      if count % 4 == 0 { expect access(wanjiku, otienos_phone) == "full" }
-    }
-
+    guess_between_calls(wanjiku, 29, otienos_phone)
+    expect guess(wanjiku, otienos_phone) == "see_agent"
     expect followups() == ["Wanjiku needs_new_pin"]
     stop_clock_at(on_day(3))
     expect answer(change_pin(session(wanjiku), "4821", "7305")) == "204"

@@ -33,6 +33,15 @@ pub fn gateway() -> TestClient { client("ussd") }
 pub fn agent() -> TestClient { client("amina") }
 pub fn office() -> TestClient { client("baraka") }
 
+// A reply's status, and its error if it has one, as in "201" or "409 has_owner".
+pub fn answer(reply: Reply) -> Text {
+  if reply.status() < 400 {
+    "{reply.status()}"
+  } else {
+    "{reply.status()} {reply.text_at("error")}"
+  }
+}
+
 pub data Person { account: Int, pin: Text }
 
 pub fn enroll(name: Str, pin: Str = "1234") -> Person {
@@ -72,6 +81,19 @@ pub fn call(person: Person?, number: Str = phone) -> Reply {
 
 pub fn access(person: Person, number: Str = phone) -> Text {
   call(person, number).text_at("access")
+}
+
+// Keys in a wrong PIN under this farmer's code.
+pub fn guess(person: Person, number: Str = phone) -> Text {
+  access(person.with_pin("0000"), number)
+}
+
+// Makes up to 29 guesses, with the farmer's own call after each four, so that no pause begins.
+pub fn guess_between_calls(person: Person, times: Int, number: Str = phone) {
+  for count in 1..=times {
+    expect guess(person, number) == "general_advice"
+    if count % 4 == 0 { expect access(person, number) == "full" }
+  }
 }
 
 // Opens a session, and returns its path.

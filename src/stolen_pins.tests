@@ -3,8 +3,8 @@ import tasks
 import time
 import server/scenarios { kill, start }
 import ./scenes {
-  Person, access, change_pin, choose_pin, close_followup, followups, listed, on_day, otienos_phone,
-  phone, session, stop_clock_at, upload_late_notice, visit, with_two_phones,
+  Person, access, change_pin, choose_pin, close_followup, followups, guess, listed, on_day,
+  otienos_phone, phone, session, stop_clock_at, upload_late_notice, visit, with_two_phones,
 }
 
 with scenarios
@@ -63,7 +63,7 @@ test "only another such pause of her own reopens that follow-up, which comes bef
     expect followups() == ["Wanjiku pin_changed"]
 
     stop_clock_at(on_day(16))
-    for _ in 0..2 { _ = access(akinyi.with_pin("0000")) }
+    for _ in 0..2 { _ = guess(akinyi) }
     for limit in [1, 100] {
       expect followups(limit) == ["Wanjiku pin_changed", "Akinyi locked"]
     }

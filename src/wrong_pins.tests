@@ -2,14 +2,11 @@
 import tasks
 import server/scenarios { day, kill, move_clock, start }
 import ./scenes {
-  Listed, Person, access, choose_pin, link, listed, moment, now, stop_clock_at, phone, visit,
-  with_server,
+  Listed, Person, access, choose_pin, guess, guess_between_calls, in_2024, link, listed, moment,
+  now, otienos_phone, phone, stop_clock_at, visit, with_server,
 }
 
 with scenarios
-
-const in_2024 = "2024-03-01T00:00:00+03:00"
-const borrowed_phone = "0722000000"
 
 fn joins(name: Str, role: Str, pin: Str) -> Person {
   person = scenes.enroll(name, pin)
@@ -26,17 +23,6 @@ fn with_household(scene: fn(Person, Person, Person)) {
       joins("Akinyi", "borrower", "3333"),
     )
   })
-}
-
-// Keys in a wrong PIN under this farmer's code.
-fn guess(person: Person) -> Text { access(person.with_pin("0000")) }
-
-// Makes these guesses in fours, with the farmer's own call after each four.
-fn guess_between_calls(person: Person, times: Int) {
-  for count in 1..=times {
-    expect guess(person) == "general_advice"
-    if count % 4 == 0 { expect access(person) == "full" }
-  }
 }
 
 test "the fifth wrong PIN in a row pauses one link for exactly 24 hours" {
@@ -73,12 +59,12 @@ test "a visit ends a pause early, but a new PIN doesn't" {
 
 test "the 30th wrong PIN stops a link until its farmer has a new PIN" {
   with_household((wanjiku, _, _) => {
-    expect link(wanjiku, "borrower", borrowed_phone, in_2024).status() == 201
+    expect link(wanjiku, "borrower", otienos_phone, in_2024).status() == 201
     guess_between_calls(wanjiku, 29)
     expect guess(wanjiku) == "see_agent"
 
     move_clock(day * 2)
-    expect access(wanjiku) == "see_agent" and access(wanjiku, borrowed_phone) == "full"
+    expect access(wanjiku) == "see_agent" and access(wanjiku, otienos_phone) == "full"
     refused = visit(wanjiku, still_uses: true)
     expect refused.status() == 409 and refused.text_at("error") == "needs_new_pin"
     expect listed(wanjiku)
@@ -86,7 +72,7 @@ test "the 30th wrong PIN stops a link until its farmer has a new PIN" {
 
     expect choose_pin(wanjiku, "5678").status() == 204
     expect listed(wanjiku).total_wrong_pins == 0
-    for number in [phone, borrowed_phone] {
+    for number in [phone, otienos_phone] {
       expect access(wanjiku.with_pin("5678"), number) == "full"
     }
   })
