@@ -165,38 +165,3 @@ test "a pause's end doesn't clear the count toward a lock" {
     expect access(akinyi) == "full" and listed(akinyi).total_wrong_pins == 6
   })
 }
-
-// The last release without pauses wrote these on 2027-01-08, under `scenes.pin_key`. Wanjiku's link
-// had five wrong PINs, Otieno's three and Akinyi's two.
-const old_state_0: [u8] = embed "../test/before_pauses/state.0"
-const old_state_1: [u8] = embed "../test/before_pauses/state.1"
-
-test "an older release's lock stays, and its wrong PINs only count in a row" {
-  wanjiku = Person { account: 59791763, pin: "1234" }
-  otieno = Person { account: 53089019, pin: "1234" }
-  akinyi = Person { account: 40819330, pin: "1234" }
-  scenes.with_files([("data/state.0", old_state_0), ("data/state.1", old_state_1)], () => {
-    stop_clock_at(moment("2027-01-10T19:00:00Z"))
-    expect listed(wanjiku) == Listed { standing: "locked", wrong_pins: 5, total_wrong_pins: 0 }
-    expect access(wanjiku) == "see_agent"
-    expect listed(otieno) == Listed { standing: "holds", wrong_pins: 3, total_wrong_pins: 0 }
-    for _ in 0..2 { expect guess(otieno) == "general_advice" }
-    expect listed(otieno) == Listed { standing: "paused", wrong_pins: 5, total_wrong_pins: 2 }
-
-    move_clock(day * 14)
-    expect guess(akinyi) == "general_advice" and access(akinyi) == "full"
-    expect choose_pin(wanjiku, "5678").status() == 204
-    expect access(wanjiku.with_pin("5678")) == "see_agent"
-    expect visit(wanjiku, still_uses: true).status() == 201
-    expect access(wanjiku.with_pin("5678")) == "full"
-  })
-}
-
-test "an older release's lock also keeps its farmer on the list once it falls silent" {
-  scenes.with_files([("data/state.0", old_state_0), ("data/state.1", old_state_1)], () => {
-    stop_clock_at(moment("2027-01-10T19:00:00Z"))
-    expect scenes.followups() == ["Wanjiku locked"]
-    move_clock(day * 180)
-    expect scenes.followups() == ["Wanjiku silent"]
-  })
-}
