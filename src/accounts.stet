@@ -17,10 +17,11 @@ pub proof fn no_two_accounts_share_an_owner(a: Account, b: Account) {
 
 pub type Name = Text where not it.is_blank() and it.size <= 400, "must have 1 to 400 bytes"
 
-// An agent sets a PIN in person. Anyone who knows it can then choose another in a call.
+// An agent gives a farmer her PIN in person. Anyone who knows it can then change it in a call, and
+// only a PIN from a call is said to be chosen.
 pub type PinSource = agent | call
 
-// Each PIN gets an id when it's chosen. Ids sort in the order that they were made, whatever the
+// Each PIN gets an id when it's set. Ids sort in the order that they were made, whatever the
 // clock does, so this tells whether a session or a notice is older than the PIN.
 pub data Farmer {
   name: Private<Name>,

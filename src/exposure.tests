@@ -1,8 +1,8 @@
 import tasks
 import server/scenarios { Reply, day, move_clock, power_loss, start }
 import ./scenes {
-  Listed, access, choose_pin, link, listed, session, visit, call, gateway, is_shut, linked, now,
-  office, other_phone, report_reassigned, with_server,
+  Listed, access, call, gateway, give_pin, is_shut, link, linked, listed, now, office, other_phone,
+  report_reassigned, session, visit, with_server,
 }
 
 with scenarios
@@ -125,8 +125,8 @@ test "an exposed PIN stops on every number, isn't counted, and only a new PIN en
     expect visit(wanjiku, still_uses: false, number: other_phone).status() == 201
     expect link(wanjiku, "owner", other_phone).text_at("error") == "needs_new_pin"
 
-    expect choose_pin(wanjiku, "1234").text_at("error") == "same_pin"
-    expect choose_pin(wanjiku, "5678").status() == 204
+    expect give_pin(wanjiku, "1234").text_at("error") == "same_pin"
+    expect give_pin(wanjiku, "5678").status() == 204
     expect link(wanjiku, "owner", other_phone).status() == 201
     expect access(wanjiku.with_pin("5678"), other_phone) == "full"
   })

@@ -15,7 +15,7 @@ import ./state { State, database }
 pub fn add_routes(edit router: http.Router<Text>) {
   router.with(http.Options { sensitive: true }, group => {
     group.write("POST /farmers", enroll)
-    group.write("POST /farmers/:account/pin", change_pin)
+    group.write("POST /farmers/:account/pin", give_pin)
   })
 }
 
@@ -43,7 +43,7 @@ fn unused_account() -> Account {
 
 data NewPin is Json { pin: Pin }
 
-fn change_pin(agent: Agent, request: Request, account: Account, new: NewPin) -> Response {
+fn give_pin(agent: Agent, request: Request, account: Account, new: NewPin) -> Response {
   pin_hash = pins.hash(account, new.pin)
   database.write(request, agent.caller, (state, tx) => {
     if not replace_pin(edit state, edit tx, account, pin_hash, :agent) { fail same_pin() }

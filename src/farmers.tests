@@ -1,7 +1,7 @@
 import server/scenarios { anonymous, checkpoint, count_writes_containing, move_clock }
 import ./scenes {
-  access, agent, choose_pin, gateway, is_shut, link, linked, now, office, report_reassigned,
-  session, with_server,
+  access, agent, gateway, is_shut, link, linked, now, office, report_reassigned, session,
+  with_server,
 }
 
 with scenarios
@@ -39,24 +39,24 @@ test "a new PIN replaces the old one, and shuts the sessions that it opened" {
   with_server(() => {
     wanjiku = linked("Wanjiku")
     opened = session(wanjiku)
-    expect choose_pin(wanjiku, "5678").status() == 204
+    expect scenes.give_pin(wanjiku, "5678").status() == 204
     expect is_shut(opened)
     expect access(wanjiku) == "general_advice"
     expect gateway().get("{session(wanjiku.with_pin("5678"))}/farmer").status() == 200
   })
 }
 
-test "an earlier user is linked again only with a PIN chosen after the report" {
+test "an earlier user is linked again only with a PIN set after the report" {
   with_server(() => {
     wanjiku = linked("Wanjiku")
     move_clock(1m)
-    _ = choose_pin(wanjiku, "5678")
+    _ = scenes.give_pin(wanjiku, "5678")
     notice = report_reassigned(now())
     move_clock(1m)
-    expect choose_pin(wanjiku, "5678").text_at("error") == "same_pin"
+    expect scenes.give_pin(wanjiku, "5678").text_at("error") == "same_pin"
     expect link(wanjiku, "owner").text_at("error") == "needs_new_pin"
 
-    _ = choose_pin(wanjiku, "9012")
+    _ = scenes.give_pin(wanjiku, "9012")
     expect access(wanjiku.with_pin("9012")) == "see_agent"
     expect link(wanjiku, "owner").status() == 201
     expect access(wanjiku.with_pin("9012")) == "full"
@@ -72,10 +72,10 @@ test "a PIN that a number's new holder may know doesn't come back" {
     move_clock(1m)
     _ = report_reassigned(now())
     move_clock(1m)
-    expect choose_pin(wanjiku, "5678").status() == 204
+    expect scenes.give_pin(wanjiku, "5678").status() == 204
     expect link(wanjiku, "borrower").status() == 201
 
-    going_back = choose_pin(wanjiku, "1234")
+    going_back = scenes.give_pin(wanjiku, "1234")
     expect is_shut(session(wanjiku.with_pin("1234")))
     expect going_back.text_at("error") == "same_pin"
     expect access(wanjiku.with_pin("5678")) == "full"

@@ -59,7 +59,7 @@ pub fn start_link(
       == if was_cut_off { since } else { earlier?.user_since else since }
   }
 
-  // The number's new holder can't get in with a PIN that was chosen before any of its notices.
+  // The number's new holder can't get in with a PIN that was set before any of its notices.
   claim if succeeds and was_cut_off {
     state.farmers.row(account) is some(farmer) and every at: Moment {
       if state.notices.row((number, at)) is some(notice) {

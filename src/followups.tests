@@ -3,7 +3,7 @@ import tasks
 import time
 import server/scenarios { day, kill, move_clock, start }
 import ./scenes {
-  Person, access, add_record, agent, choose_pin, close_followup, followups, guess,
+  Person, access, add_record, agent, close_followup, followups, give_pin, guess,
   guess_between_calls, link, listed, now, office, on_day, otienos_phone, phone, session,
   stop_clock_at, suspects, upload_late_notice, visit, with_server, with_two_phones,
 }
@@ -47,7 +47,7 @@ test "an exposed farmer is listed first, until she has a new PIN" {
 
     not_closed = close_followup(wanjiku)
     expect not_closed.status() == 409 and not_closed.text_at("error") == "exposed"
-    expect choose_pin(wanjiku, "5678").status() == 204
+    expect give_pin(wanjiku, "5678").status() == 204
     renewed = wanjiku.with_pin("5678")
     expect followups() == ["Akinyi cut_off"]
     expect suspects(session(renewed, otienos_phone)) == [false, true, false]
@@ -61,7 +61,7 @@ test "a farmer whom an agent gave a new PIN before the notice came isn't exposed
   with_two_phones((wanjiku, _, _) => {
     _ = add_record_on(5, wanjiku)
     stop_clock_at(on_day(7))
-    expect choose_pin(wanjiku, "5678").status() == 204
+    expect give_pin(wanjiku, "5678").status() == 204
     stop_clock_at(on_day(9))
     upload_late_notice()
     expect followups() == ["Akinyi cut_off"]
@@ -116,7 +116,7 @@ test "a call counts toward a silence even if it was refused for another reason" 
     stop_clock_at(called_at)
     expect access(wanjiku, otienos_phone) == "see_agent"
     stop_clock_at(on_day(121))
-    expect choose_pin(wanjiku, "5678").status() == 204
+    expect give_pin(wanjiku, "5678").status() == 204
     expect followups().has("Wanjiku {reason}")
   })
 }
@@ -132,7 +132,7 @@ test "wrong PINs list a farmer once they need an agent, and a pause doesn't" {
     for _ in 0..5 { _ = guess(wanjiku) }
     expect listed(wanjiku).standing == "paused"
     expect followups() == ["Otieno needs_new_pin", "Akinyi locked"]
-    expect choose_pin(otieno, "5678").status() == 204
+    expect give_pin(otieno, "5678").status() == 204
     expect followups() == ["Akinyi locked"]
 
     before = listed(akinyi)
@@ -246,7 +246,7 @@ test "a closed follow-up is reopened by an exposure, and stays open after the ne
     expect close_followup(akinyi).status() == 204
     _ = scenes.report_reassigned(time.format(on_day(2)))
     expect followups() == ["Akinyi exposed"]
-    expect choose_pin(akinyi, "5678").status() == 204
+    expect give_pin(akinyi, "5678").status() == 204
     expect followups() == ["Akinyi cut_off"]
   })
 }

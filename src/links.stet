@@ -49,7 +49,7 @@ pub data Link {
   wrong_pins: Size = 0,        // in a row, when the last was counted
   paused_at: Moment? = none,   // set if the last PIN that was counted began a pause
   quiet_wrong_pins: Size = 0,  // since `last_heard`, and keyed in once the link had gone quiet
-  total_wrong_pins: Size = 0,  // since the farmer's PIN was chosen, counting their past links
+  total_wrong_pins: Size = 0,  // since the farmer's PIN was set, counting their past links
   ended_at: Moment? = none,    // when an agent found that the farmer had stopped using the number
   past: List<PastLink> = [],
   // The latest time at which a PIN unlocked this number since an agent last set the farmer's,

@@ -54,7 +54,7 @@ fn use_every_route(name: Str) -> Customer {
   _ = scenes.add_record(opened, "{name} planted maize")
   _ = gateway().delete(scenes.session(person))
   _ = scenes.change_pin(scenes.session(scenes.linked(name, "household")), "1234", "7305")
-  _ = scenes.choose_pin(scenes.linked(name, "borrower"), "5678")
+  _ = scenes.give_pin(scenes.linked(name, "borrower"), "5678")
   _ = scenes.report_reassigned("2027-01-01T00:00:00Z")
   _ = office().post("/notices/upload", "number,reassigned_at\n{phone},2027-01-02T00:00:00Z", :text)
   lost = scenes.enroll(name)

@@ -334,7 +334,7 @@ fn Model.visit(edit self, who: Who, phone: Phone, still_uses: Bool) {
 
 fn Model.new_pin(edit self, who: Who) {
   pin = "{5000 + @step}"
-  expect scenes.choose_pin(@person(who), pin).status() == 204
+  expect scenes.give_pin(@person(who), pin).status() == 204
   @note_new_pin(who, pin)
   @farmers[Int(who)].sessions_before_agents_pin = @sessions.size
   @chose_pin.retain(other => other != who)
@@ -348,11 +348,11 @@ fn Model.note_new_pin(edit self, who: Who, pin: Str) {
   @end_sessions(session => session.who == who)
 }
 
-// Whoever has learned a PIN may still know it, so it's never chosen again.
+// Whoever has learned a PIN may still know it, so it's never set again.
 fn Model.old_pin(edit self, who: Who, changes_back: Few) {
   (person, old_pins) = (@person(who), @farmers[Int(who)].old_pins)
   pin = old_pins.last_items(changes_back).first() else person.pin
-  reply = scenes.choose_pin(person, pin)
+  reply = scenes.give_pin(person, pin)
   expect reply.status() == 409 and reply.text_at("error") == "same_pin"
 }
 
@@ -472,7 +472,7 @@ fn Model.use_wrong_key(self, who: Who, phone: Phone) {
   start(["PIN_KEY={scenes.pin_key}-{@step}"])
   person = @person(who)
   expect scenes.call(person, phone.number).end is not :status(201)
-  expect scenes.choose_pin(person, person.pin).end is not :status(204)
+  expect scenes.give_pin(person, person.pin).end is not :status(204)
   expect since.exit_codes() == [2]
   start(["PIN_KEY={scenes.pin_key}"])
 }

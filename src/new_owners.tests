@@ -176,7 +176,7 @@ fn Model.notice(edit self, is_late: Bool) {
   @next_day()
   for edit person in @people {
     person.pin = "{5000 + @today}"
-    expect scenes.choose_pin(person, person.pin).status() == 204
+    expect scenes.give_pin(person, person.pin).status() == 204
   }
 }
 

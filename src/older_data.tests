@@ -3,7 +3,7 @@ import time
 import server/scenarios { day, kill, move_clock, start }
 import ./links
 import ./scenes {
-  Listed, Person, access, choose_pin, followups, guess, listed, on_day, otienos_phone, session,
+  Listed, Person, access, followups, give_pin, guess, listed, on_day, otienos_phone, session,
   stop_clock_at,
 }
 
@@ -38,7 +38,7 @@ test "an older release's lock stays, and its wrong PINs only count in a row" {
 
     move_clock(day * 14)
     expect guess(akinyi) == "general_advice" and access(akinyi) == "full"
-    expect choose_pin(wanjiku, "5678").status() == 204
+    expect give_pin(wanjiku, "5678").status() == 204
     expect access(wanjiku.with_pin("5678")) == "see_agent"
     expect scenes.visit(wanjiku, still_uses: true).status() == 201
     expect access(wanjiku.with_pin("5678")) == "full"
@@ -72,7 +72,7 @@ test "an older release's notices and sessions list their farmers" {
   chebet = Person { account: 66176138, pin: "5678" }
   with_data_before_followups(() => {
     expect followups() == ["Wanjiku exposed", "Otieno silent", "Akinyi cut_off"]
-    expect choose_pin(wanjiku, "5678").status() == 204
+    expect give_pin(wanjiku, "5678").status() == 204
     expect listed(wanjiku, "0722000000").standing == "silent"
     expect followups() == ["Otieno silent", "Akinyi cut_off", "Wanjiku cut_off"]
     expect scenes.suspects(session(chebet, "0744000000")) == [true]

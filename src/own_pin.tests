@@ -3,7 +3,7 @@ import tasks
 import time
 import server/scenarios { checkpoint, count_writes_containing, day, kill, move_clock, start }
 import ./scenes {
-  Listed, Person, access, agent, answer, change_pin, choose_pin, followups, gateway, guess,
+  Listed, Person, access, agent, answer, change_pin, followups, gateway, give_pin, guess,
   guess_between_calls, is_shut, link, listed, office, on_day, otienos_phone, phone, session,
   stop_clock_at, upload_late_notice, with_server, with_two_phones,
 }
@@ -78,7 +78,7 @@ test "wrong old PINs share a phone's 30 guesses with its sign-ins, even through 
 
 test "a farmer's new PIN is one that she hasn't had, of 4 to 8 digits" {
   with_two_phones((wanjiku, _, _) => {
-    expect choose_pin(wanjiku, "5555").status() == 204
+    expect give_pin(wanjiku, "5555").status() == 204
     opened = session(wanjiku.with_pin("5555"))
     for had in ["5555", "4821"] {
       expect answer(change_pin(opened, "5555", had)) == "409 same_pin"
@@ -92,7 +92,7 @@ test "a farmer's new PIN is one that she hasn't had, of 4 to 8 digits" {
     expect gateway().post("{opened}/pin", `{"pin":"7305"}`).status() == 400
     expect listed(wanjiku).total_wrong_pins == 0
     expect answer(change_pin(opened, "5555", "7305")) == "204"
-    for had in ["5555", "7305"] { expect answer(choose_pin(wanjiku, had)) == "409 same_pin" }
+    for had in ["5555", "7305"] { expect answer(give_pin(wanjiku, had)) == "409 same_pin" }
   })
 }
 
@@ -134,7 +134,7 @@ test "a late notice exposes a PIN that was chosen in a session that it lists" {
     upload_late_notice()
     expect followups() == ["Wanjiku exposed", "Akinyi cut_off"]
     expect access(wanjiku.with_pin("7305"), otienos_phone) == "see_agent"
-    expect choose_pin(wanjiku, "6060").status() == 204
+    expect give_pin(wanjiku, "6060").status() == 204
     expect access(wanjiku.with_pin("6060"), otienos_phone) == "full"
   })
 }

@@ -1,5 +1,5 @@
 import server/scenarios { checkpoint, kill, start }
-import ./scenes { access, call, choose_pin, linked, pin_key, with_server }
+import ./scenes { access, call, give_pin, linked, pin_key, with_server }
 
 with scenarios
 
@@ -31,7 +31,7 @@ test "a lost key can be replaced, and each farmer then needs a new PIN" {
 
     start(["PIN_KEY={other_key}"])
     expect access(wanjiku) == "general_advice"
-    expect choose_pin(wanjiku, "5678").status() == 204
+    expect give_pin(wanjiku, "5678").status() == 204
     expect access(wanjiku.with_pin("5678")) == "full"
   })
 }

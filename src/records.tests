@@ -100,7 +100,7 @@ test "a record is suspect if its session was opened at or after a reassignment, 
     expect scenes.suspects(late) == [false, false, false]
 
     _ = scenes.report_reassigned(opened_at)
-    _ = scenes.choose_pin(wanjiku, "5678")
+    _ = scenes.give_pin(wanjiku, "5678")
     expect link(wanjiku, "owner").status() == 201
     back = session(wanjiku.with_pin("5678"))
     _ = add_record(back, "Sprayed")

@@ -161,7 +161,8 @@ pub fn upload_late_notice() {
   expect office().post("/notices/upload", file, :text).status() == 201
 }
 
-pub fn choose_pin(person: Person, pin: Str) -> Reply {
+// An agent gives the farmer a new PIN.
+pub fn give_pin(person: Person, pin: Str) -> Reply {
   agent().post("/farmers/{person.account}/pin", json.object().put("pin", pin).finish())
 }
 

@@ -129,7 +129,7 @@ pub fn State.linked_accounts(self, number: Number, now: Moment) -> List<Account>
   linked
 }
 
-// Returns whether the farmer chose their PIN after every notice about `number`.
+// Returns whether the farmer's PIN was set after every notice about `number`.
 // That's also true of a number with no notice yet, so it doesn't show that there has been one.
 pub fn State.has_fresh_pin(self, number: Number, account: Account) -> Bool {
   claim if result { @farmers.row(account) is not none }
@@ -208,7 +208,7 @@ pub State is saved_state.Stored {
     kept_accounts = tx.keeps_rule("an account is never removed", accounts_stay)
     proved require kept_accounts
 
-    // Otherwise an old PIN could pass for one that was chosen after a notice.
+    // Otherwise an old PIN could pass for one that was set after a notice.
     pins_are_new = farmers.all_changes(before.farmers, (_, was, farmer) => {
       was is none or farmer?.pin_id == was?.pin_id or farmer?.pin_hash != was?.pin_hash
     })

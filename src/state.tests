@@ -168,7 +168,7 @@ test "a pause has to list a farmer whose PIN was chosen in a call" {
   expect broken_rule(reported, state => state.pause_link()) == unheard
 }
 
-fn State.give_pin(edit self, account: Account, source: PinSource) {
+fn State.replace_pin(edit self, account: Account, source: PinSource) {
   _ = @farmers.update(account, farmer => {
     farmer.set_pin([7], "6")
     farmer.pin_source = source
@@ -187,7 +187,7 @@ test "pin_changed only ends with that farmer's new PIN from an agent" {
   )
 
   expect broken == broken_rule(reported, state => {
-    state.give_pin(account, source)
+    state.replace_pin(account, source)
     state.paused_after_change.remove(wanjiku)
   })
 }
@@ -282,7 +282,7 @@ test "a total of wrong PINs only falls with that farmer's new PIN" {
   })
 }
 
-test "a PIN that was replaced is neither chosen again nor forgotten" {
+test "a PIN that was replaced is neither set again nor forgotten" {
   comes_back = "a PIN that was replaced never comes back"
   var changed = one_of_each()
   changed.edit_farmer(farmer => farmer.set_pin([7], "6"))
@@ -340,7 +340,7 @@ test "an exposure only ends with that farmer's new PIN from an agent" {
   )
 
   expect broken == broken_rule(exposed, state => {
-    state.give_pin(account, source)
+    state.replace_pin(account, source)
     state.exposed.remove(wanjiku)
   })
 }
@@ -360,7 +360,7 @@ test "a PIN's use is noted at each sign-in, and kept until an agent sets a new o
 
   (source, broken) = each<(PinSource, Text?)>((:agent, none), (:call, some(forgotten)))
   expect broken == broken_rule(used, state => {
-    state.give_pin(wanjiku, source)
+    state.replace_pin(wanjiku, source)
     state.edit_link(link => { link.pin_used_at = none })
   })
 }

@@ -3,7 +3,7 @@ import tasks
 import time
 import server/scenarios { kill, start }
 import ./scenes {
-  Person, access, change_pin, choose_pin, close_followup, followups, guess, listed, on_day,
+  Person, access, change_pin, close_followup, followups, give_pin, guess, listed, on_day,
   otienos_phone, phone, session, stop_clock_at, upload_late_notice, visit, with_two_phones,
 }
 
@@ -40,10 +40,10 @@ test "a pause after a change of PIN in a call lists her, until an agent gives he
     for number in [phone, otienos_phone] { expect access(stolen, number) == "full" }
     _ = change_from_otienos_phone(stolen, "1357")
     for number in [phone, otienos_phone] { expect visit(wanjiku, true, number).status() == 201 }
-    expect choose_pin(wanjiku, "4821").text_at("error") == "same_pin"
+    expect give_pin(wanjiku, "4821").text_at("error") == "same_pin"
     expect followups() == ["Wanjiku pin_changed"]
 
-    expect choose_pin(wanjiku, "6060").status() == 204 and followups().is_empty()
+    expect give_pin(wanjiku, "6060").status() == 204 and followups().is_empty()
     key_in_wrongly(wanjiku, times: 5)
     expect listed(wanjiku).standing == "paused" and followups().is_empty()
   })
@@ -115,7 +115,7 @@ test "changes in calls don't hide a session from a late notice, but an agent's P
     expect access(wanjiku) == "full"
     stop_clock_at(on_day(6))
     agent_came = each(false, true)
-    if agent_came { expect choose_pin(wanjiku, "5555").status() == 204 }
+    if agent_came { expect give_pin(wanjiku, "5555").status() == 204 }
     stop_clock_at(on_day(7))
     before_calls = wanjiku.with_pin(if agent_came { "5555" } else { "4821" })
     changed = change_from_otienos_phone(change_from_otienos_phone(before_calls, "7305"), "1357")
@@ -128,7 +128,7 @@ test "changes in calls don't hide a session from a late notice, but an agent's P
       expect access(changed, otienos_phone) == "see_agent"
     }
 
-    expect choose_pin(wanjiku, "6060").status() == 204
+    expect give_pin(wanjiku, "6060").status() == 204
     expect access(wanjiku.with_pin("6060"), otienos_phone) == "full"
   })
 }
@@ -168,7 +168,7 @@ test "a notice exposes her by a session from before she was cut off and linked a
 test "an agent's PIN leaves those earlier sessions behind too" {
   with_two_phones((wanjiku, _, _) => {
     _ = come_back(wanjiku)
-    expect choose_pin(wanjiku, "6060").status() == 204
+    expect give_pin(wanjiku, "6060").status() == 204
     expect access(wanjiku.with_pin("6060")) == "full"
     report_day(0)
     expect followups() == ["Akinyi cut_off"] and access(wanjiku.with_pin("6060")) == "full"

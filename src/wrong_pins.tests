@@ -2,8 +2,8 @@
 import tasks
 import server/scenarios { day, kill, move_clock, start }
 import ./scenes {
-  Listed, Person, access, choose_pin, guess, guess_between_calls, in_2024, link, listed, moment,
-  now, otienos_phone, phone, stop_clock_at, visit, with_server,
+  Listed, Person, access, give_pin, guess, guess_between_calls, in_2024, link, listed, moment, now,
+  otienos_phone, phone, stop_clock_at, visit, with_server,
 }
 
 with scenarios
@@ -48,7 +48,7 @@ test "the fifth wrong PIN in a row pauses one link for exactly 24 hours" {
 test "a visit ends a pause early, but a new PIN doesn't" {
   with_household((wanjiku, _, _) => {
     for _ in 0..5 { expect guess(wanjiku) == "general_advice" }
-    expect choose_pin(wanjiku, "5678").status() == 204
+    expect give_pin(wanjiku, "5678").status() == 204
     expect access(wanjiku.with_pin("5678")) == "general_advice"
 
     expect visit(wanjiku, still_uses: true).status() == 201
@@ -70,7 +70,7 @@ test "the 30th wrong PIN stops a link until its farmer has a new PIN" {
     expect listed(wanjiku)
       == Listed { standing: "needs_new_pin", wrong_pins: 2, total_wrong_pins: 30 }
 
-    expect choose_pin(wanjiku, "5678").status() == 204
+    expect give_pin(wanjiku, "5678").status() == 204
     expect listed(wanjiku).total_wrong_pins == 0
     for number in [phone, otienos_phone] {
       expect access(wanjiku.with_pin("5678"), number) == "full"
@@ -88,7 +88,7 @@ test "guesses made at once stop at the 30th, and the pause that it began outlast
     expect listed(wanjiku)
       == Listed { standing: "needs_new_pin", wrong_pins: 5, total_wrong_pins: 30 }
 
-    expect choose_pin(wanjiku, "5678").status() == 204
+    expect give_pin(wanjiku, "5678").status() == 204
     expect access(wanjiku.with_pin("5678")) == "general_advice"
     move_clock(day)
     expect access(wanjiku.with_pin("5678")) == "full"
@@ -117,7 +117,7 @@ test "a new link wins a guesser no more tries" {
     expect link(wanjiku, "owner", since: in_2024).text_at("error") == "overlaps"
     refused = link(wanjiku, "owner", since: now())
     expect refused.status() == 409 and refused.text_at("error") == "needs_new_pin"
-    expect choose_pin(wanjiku, "5678").status() == 204
+    expect give_pin(wanjiku, "5678").status() == 204
     expect link(wanjiku, "owner", since: now()).status() == 201
   })
 }
