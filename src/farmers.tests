@@ -25,6 +25,16 @@ test "a farmer needs a name, and a PIN of 4 to 8 digits" {
   })
 }
 
+test "a name has up to 400 bytes" {
+  with_server(() => {
+    longest = "é".repeat(200)
+    for (name, status) in [(longest, 201), (longest + "a", 400)] {
+      body = json.object().put("name", name).put("pin", "1234").finish()
+      expect agent().post("/farmers", body).status() == status
+    }
+  })
+}
+
 test "a PIN is neither saved nor logged" {
   with_server(() => {
     since = checkpoint()

@@ -1,8 +1,8 @@
 import tasks
 import server/scenarios { day, kill, move_clock, start }
 import ./scenes {
-  Person, access, agent, call, enroll, gateway, in_2024, link, linked, office, other_phone, phone,
-  visit, with_server,
+  Person, access, agent, answer, call, enroll, gateway, in_2024, link, linked, new_phone, office,
+  on_day, other_phone, phone, stop_clock_at, visit, with_server,
 }
 
 with scenarios
@@ -29,6 +29,27 @@ test "a link needs a farmer, a number and a date that has come, and is made only
     expect link(wanjiku, "borrower", other_phone, since: "2072-01-01T00:00:00Z").status() == 400
     expect link(wanjiku, "borrower").text_at("error") == "already_linked"
     expect link(wanjiku, "borrower", other_phone).status() == 201
+  })
+}
+
+test "a link that has several faults is refused for the first" {
+  scenes.with_two_phones((wanjiku, otieno, akinyi) => {
+    stop_clock_at(on_day(5))
+    expect access(wanjiku) == "full"
+    expect answer(link(otieno, "owner", new_phone)) == "201"
+    stop_clock_at(on_day(9))
+    scenes.upload_late_notice()
+
+    unknown = Person { account: 10_000_000, pin: "1234" }
+    expect link(unknown, "owner", since: "{on_day(10)}").status() == 400
+    expect link(unknown, "owner", since: in_2024).status() == 404
+    expect answer(link(wanjiku, "owner", since: in_2024)) == "409 reassigned"
+    expect answer(link(wanjiku, "owner", new_phone)) == "409 has_owner"
+    expect answer(link(wanjiku, "borrower", new_phone)) == "409 needs_new_pin"
+    expect answer(link(enroll("Kamau"), "owner")) == "201"
+    expect answer(link(akinyi, "owner")) == "409 needs_new_pin"
+    expect answer(scenes.give_pin(akinyi, "5678")) == "204"
+    expect answer(link(akinyi, "owner")) == "409 has_owner"
   })
 }
 

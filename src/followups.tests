@@ -3,14 +3,12 @@ import tasks
 import time
 import server/scenarios { day, kill, move_clock, start }
 import ./scenes {
-  Person, access, add_record, agent, close_followup, followups, give_pin, guess,
-  guess_between_calls, link, listed, now, office, on_day, otienos_phone, phone, session,
+  Person, access, add_record, agent, answer, close_followup, followups, give_pin, guess,
+  guess_between_calls, link, listed, new_phone, now, office, on_day, otienos_phone, phone, session,
   stop_clock_at, suspects, upload_late_notice, visit, with_server, with_two_phones,
 }
 
 with scenarios
-
-const new_phone = "0733000000"
 
 fn add_record_on(day_number: Int, person: Person, number: Str = phone) -> Text {
   stop_clock_at(on_day(day_number))
@@ -248,6 +246,30 @@ test "a closed follow-up is reopened by an exposure, and stays open after the ne
     expect followups() == ["Akinyi exposed"]
     expect give_pin(akinyi, "5678").status() == 204
     expect followups() == ["Akinyi cut_off"]
+  })
+}
+
+test "a closed follow-up outlasts a visit and 30 wrong old PINs, until her next call" {
+  with_two_phones((_, _, akinyi) => {
+    stop_clock_at(on_day(31))
+    expect access(akinyi) == "see_agent"
+    expect close_followup(akinyi).status() == 204
+    expect visit(akinyi, still_uses: true).status() == 201
+    opened = session(akinyi)
+    for _ in 0..30 {
+      expect answer(scenes.change_pin(opened, "1111", "7305")) == "403 wrong_pin"
+    }
+
+    expect listed(akinyi).standing == "needs_new_pin" and followups().is_empty()
+    expect access(akinyi) == "see_agent" and followups() == ["Akinyi needs_new_pin"]
+  })
+}
+
+test "a page has 1 to 1,000 farmers" {
+  with_server(() => {
+    for (limit, status) in [(0, 400), (1, 200), (1000, 200), (1001, 400)] {
+      expect agent().get("/followups?limit={limit}").status() == status
+    }
   })
 }
 

@@ -1,7 +1,7 @@
-import server/scenarios { day, move_clock }
+import server/scenarios { day, kill, move_clock, start }
 import ./scenes {
-  access, add_record, agent, call, enroll, gateway, is_shut, link, linked, now, other_phone, phone,
-  report_reassigned, session, visit, with_server,
+  Pair, access, add_record, agent, call, enroll, gateway, is_shut, link, linked, now, on_day,
+  other_phone, phone, report_reassigned, session, stop_clock_at, visit, with_server,
 }
 
 with scenarios
@@ -94,5 +94,27 @@ test "a report from the future is refused, and a repeated one is saved once" {
     first = report_reassigned("2027-02-01T00:00:00Z")
     expect report_reassigned("2027-02-01T03:00:00+03:00").body == first.body
     expect agent().get("/numbers/{phone}/notices").int_at("items.size") == 1
+  })
+}
+
+test "a repeated key gets the first still_linked, and a new key gets the present one" {
+  scenes.with_two_phones((wanjiku, _, akinyi) => {
+    stop_clock_at(on_day(9))
+    body = `{"number":"0712345678","reassigned_at":"2017-03-05T09:00:00Z"}`
+    repeating = scenes.office().with_header("idempotency-key", "one")
+    first = repeating.post("/notices", body)
+    expect scenes.still_linked(first).map(pair => pair.account)
+      == [wanjiku.account, akinyi.account].sorted()
+
+    expect visit(akinyi, still_uses: false).status() == 201
+    kill()
+    start([])
+    repeat = repeating.post("/notices", body)
+    expect repeat.status() == 201 and repeat.body == first.body
+
+    again = scenes.office().with_header("idempotency-key", "two").post("/notices", body)
+    expect again.text_at("id") == first.text_at("id")
+    expect scenes.still_linked(again)
+      == [Pair { number: "+254712345678", account: wanjiku.account }]
   })
 }

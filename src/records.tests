@@ -25,6 +25,16 @@ test "records follow their farmer, and not the phone" {
   })
 }
 
+test "a record has 1 to 4,000 bytes" {
+  with_server(() => {
+    opened = session(linked("Wanjiku"))
+    longest = "é".repeat(2_000)
+    expect add_record(opened, longest).status() == 201
+    for text in [longest + "a", ""] { expect add_record(opened, text).status() == 400 }
+    expect gateway().post("{opened}/records", `{}`).status() == 400
+  })
+}
+
 test "a session without full access shows and saves nothing" {
   with_server(() => {
     wanjiku = linked("Wanjiku")

@@ -125,6 +125,7 @@ pub fn stop_clock_at(at: Moment) {
 
 pub const in_2024 = "2024-03-01T00:00:00+03:00"
 pub const otienos_phone = "0722000000"
+pub const new_phone = "0733000000"
 
 pub fn on_day(number: Int) -> Moment { moment("2027-03-02T09:00:00Z") + day * number }
 

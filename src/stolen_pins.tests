@@ -165,6 +165,30 @@ test "a notice exposes her by a session from before she was cut off and linked a
   })
 }
 
+test "a notice exposes her by a session from before she was cut off twice" {
+  with_two_phones((wanjiku, _, _) => {
+    stop_clock_at(on_day(5))
+    expect access(wanjiku) == "full"
+    var changed = wanjiku
+    for (today, reassigned_on, pin) in [(10, 7, "7305"), (12, 11, "1357")] {
+      stop_clock_at(on_day(today))
+      report_day(reassigned_on)
+      changed = change_from_otienos_phone(changed, pin)
+      expect scenes.link(wanjiku, "owner").status() == 201
+      expect access(changed) == "full"
+    }
+
+    stop_clock_at(on_day(14))
+    kill()
+    start([])
+    report_day(6)
+    expect followups() == ["Akinyi cut_off"] and access(changed) == "full"
+    report_day(4)
+    expect followups() == ["Wanjiku exposed", "Akinyi cut_off"]
+    expect access(changed, otienos_phone) == "see_agent"
+  })
+}
+
 test "an agent's PIN leaves those earlier sessions behind too" {
   with_two_phones((wanjiku, _, _) => {
     _ = come_back(wanjiku)

@@ -49,6 +49,23 @@ test "a notice's reply names those whom it leaves linked, so that a wrong date s
   })
 }
 
+test "a row that comes twice, in two spellings, is one notice and two items of late" {
+  scenes.with_two_phones((wanjiku, _, _) => {
+    stop_clock_at(on_day(5))
+    expect access(wanjiku) == "full" and call(none).status() == 201
+    stop_clock_at(on_day(9))
+    reply = send("number,reassigned_at\n{phone},{on_day(3)}\n+254712345678,{on_day(3)}\n")
+    expect reply.int_at("rows") == 2 and still_linked(reply).is_empty()
+
+    saved = office().get("/numbers/{phone}/notices")
+    expect saved.int_at("items.size") == 1 and reply.int_at("late.size") == 2
+    for i in 0..2 {
+      expect reply.text_at("late.{i}.id") == saved.text_at("items.0.id")
+      expect reply.int_at("late.{i}.sessions") == 2
+    }
+  })
+}
+
 test "a file with a bad row saves nothing, and the reply names its line" {
   with_server(() => {
     bad_rows = [
