@@ -2,7 +2,7 @@
 """Has one gateway sign in to the built server 100,001 times, each with its own idempotency-key."""
 import time
 
-from largest_list import GATEWAY, OFFICE, send_all, with_server
+from harness import GATEWAY, OFFICE, running_server, send, send_all
 
 SIGN_INS = 100_001
 NUMBER = "0712345678"
@@ -15,8 +15,7 @@ def sign_in(counts, status=201):
 
 def count_sessions():
     file = f"number,reassigned_at\n{NUMBER},2021-01-01T00:00:00Z\n"
-    [reply] = send_all(OFFICE, "POST", [("/notices/upload", file)])
-    return reply["late"][0]["sessions"]
+    return send(OFFICE, "POST", "/notices/upload", file)["late"][0]["sessions"]
 
 
 def check_repeat():
@@ -25,17 +24,12 @@ def check_repeat():
     assert count_sessions() == SIGN_INS
 
 
-def busy_day():
+with running_server():
     began = time.monotonic()
     sign_in(range(SIGN_INS))
     print(f"{SIGN_INS} sign-ins took {time.monotonic() - began:.2f} s")
     check_repeat()
 
-
-def after_restart():
+with running_server():
     check_repeat()
     sign_in([SIGN_INS])
-
-
-with_server(busy_day)
-with_server(after_restart)

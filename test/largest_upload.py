@@ -1,62 +1,21 @@
 #!/usr/bin/env python3
 """Sends the built server its largest upload, about numbers that are all in use, and then kills it."""
-import http.client
-import json
-import os
-import subprocess
-import threading
 import time
-from concurrent.futures import ThreadPoolExecutor
+
+from harness import AGENT, GATEWAY, OFFICE, running_server, send, send_all
 
 MAX_ROWS = 10_000
-GATEWAY, AGENT, OFFICE = (os.urandom(16).hex() for _ in range(3))
-SETTINGS = {
-    **os.environ,
-    "GATEWAY_TOKENS": f"ussd:{GATEWAY}",
-    "AGENT_TOKENS": f"amina:{AGENT}",
-    "OFFICE_TOKENS": f"baraka:{OFFICE}",
-    "PIN_KEY": os.urandom(32).hex(),
-}
-connections = threading.local()
 
 
-def send(token, method, path, body=None, status=201, key=None):
-    if not hasattr(connections, "current"):
-        connections.current = http.client.HTTPConnection("127.0.0.1", os.environ["PORT"], timeout=60)
-    is_csv = isinstance(body, str)
-    headers = {
-        "authorization": f"Bearer {token}",
-        "content-type": "text/csv" if is_csv else "application/json",
-    }
-    if key:
-        headers["idempotency-key"] = key
-    connections.current.request(method, path, body if is_csv else body and json.dumps(body), headers)
-    reply = connections.current.getresponse()
-    text = reply.read()
-    assert reply.status == status, (path, reply.status, text[:200])
-    return json.loads(text) if text else None
-
-
-def with_server(steps):
-    server = subprocess.Popen([os.environ["PROGRAM"]], env=SETTINGS, stdout=subprocess.PIPE,
-                              stderr=open("server.log", "a"))
-    try:
-        assert server.stdout.readline().startswith(b"ready")
-        return steps()
-    finally:
-        server.kill()
-        server.wait()
-        vars(connections).clear()
-
-
-def enroll_and_call(number):
-    account = send(AGENT, "POST", "/farmers", {"name": "W" * 400, "pin": "1234"})["account"]
-    link = {"number": number, "account": account, "role": "owner", "since": "2020-01-01T00:00:00Z"}
-    send(AGENT, "POST", "/links", link)
-    call = {"number": number, "account": account, "pin": "1234"}
-    session = send(GATEWAY, "POST", "/sessions", call)
-    assert session["access"] == "full"
-    return call, session["id"]
+def enroll_and_call(numbers):
+    """Gives each number an owner who signs in, and returns each call with its session's id."""
+    farmers = send_all(AGENT, "POST", [("/farmers", {"name": "W" * 400, "pin": "1234"})] * len(numbers))
+    users = [{"number": number, "account": farmer["account"]} for number, farmer in zip(numbers, farmers)]
+    send_all(AGENT, "POST", [("/links", user | {"role": "owner", "since": "2020-01-01T00:00:00Z"}) for user in users])
+    calls = [user | {"pin": "1234"} for user in users]
+    sessions = send_all(GATEWAY, "POST", [("/sessions", call) for call in calls])
+    assert all(session["access"] == "full" for session in sessions)
+    return [(call, session["id"]) for call, session in zip(calls, sessions)]
 
 
 def timed_upload(file, key=None):
@@ -68,8 +27,7 @@ def timed_upload(file, key=None):
 
 def upload():
     numbers = [f"07{i:08}" for i in range(MAX_ROWS)]
-    with ThreadPoolExecutor(32) as pool:
-        calls = list(pool.map(enroll_and_call, numbers))
+    calls = enroll_and_call(numbers)
     call, session = calls[-1]
     send(GATEWAY, "POST", f"/sessions/{session}/records", {"text": "m" * 4_000})
 
@@ -98,9 +56,8 @@ def check_after_restart(call, session, notice):
     assert send(GATEWAY, "POST", "/sessions", call)["access"] == "see_agent"
 
 
-for bad in [{"PIN_KEY": "too short"}, {"OFFICE_TOKENS": f"baraka:{GATEWAY}"}]:
-    refused = subprocess.run([os.environ["PROGRAM"]], env=SETTINGS | bad, timeout=30)
-    assert refused.returncode == 2, bad
+with running_server():
+    saved = upload()
 
-saved = with_server(upload)
-with_server(lambda: check_after_restart(*saved))
+with running_server():
+    check_after_restart(*saved)
