@@ -75,4 +75,5 @@ None.
     though the first request was saved.
   - Otherwise a sign-in, an enrollment or a change of PIN gets 409 `already_done`, even if it was a
     try that got `wrong_pin` or `same_pin` in a call. So does a request whose first reply was over 16 MiB.
+- If two enrollments at once draw the same account code, one gets 503, and can be sent again.
 - A name has up to 400 bytes and a record up to 4,000.

@@ -40,9 +40,33 @@ def send(token, method, path, body=None, status=201, key=None):
 
 
 def send_all(token, method, requests, status=201, keys=None):
-    """Sends each (path, body), many at a time and under any `keys`, and returns the replies in order.
+    """Sends each (path, body), and returns the replies in order. Each has to have `status`."""
+    replies = exchange_all(token, method, requests, keys)
+    for (path, _), (got_status, reply) in zip(requests, replies):
+        assert got_status == status, (path, got_status, str(reply)[:200])
+    return [reply for _, reply in replies]
 
-    A body that's a string is sent as CSV, and any other as JSON. Each reply has to have `status`.
+
+def enroll(count):
+    """Enrolls farmers who have the longest name and the PIN 1234, and returns their account codes.
+
+    If two enrollments in flight draw the same random code, one gets 503 and has to be sent again.
+    That happens about once in a million here. The log has to give it as the cause of every 503.
+    """
+    farmer = {"name": "W" * 400, "pin": "1234"}
+    replies = exchange_all(AGENT, "POST", [("/farmers", farmer)] * count)
+    accounts = [reply["account"] for status, reply in replies if status == 201]
+    refused = [status for status, _ in replies if status != 201]
+    accounts += [send(AGENT, "POST", "/farmers", farmer)["account"] for _ in refused]
+    with open("server.log") as log:
+        assert refused == [503 for line in log if "503 two enrollments drew the same code" in line], refused
+    return accounts
+
+
+def exchange_all(token, method, requests, keys=None):
+    """Sends each (path, body), many at a time and under any `keys`, and returns each (status, reply).
+
+    A body that's a string is sent as CSV, and any other as JSON.
     """
     replies = [None] * len(requests)
     waiting = enumerate(requests)
@@ -52,9 +76,7 @@ def send_all(token, method, requests, status=201, keys=None):
         for i, (path, body) in waiting:
             writer.write(encode_request(token, method, path, body, keys[i] if keys else None))
             async with asyncio.timeout(SECONDS_TO_REPLY):
-                got_status, reply = await read_reply(reader)
-            assert got_status == status, (path, got_status, reply[:200])
-            replies[i] = json.loads(reply) if reply else None
+                replies[i] = await read_reply(reader)
         writer.close()
 
     async def connections():
@@ -78,4 +100,4 @@ def encode_request(token, method, path, body, key):
 async def read_reply(reader):
     head = (await reader.readuntil(b"\r\n\r\n")).lower()
     size = int(head.partition(b"content-length:")[2].partition(b"\r")[0] or 0)
-    return int(head[9:12]), await reader.readexactly(size)
+    return int(head[9:12]), json.loads(await reader.readexactly(size)) if size else None

@@ -2,7 +2,7 @@
 """Reads the built server's list of follow-ups, with 100,000 farmers who each use two numbers."""
 import time
 
-from harness import AGENT, GATEWAY, OFFICE, running_server, send, send_all
+from harness import AGENT, GATEWAY, OFFICE, enroll, running_server, send, send_all
 
 FARMERS = 100_000
 
@@ -29,9 +29,8 @@ def report_reassigned(numbers):
         send(OFFICE, "POST", "/notices/upload", "number,reassigned_at\n" + rows)
 
 
-def enroll_all():
-    enrolled = send_all(AGENT, "POST", [("/farmers", {"name": "W" * 400, "pin": "1234"})] * FARMERS)
-    accounts = [farmer["account"] for farmer in enrolled]
+def enroll_and_link():
+    accounts = enroll(FARMERS)
     send_all(AGENT, "POST", [
         ("/links", {"number": number(i + step), "account": account, "role": role, "since": "2020-01-01T00:00:00Z"})
         for i, account in enumerate(accounts) for step, role in enumerate(["owner", "household"])])
@@ -39,7 +38,7 @@ def enroll_all():
 
 
 def check_list():
-    accounts = enroll_all()
+    accounts = enroll_and_link()
     assert timed_page("") == {"items": [], "next": None}
 
     # Everyone loses a number, but still has another.

@@ -2,15 +2,14 @@
 """Sends the built server its largest upload, about numbers that are all in use, and then kills it."""
 import time
 
-from harness import AGENT, GATEWAY, OFFICE, running_server, send, send_all
+from harness import AGENT, GATEWAY, OFFICE, enroll, running_server, send, send_all
 
 MAX_ROWS = 10_000
 
 
 def enroll_and_call(numbers):
     """Gives each number an owner who signs in, and returns each call with its session's id."""
-    farmers = send_all(AGENT, "POST", [("/farmers", {"name": "W" * 400, "pin": "1234"})] * len(numbers))
-    users = [{"number": number, "account": farmer["account"]} for number, farmer in zip(numbers, farmers)]
+    users = [{"number": number, "account": account} for number, account in zip(numbers, enroll(len(numbers)))]
     send_all(AGENT, "POST", [("/links", user | {"role": "owner", "since": "2020-01-01T00:00:00Z"}) for user in users])
     calls = [user | {"pin": "1234"} for user in users]
     sessions = send_all(GATEWAY, "POST", [("/sessions", call) for call in calls])
