@@ -167,3 +167,30 @@ test "an owner's link that was ended under an older release holds up a new owner
     expect scenes.link(kamau, "owner", "0755000000").status() == 201
   })
 }
+
+// The last release before `pin_changed` and a link's unlocks got their present names wrote these on
+// 2027-01-09, just before 06:57. Wanjiku owns `phone`, and she and Akinyi also use `otienos_phone`.
+// - At 06:56:50.381 Wanjiku signed in on her own phone, and a second later it was reassigned.
+// - She chose a PIN in a call, was linked again from 06:56:53.404, and signed in at 06:56:54.412.
+// - Akinyi's PIN was changed in a call, and five wrong ones then paused her link.
+const before_renames_0: [u8] = embed "../test/before_renames/state.0"
+const before_renames_1: [u8] = embed "../test/before_renames/state.1"
+
+test "pin_changed and a link's unlocks are read under the names that they were saved with" {
+  wanjiku = Person { account: 97055267, pin: "7305" }
+  with_saved_state(
+    before_renames_0,
+    before_renames_1,
+    scenes.moment("2027-01-10T19:00:00Z"),
+    () => {
+      expect followups() == ["Akinyi pin_changed"]
+      expect scenes.report_reassigned("2027-01-09T06:56:50.382Z").status() == 201
+      expect scenes.report_reassigned("2027-01-09T06:56:54.413Z").status() == 201
+      expect access(wanjiku, otienos_phone) == "full"
+
+      at_a_sign_in = each("2027-01-09T06:56:50.381Z", "2027-01-09T06:56:54.412Z")
+      expect scenes.report_reassigned(at_a_sign_in).status() == 201
+      expect followups() == ["Wanjiku exposed", "Akinyi pin_changed"]
+    },
+  )
+}
