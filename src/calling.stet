@@ -106,7 +106,7 @@ fn open_session(edit state: State, edit tx: Tx, number: Number, attempt: Attempt
     ..old state,
     links: state.links,
     sessions: state.sessions,
-    paused_after_change: state.paused_after_change,
+    pin_changed: state.pin_changed,
     closed_followups: state.closed_followups,
   })
 

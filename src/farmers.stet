@@ -77,7 +77,7 @@ pub fn replace_pin(
   // Whoever changes a PIN in a call may be the one who stole it.
   if source is :agent {
     state.exposed.remove(account)
-    state.paused_after_change.remove(account)
+    state.pin_changed.remove(account)
   }
 
   true

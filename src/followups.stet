@@ -30,7 +30,7 @@ pub fn reason_for(state: State, account: Account, now: Moment) -> Reason? {
       none
     } else if has_link(state, account, now, :needs_new_pin) {
       some(Reason.needs_new_pin)
-    } else if state.paused_after_change.row(account) is not none {
+    } else if state.pin_changed.row(account) is not none {
       some(Reason.pin_changed)
     } else if has_link(state, account, now, :locked) {
       some(Reason.locked)
@@ -49,7 +49,7 @@ pub fn reason_for(state: State, account: Account, now: Moment) -> Reason? {
 
   links = judged_links(state, account, now)
   if links.any(it => it.standing is :needs_new_pin) { return :needs_new_pin }
-  if state.paused_after_change.has(account) { return :pin_changed }
+  if state.pin_changed.has(account) { return :pin_changed }
   if links.any(it => it.standing is :locked) { return :locked }
   if links.any(it => it.is_silence_to_visit()) { return :silent }
   if links.any(it => it.standing is :holds | :paused) { return none }
@@ -120,7 +120,7 @@ pub fn note_call(edit state: State, number: Number, outcome: Outcome, at: Moment
 // Call this as a pause begins. A sign-in's outcome doesn't tell that from a call during one.
 pub fn note_pause(edit state: State, account: Account) {
   if state.farmer(account).pin_source is :agent { return }
-  state.paused_after_change.put(account, ())
+  state.pin_changed.put(account, ())
   state.closed_followups.remove(account)
 }
 

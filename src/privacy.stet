@@ -23,7 +23,7 @@ pub data Swap {
   account: Account,
   name: Private<Name>,
   records: store.Table<(Account, Text), Private<Record>, store.OnDisk>,
-  paused_after_change: store.Table<Account, ()>,
+  pin_changed: store.Table<Account, ()>,
   closed_followups: store.Table<Account, ()>,
 }
 
@@ -31,7 +31,7 @@ fn swapped(state: State, swap: Swap) -> State {
   var other = copy state
   _ = other.farmers.update(swap.account, farmer => { farmer.name = swap.name })
   other.records = copy swap.records
-  other.paused_after_change = copy swap.paused_after_change
+  other.pin_changed = copy swap.pin_changed
   other.closed_followups = copy swap.closed_followups
   other
 }

@@ -16,14 +16,14 @@ pub fn try_pin(edit state: State, number: Number, attempt: Attempt, now: Moment)
   claim identical(state, State {
     ..old state,
     links: state.links,
-    paused_after_change: state.paused_after_change,
+    pin_changed: state.pin_changed,
     closed_followups: state.closed_followups,
   })
 
   // A farmer becomes `pin_changed` just if her own pause begins, under a PIN from a call.
   claim every other: Account {
-    (state.paused_after_change.row(other) is not none)
-      == ((old state).paused_after_change.row(other) is not none
+    (state.pin_changed.row(other) is not none)
+      == ((old state).pin_changed.row(other) is not none
         or (other == attempt.account
           and (old state).farmers.row(other)?.pin_source == :call
           and wrong_pins(old state, number, other, now) == 4

@@ -23,7 +23,7 @@ pub type State {
   pub exposed: store.Table<Account, ()> = store.Table(),
   // The farmers who have had a link paused under a PIN that was chosen in a call, and no PIN from
   // an agent since.
-  pub paused_after_change: store.Table<Account, ()> = store.Table(),
+  pub pin_changed: store.Table<Account, ()> = store.Table(),
   // The farmers whom an agent has taken off the list of follow-ups.
   pub closed_followups: store.Table<Account, ()> = store.Table(),
   // False until older_data.stet has read the sessions that an older release saved.
@@ -32,7 +32,7 @@ pub type State {
   pub key_fingerprint: List<u8>? = none,
 }
 
-pub State is store.Tables
+pub State is store.Tables { pin_changed as "paused_after_change" }
 
 pub data LinkIndexes { account: store.Index<Account> }
 
@@ -197,7 +197,7 @@ pub State is saved_state.Stored {
       notices,
       sessions,
       exposed,
-      paused_after_change,
+      pin_changed,
       closed_followups: _,
       has_noted_sessions: _,
       key_fingerprint: _,
@@ -290,15 +290,12 @@ pub State is saved_state.Stored {
     proved require kept_listing
 
     // Otherwise whoever took her account could take her off the list.
-    reports_stay = paused_after_change.all_changes(
-      before.paused_after_change,
-      (account, _, row) => {
-        row is not none or after.has_new_pin_from_agent(before, account)
-      },
-    )
+    pin_changed_stays = pin_changed.all_changes(before.pin_changed, (account, _, row) => {
+      row is not none or after.has_new_pin_from_agent(before, account)
+    })
 
-    kept_reports = tx.keeps_rule("only an agent's new PIN ends pin_changed", reports_stay)
-    proved require kept_reports
+    kept_pin_changed = tx.keeps_rule("only an agent's new PIN ends pin_changed", pin_changed_stays)
+    proved require kept_pin_changed
 
     // Otherwise a guesser could keep a link from ever locking, and a stranger from falling silent.
     counts_run_on = links.all_changes(before.links, ((number, account), old_link, new_link) => {

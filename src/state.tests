@@ -161,11 +161,11 @@ test "a pause has to list a farmer whose PIN was chosen in a call" {
   expect broken_rule(with_no_notice(), state => state.pause_link()) is none
   expect broken_rule(with_own_pin(), state => state.pause_link()) == unheard
 
-  var reported = with_own_pin()
-  reported.paused_after_change.put(wanjiku, ())
-  expect broken_rule(reported, state => state.pause_link()) is none
-  reported.closed_followups.put(wanjiku, ())
-  expect broken_rule(reported, state => state.pause_link()) == unheard
+  var listed = with_own_pin()
+  listed.pin_changed.put(wanjiku, ())
+  expect broken_rule(listed, state => state.pause_link()) is none
+  listed.closed_followups.put(wanjiku, ())
+  expect broken_rule(listed, state => state.pause_link()) == unheard
 }
 
 fn State.replace_pin(edit self, account: Account, source: PinSource) {
@@ -176,9 +176,9 @@ fn State.replace_pin(edit self, account: Account, source: PinSource) {
 }
 
 test "pin_changed only ends with that farmer's new PIN from an agent" {
-  var reported = with_own_pin()
-  reported.paused_after_change.put(wanjiku, ())
-  reported.farmers.put(otieno, farmer_owned_by(otieno))
+  var listed = with_own_pin()
+  listed.pin_changed.put(wanjiku, ())
+  listed.farmers.put(otieno, farmer_owned_by(otieno))
   ends = some("only an agent's new PIN ends pin_changed")
   (account, source, broken) = each<(Account, PinSource, Text?)>(
     (wanjiku, :agent, none),
@@ -186,9 +186,9 @@ test "pin_changed only ends with that farmer's new PIN from an agent" {
     (otieno, :agent, ends),
   )
 
-  expect broken == broken_rule(reported, state => {
+  expect broken == broken_rule(listed, state => {
     state.replace_pin(account, source)
-    state.paused_after_change.remove(wanjiku)
+    state.pin_changed.remove(wanjiku)
   })
 }
 
