@@ -132,7 +132,7 @@ test "an exposed PIN stops on every number, isn't counted, and only a new PIN en
   })
 }
 
-test "neither a new link nor a clock that's set back hides a PIN's use from a notice" {
+test "neither a new link nor a clock that's set back hides an unlock from a notice" {
   with_server(() => {
     wanjiku = linked("Wanjiku")
     _ = link(wanjiku, "borrower", other_phone)

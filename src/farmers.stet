@@ -72,7 +72,7 @@ pub fn replace_pin(
   farmer.pin_id = tx.new_id()
   farmer.pin_source = source
   state.farmers.put(account, farmer)
-  clear_old_pin_from_links(edit state, account, source)
+  reset_links_for_new_pin(edit state, account, source)
 
   // Whoever changes a PIN in a call may be the one who stole it.
   if source is :agent {
@@ -83,9 +83,9 @@ pub fn replace_pin(
   true
 }
 
-fn clear_old_pin_from_links(edit state: State, account: Account, source: PinSource) {
-  // Its wrong guesses are cleared on all of this farmer's numbers, and so are its uses if the new
-  // PIN is an agent's. Nothing else changes.
+fn reset_links_for_new_pin(edit state: State, account: Account, source: PinSource) {
+  // The totals of wrong PINs are cleared on all of this farmer's numbers, and so are the unlocks if
+  // the new PIN is an agent's. Nothing else changes.
   claim identical(state, State { ..old state, links: state.links })
   claim every key: (Number, Account) {
     was = (old state).links.row(key)
@@ -101,10 +101,7 @@ fn clear_old_pin_from_links(edit state: State, account: Account, source: PinSour
 
     _ = state.links.update(key, link => {
       link.total_wrong_pins = 0
-      if source is :agent {
-        link.pin_used_at = none
-        link.earlier_uses = []
-      }
+      if source is :agent { link.forget_unlocks() }
     })
   }
 }
@@ -112,7 +109,7 @@ fn clear_old_pin_from_links(edit state: State, account: Account, source: PinSour
 spec fn cleared(row: Link?, source: PinSource) -> Link? {
   link = row else return none
   match source {
-    :agent => Link { ..link, total_wrong_pins: 0, pin_used_at: none, earlier_uses: [] }
+    :agent => Link { ..link, total_wrong_pins: 0, last_unlocked_at: none, earlier_unlocks: [] }
     :call => Link { ..link, total_wrong_pins: 0 }
   }
 }

@@ -6,7 +6,7 @@ import server/saved_state { Tx }
 import server/verbs { Verbs }
 import ./accounts { Account }
 import ./callers { Agent }
-import ./links { Finding, Link, PinUse, Role, Visit }
+import ./links { Finding, Link, Role, Visit }
 import ./phones { Number }
 import ./state { State, database }
 
@@ -122,11 +122,7 @@ pub fn start_link(
 
     link.past = previous.past + [previous.as_past()]
     link.total_wrong_pins = previous.total_wrong_pins
-    link.pin_used_at = previous.pin_used_at
-    link.earlier_uses = previous.earlier_uses
-    if link.user_since != previous.user_since and previous.pin_used_at is some(used_at) {
-      link.earlier_uses.push(PinUse { user_since: previous.user_since, used_at })
-    }
+    link.inherit_unlocks(previous)
   }
 
   // Someone who says that they own another's number may be its new holder, so the agent has to

@@ -132,7 +132,7 @@ pub fn note_notice(edit state: State, number: Number, reassigned_at: Moment, now
     closed_followups: state.closed_followups,
   })
 
-  // It exposes just those whose links show a use of the number since they lost it.
+  // It exposes just those whose links show an unlock since they lost the number.
   claim every account: Account {
     (state.exposed.row(account) is not none)
       == ((old state).exposed.row(account) is not none

@@ -1,5 +1,6 @@
 // The link between one farmer and one number, and whether it still holds.
 import json { Json }
+import server/store
 import ./accounts { Account }
 
 const day = 24h
@@ -33,8 +34,10 @@ const pin_tries_in_all = 30
 // A link that the same farmer once had to the same number.
 pub data PastLink { role: Role, since: Moment, user_since: Moment, ended_at: Moment? }
 
-// A reassignment between these two times means that a stranger may have been let in.
-pub data PinUse { user_since: Moment, used_at: Moment }
+// From when a farmer began to use a number to the last time that a PIN unlocked her account from
+// it.
+pub data UnlockSpan { user_since: Moment, last_unlocked_at: Moment }
+pub UnlockSpan is store.Row { last_unlocked_at as "used_at" }
 
 pub data Link {
   id: Text,
@@ -52,13 +55,16 @@ pub data Link {
   total_wrong_pins: Size = 0,  // since the farmer's PIN was set, counting their past links
   ended_at: Moment? = none,    // when an agent found that the farmer had stopped using the number
   past: List<PastLink> = [],
-  // The latest time at which a PIN unlocked this number since an agent last set the farmer's,
-  // counting their past links. It lets a notice find whom it exposes without reading the sessions.
-  pin_used_at: Moment? = none,
-  // What `user_since` and `pin_used_at` were each time that a new link gave her a later date.
-  earlier_uses: List<PinUse> = [],
+  // Only the four methods on unlocks, below, should touch these two.
+  last_unlocked_at: Moment? = none,        // the end of the span that began at `user_since`
+  earlier_unlocks: List<UnlockSpan> = [],  // the spans from before a notice cut the farmer off
   // Whether a call under the farmer's code has come since the allowed silence ran out.
   was_called_when_silent: Bool = false,
+}
+
+pub Link is store.Row {
+  last_unlocked_at as "pin_used_at"
+  earlier_unlocks as "earlier_uses"
 }
 
 pub type Standing = holds | reassigned | ended | needs_new_pin | silent | locked | paused
@@ -131,17 +137,6 @@ pub fn Link.confirm(edit self, now: Moment) {
   @was_called_when_silent = false
 }
 
-pub fn Link.note_pin_used(edit self, at: Moment) {
-  @pin_used_at = max(@pin_used_at else at, at)  // The clock may have been set back.
-}
-
-// Whether a caller was let in after the number had left this farmer, and no agent has set her PIN
-// since.
-pub fn Link.is_exposed_by(self, reassigned_at: Moment) -> Bool {
-  (@pin_used_at is some(used_at) and @user_since <= reassigned_at <= used_at)
-    or @earlier_uses.any(use => use.user_since <= reassigned_at <= use.used_at)
-}
-
 // 0 is this link, and 1 is the one that it replaced.
 pub fn Link.role_of(self, links_back: Size) -> Role {
   if links_back == 0 { @role } else { @past[@past.size - links_back].role }
@@ -149,6 +144,36 @@ pub fn Link.role_of(self, links_back: Size) -> Role {
 
 pub fn Link.as_past(self) -> PastLink {
   PastLink { role: @role, since: @since, user_since: @user_since, ended_at: @ended_at }
+}
+
+// Unlocks. A link remembers when any PIN has opened its farmer's account from this number, since an
+// agent last set her PIN, so that a notice can find whom it exposes without reading the sessions.
+// That takes one span for each date that `user_since` has had. The present span is kept outside the
+// list, which leaves nearly every link with no list to allocate.
+
+pub fn Link.note_unlock(edit self, at: Moment) {
+  @last_unlocked_at = max(@last_unlocked_at else at, at)  // The clock may have been set back.
+}
+
+// Call this on a new link, once its `user_since` is settled.
+pub fn Link.inherit_unlocks(edit self, previous: Link) {
+  @last_unlocked_at = previous.last_unlocked_at
+  @earlier_unlocks = previous.earlier_unlocks
+  if @user_since != previous.user_since and previous.last_unlocked_at is some(last_unlocked_at) {
+    @earlier_unlocks.push(UnlockSpan { user_since: previous.user_since, last_unlocked_at })
+  }
+}
+
+// Only an agent's new PIN does this. Unlocks outlast a PIN that's changed in a call.
+pub fn Link.forget_unlocks(edit self) {
+  @last_unlocked_at = none
+  @earlier_unlocks = []
+}
+
+// Whether a caller was let in after the number had left this farmer.
+pub fn Link.is_exposed_by(self, reassigned_at: Moment) -> Bool {
+  (@last_unlocked_at is some(unlocked_at) and @user_since <= reassigned_at <= unlocked_at)
+    or @earlier_unlocks.any(span => span.user_since <= reassigned_at <= span.last_unlocked_at)
 }
 
 // What an agent's visit did to a link.

@@ -27,7 +27,7 @@ pub fn save(edit state: State, edit tx: Tx, number: Number, reassigned_at: Momen
     state.notices.row((number, reassigned_at)) == earlier
   }
 
-  // A new notice exposes just those whose links show a use of the number since.
+  // A new notice exposes just those whose links show an unlock since.
   spec is_new = (old state).notices.row((number, reassigned_at)) is none
   claim every account: Account {
     (state.exposed.row(account) is not none)

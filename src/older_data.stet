@@ -41,7 +41,7 @@ fn note_session(edit state: State, key: SessionKey, session: Session) {
   if id < state.farmer(grant.account).pin_id { return }  // That PIN has been replaced.
 
   var link = state.links.get((number, grant.account)) else panic("a link is never forgotten")
-  link.note_pin_used(opened_at)
+  link.note_unlock(opened_at)
   state.links.put((number, grant.account), link)
   if state.reassignment(number, link.user_since) is some(at) and link.is_exposed_by(at) {
     state.exposed.put(grant.account, ())
@@ -68,7 +68,10 @@ spec fn is_same_but_for_notes(old_link: Link?, new_link: Link?) -> Bool {
   (some(was), some(link)) = (old_link, new_link) else return old_link == new_link
   link == Link {
     ..was,
-    pin_used_at: link.pin_used_at,
+    last_unlocked_at: link.last_unlocked_at,
     was_called_when_silent: link.was_called_when_silent,
-  } and if was.pin_used_at is some(earlier) { link.pin_used_at is some(at) and at >= earlier }
+  }
+    and if was.last_unlocked_at is some(earlier) {
+      link.last_unlocked_at is some(at) and at >= earlier
+    }
 }

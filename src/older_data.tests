@@ -178,19 +178,15 @@ const before_renames_1: [u8] = embed "../test/before_renames/state.1"
 
 test "pin_changed and a link's unlocks are read under the names that they were saved with" {
   wanjiku = Person { account: 97055267, pin: "7305" }
-  with_saved_state(
-    before_renames_0,
-    before_renames_1,
-    scenes.moment("2027-01-10T19:00:00Z"),
-    () => {
-      expect followups() == ["Akinyi pin_changed"]
-      expect scenes.report_reassigned("2027-01-09T06:56:50.382Z").status() == 201
-      expect scenes.report_reassigned("2027-01-09T06:56:54.413Z").status() == 201
-      expect access(wanjiku, otienos_phone) == "full"
+  next_day = scenes.moment("2027-01-10T19:00:00Z")
+  with_saved_state(before_renames_0, before_renames_1, next_day, () => {
+    expect followups() == ["Akinyi pin_changed"]
+    expect scenes.report_reassigned("2027-01-09T06:56:50.382Z").status() == 201
+    expect scenes.report_reassigned("2027-01-09T06:56:54.413Z").status() == 201
+    expect access(wanjiku, otienos_phone) == "full"
 
-      at_a_sign_in = each("2027-01-09T06:56:50.381Z", "2027-01-09T06:56:54.412Z")
-      expect scenes.report_reassigned(at_a_sign_in).status() == 201
-      expect followups() == ["Wanjiku exposed", "Akinyi pin_changed"]
-    },
-  )
+    at_a_sign_in = each("2027-01-09T06:56:50.381Z", "2027-01-09T06:56:54.412Z")
+    expect scenes.report_reassigned(at_a_sign_in).status() == 201
+    expect followups() == ["Wanjiku exposed", "Akinyi pin_changed"]
+  })
 }

@@ -98,7 +98,7 @@ pub fn try_pin(edit state: State, number: Number, attempt: Attempt, now: Moment)
   is_right = sha256.constant_time_eq(attempt.pin_hash, farmer.pin_hash)
   if is_right {
     link.confirm(now)
-    link.note_pin_used(now)
+    link.note_unlock(now)
   } else {
     link.count_wrong_pin(now)
     if link.paused_at is not none { followups.note_pause(edit state, account) }

@@ -148,7 +148,7 @@ fn State.has_new_pin_from_agent(self, earlier: State, account: Account) -> Bool 
   farmer.pin_source is :agent and farmer.pin_hash != earlier.farmers.get(account)?.pin_hash
 }
 
-// Whether every farmer whose link shows a use since a reassignment is marked as exposed.
+// Whether every farmer whose link shows an unlock since a reassignment is marked as exposed.
 pub spec fn State.knows_exposures(self) -> Bool {
   every key: (Number, Account), at: Moment {
     if @links.row(key) is some(link) and link.is_exposed_by(at) {
@@ -170,7 +170,7 @@ spec fn State.notes_new_sessions(self, earlier: State) -> Bool {
 }
 
 // Whether a notice that would have exposed a farmer still would, unless an agent has set her PIN.
-spec fn State.keeps_uses_of(self, earlier: State) -> Bool {
+spec fn State.keeps_unlocks_of(self, earlier: State) -> Bool {
   every key: (Number, Account), at: Moment {
     if earlier.links.row(key) is some(was) and was.is_exposed_by(at) {
       (@links.row(key) is some(link) and link.is_exposed_by(at))
@@ -389,26 +389,30 @@ pub State is saved_state.Stored {
     proved require kept_grants
 
     // A notice goes by these times to tell whose PIN it exposes.
-    uses_are_noted = sessions.all_changes(before.sessions, ((number, at, _), was, session) => {
+    unlocks_are_noted = sessions.all_changes(before.sessions, ((number, at, _), was, session) => {
       if was is not none { return true }
       some(:unlocked(grant)) = session?.outcome else return true
-      links.get((number, grant.account))?.pin_used_at is some(used_at) and used_at >= at
+      links.get((number, grant.account))?.last_unlocked_at is some(unlocked_at)
+        and unlocked_at >= at
     })
 
-    uses_stay = links.all_changes(before.links, ((_, account), old_link, link) => {
-      was_used_at = old_link?.pin_used_at else return true
-      (link?.pin_used_at is some(used_at) and used_at >= was_used_at)
+    unlocks_stay = links.all_changes(before.links, ((_, account), old_link, link) => {
+      was_unlocked_at = old_link?.last_unlocked_at else return true
+      (link?.last_unlocked_at is some(unlocked_at) and unlocked_at >= was_unlocked_at)
         or after.has_new_pin_from_agent(before, account)
     })
 
-    kept_uses = tx.keeps_rule("a link keeps its PIN's latest use", uses_are_noted and uses_stay)
-    proved require kept_uses
+    kept_unlocks = tx.keeps_rule(
+      "a link keeps its last unlock until an agent sets a PIN",
+      unlocks_are_noted and unlocks_stay,
+    )
+    proved require kept_unlocks
 
     // So a notice exposes everyone whom it lists for a session since an agent set their PIN,
     // whichever routes come in between.
     if not tx.skips_proof {
       proved require after.notes_new_sessions(before)
-      proved require after.keeps_uses_of(before)
+      proved require after.keeps_unlocks_of(before)
       proved require if before.knows_exposures() { after.knows_exposures() }
     }
 

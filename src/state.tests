@@ -212,7 +212,7 @@ test "wrong PINs and silence are only forgotten at a visit, or at that farmer's 
 
   expect broken == broken_rule(guessed, state => {
     state.edit_link(link => link.confirm(now))
-    state.edit_link(link => link.note_pin_used(now))
+    state.edit_link(link => link.note_unlock(now))
     state.sessions.put((number, now, "9"), Session { gateway: "", outcome })
   })
 }
@@ -309,7 +309,7 @@ fn broken_by_session(before: State, at: Moment, grant: Grant, number: Number = p
   session = Session { gateway: "", outcome: :unlocked(grant) }
   broken_rule(before, state => {
     state.sessions.put((number, at, "9"), session)
-    state.edit_link(link => link.note_pin_used(at))
+    state.edit_link(link => link.note_unlock(at))
   })
 }
 
@@ -345,23 +345,23 @@ test "an exposure only ends with that farmer's new PIN from an agent" {
   })
 }
 
-test "a PIN's use is noted at each sign-in, and kept until an agent sets a new one" {
-  forgotten = "a link keeps its PIN's latest use"
-  var used = with_no_notice()
-  used.edit_link(link => link.note_pin_used(now - 1ms))
+test "an unlock is noted at each sign-in, and kept until an agent sets a new PIN" {
+  forgotten = "a link keeps its last unlock until an agent sets a PIN"
+  var unlocked = with_no_notice()
+  unlocked.edit_link(link => link.note_unlock(now - 1ms))
   outcome = Outcome.unlocked(Grant { account: wanjiku, link_id: "2", user_since: start })
-  expect forgotten == broken_rule(used, state => {
+  expect forgotten == broken_rule(unlocked, state => {
     state.sessions.put((phone, now, "9"), Session { gateway: "", outcome })
   })
 
   for at in [none, some(now - 2ms)] {
-    expect broken_by_link(used, link => { link.pin_used_at = at }) == forgotten
+    expect broken_by_link(unlocked, link => { link.last_unlocked_at = at }) == forgotten
   }
 
   (source, broken) = each<(PinSource, Text?)>((:agent, none), (:call, some(forgotten)))
-  expect broken == broken_rule(used, state => {
+  expect broken == broken_rule(unlocked, state => {
     state.replace_pin(wanjiku, source)
-    state.edit_link(link => { link.pin_used_at = none })
+    state.edit_link(link => { link.last_unlocked_at = none })
   })
 }
 
