@@ -14,11 +14,12 @@ import server/saved_state_disk
 import ./access
 import ./callers
 import ./calling
-import ./exposure
+import ./exposure_proofs
 import ./farmers
 import ./fieldwork
 import ./followups
 import ./history
+import ./notice_sessions
 import ./notices
 import ./older_data
 import ./own_pin
@@ -40,7 +41,7 @@ fn add_routes(edit router: http.Router<Text>) {
   records.add_routes(edit router)
   own_pin.add_routes(edit router)
   notices.add_routes(edit router)
-  exposure.add_routes(edit router)
+  notice_sessions.add_routes(edit router)
   uploads.add_routes(edit router)
   router.health("/healthz", () => true)
 }

@@ -7,7 +7,7 @@ import server/http { Request, Response }
 import server/saved_state { Tx }
 import server/verbs { Verbs }
 import ./callers { Office }
-import ./exposure
+import ./notice_sessions
 import ./notices { StillLinked }
 import ./phones { Number }
 import ./state { State, database }
@@ -113,7 +113,7 @@ fn save_all(edit state: State, edit tx: Tx, rows: [Reassignment]) -> List<LateNo
   var late = List<LateNotice>()
   for Reassignment { number, at } in rows {
     notice = notices.save(edit state, edit tx, number, at)
-    sessions = exposure.sessions_since(state, number, at).count()
+    sessions = notice_sessions.sessions_since(state, number, at).count()
     if sessions > 0 {
       late.push(LateNotice { id: notice.id, number: phones.international(number), sessions })
     }
