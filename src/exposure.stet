@@ -1,5 +1,14 @@
-// Which sessions may have shown an earlier user's account to a stranger.
+// Whose account a late notice shows to have been open to a stranger.
+//
+// A session *exposed* a farmer if it unlocked her account after the number had left her. That's
+// worked out at each read, for a notice's list and for `suspect`, and stays true for good.
+//
+// She's also *marked*, in `State.exposed`, if such a session came since an agent last set her PIN.
+// Notices find that from her link's unlocks (links.stet), and `State.standing` then stops all of
+// her links. Only this module sets the mark or clears it.
 import ./accounts { Account }
+import ./followups
+import ./links { Link }
 import ./sessions { Session, SessionKey }
 import ./state { State }
 
@@ -33,3 +42,14 @@ pub fn exposed_by_any_notice(state: State, key: SessionKey, session: Session) ->
   reassigned_at = try state.reassignment(number, grant.user_since)
   if opened_at >= reassigned_at { grant.account } else { none }
 }
+
+// `link` is the farmer's link to the number that was reassigned.
+pub fn mark_if_exposed(edit state: State, account: Account, link: Link, reassigned_at: Moment) {
+  if link.is_exposed_by(reassigned_at) {
+    state.exposed.put(account, ())
+    followups.reopen(edit state, account)
+  }
+}
+
+// Only an agent's new PIN does this.
+pub fn clear_mark(edit state: State, account: Account) { state.exposed.remove(account) }

@@ -7,9 +7,10 @@ import server/saved_state { Tx }
 import server/verbs { Verbs }
 import ./accounts { Account, Farmer, Name, PinSource }
 import ./callers { Agent }
-import ./pins { Pin, PinHash }
+import ./exposure
 import ./links { Link }
 import ./phones { Number }
+import ./pins { Pin, PinHash }
 import ./state { State, database }
 
 pub fn add_routes(edit router: http.Router<Text>) {
@@ -76,7 +77,7 @@ pub fn replace_pin(
 
   // Whoever changes a PIN in a call may be the one who stole it.
   if source is :agent {
-    state.exposed.remove(account)
+    exposure.clear_mark(edit state, account)
     state.pin_changed.remove(account)
   }
 

@@ -109,7 +109,7 @@ spec fn has_lost_link(state: State, account: Account, now: Moment) -> Bool {
 // Keeps what the list has to know of a sign-in.
 pub fn note_call(edit state: State, number: Number, outcome: Outcome, at: Moment) {
   :refused(account, _) = outcome else return
-  if outcome.access() is :see_agent { state.closed_followups.remove(account) }
+  if outcome.access() is :see_agent { reopen(edit state, account) }
   var link = state.links.get((number, account)) else panic("a link is never forgotten")
   if link.has_lapsed(at) and not link.was_called_when_silent {
     link.was_called_when_silent = true
@@ -121,43 +121,27 @@ pub fn note_call(edit state: State, number: Number, outcome: Outcome, at: Moment
 pub fn note_pause(edit state: State, account: Account) {
   if state.farmer(account).pin_source is :agent { return }
   state.pin_changed.put(account, ())
-  state.closed_followups.remove(account)
+  reopen(edit state, account)
 }
 
-// Call this before the notice is saved, while it's still plain which links it cuts off.
-pub fn note_notice(edit state: State, number: Number, reassigned_at: Moment, now: Moment) {
-  claim identical(state, State {
-    ..old state,
-    exposed: state.exposed,
-    closed_followups: state.closed_followups,
-  })
-
-  // It exposes just those whose links show an unlock since they lost the number.
-  claim every account: Account {
-    (state.exposed.row(account) is not none)
-      == ((old state).exposed.row(account) is not none
-        or state.links.row((number, account)) is some(link) and link.is_exposed_by(reassigned_at))
-  }
-
-  users = state.links.all().under(number).to_list()
-  for done, ((_, account), link) in users {
-    invariant every other: Account {
-      (state.exposed.row(other) is not none)
-        == ((old state).exposed.row(other) is not none or any (key, seen) in users[..done] {
-          key.1 == other and seen.is_exposed_by(reassigned_at)
-        })
-    }
-
-    if link.is_exposed_by(reassigned_at) {
-      state.exposed.put(account, ())
-      state.closed_followups.remove(account)
-    } else if link.user_since <= reassigned_at
-        and state.closed_followups.has(account)
-        and not state.standing(number, account, link, now).is_over() {
-      state.closed_followups.remove(account)
-    }
+// Call this before the notice is saved, while it's still plain whether it cuts the link off.
+pub fn note_notice(
+  edit state: State,
+  number: Number,
+  account: Account,
+  link: Link,
+  reassigned_at: Moment,
+  now: Moment,
+) {
+  if link.user_since <= reassigned_at
+      and state.closed_followups.has(account)
+      and not state.standing(number, account, link, now).is_over() {
+    reopen(edit state, account)
   }
 }
+
+// Undoes any close of her follow-up, so that she's listed again if a reason applies.
+pub fn reopen(edit state: State, account: Account) { state.closed_followups.remove(account) }
 
 fn close(agent: Agent, request: Request, account: Account) -> Response {
   database.write(request, agent.caller, (state, tx) => {

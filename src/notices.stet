@@ -7,6 +7,7 @@ import server/saved_state { Tx }
 import server/verbs { Verbs }
 import ./accounts { Account }
 import ./callers { Staff }
+import ./exposure
 import ./followups
 import ./pages { Page, Wanted }
 import ./phones { Number }
@@ -48,9 +49,38 @@ pub fn save(edit state: State, edit tx: Tx, number: Number, reassigned_at: Momen
   if state.notices.get((number, reassigned_at)) is some(known) { return known }
 
   notice = Notice { id: tx.new_id(), reported_by: tx.user_id, reported_at: tx.now }
-  followups.note_notice(edit state, number, reassigned_at, tx.now)
+  apply_to_users(edit state, number, reassigned_at, tx.now)
   state.notices.insert((number, reassigned_at), notice)
   notice
+}
+
+// What a notice that's about to be saved does to each farmer who has a link to its number.
+fn apply_to_users(edit state: State, number: Number, reassigned_at: Moment, now: Moment) {
+  claim identical(state, State {
+    ..old state,
+    exposed: state.exposed,
+    closed_followups: state.closed_followups,
+  })
+
+  // It exposes just those whose links show an unlock since they lost the number.
+  claim every account: Account {
+    (state.exposed.row(account) is not none)
+      == ((old state).exposed.row(account) is not none
+        or state.links.row((number, account)) is some(link) and link.is_exposed_by(reassigned_at))
+  }
+
+  users = state.links.all().under(number).to_list()
+  for done, ((_, account), link) in users {
+    invariant every other: Account {
+      (state.exposed.row(other) is not none)
+        == ((old state).exposed.row(other) is not none or any (key, seen) in users[..done] {
+          key.1 == other and seen.is_exposed_by(reassigned_at)
+        })
+    }
+
+    exposure.mark_if_exposed(edit state, account, link, reassigned_at)
+    followups.note_notice(edit state, number, account, link, reassigned_at, now)
+  }
 }
 
 pub data StillLinked { number: Text, account: Account }

@@ -2,6 +2,7 @@
 // data reads every session, and notes what a sign-in or a notice would note today.
 import server/rules
 import ./accounts { Account }
+import ./exposure
 import ./followups
 import ./links { Link }
 import ./phones { Number }
@@ -43,8 +44,8 @@ fn note_session(edit state: State, key: SessionKey, session: Session) {
   var link = state.links.get((number, grant.account)) else panic("a link is never forgotten")
   link.note_unlock(opened_at)
   state.links.put((number, grant.account), link)
-  if state.reassignment(number, link.user_since) is some(at) and link.is_exposed_by(at) {
-    state.exposed.put(grant.account, ())
+  if state.reassignment(number, link.user_since) is some(at) {
+    exposure.mark_if_exposed(edit state, grant.account, link, at)
   }
 }
 
