@@ -1,4 +1,4 @@
-// These tests break each rule in `State.rules` on purpose. The routes never do, so nothing else
+// These tests break each rule in state_rules.stet on purpose. The routes never do, so nothing else
 // would notice if a rule were weakened or removed.
 import ./accounts { Name, PinSource }
 import ./sessions { Grant, Outcome }
@@ -94,7 +94,6 @@ fn Link.begin_again(edit self, since: Moment) {
 
 const only_closed = "a session only changes by being closed"
 const needs_new_pin = "an earlier user only returns with a new PIN"
-const needs_later_id = "a new PIN or link has a later id"
 
 test "nothing is removed" {
   expect broken_by(_ => {}) is none
@@ -108,6 +107,7 @@ test "nothing is removed" {
 }
 
 test "a link is only replaced if it's kept as a past one, and with a later id" {
+  needs_later_id = "a new link has a later id"
   expect broken_by_link(one_of_each(), link => { link.role = :borrower })
     == "a link is never forgotten"
   for (id, broken) in [("8", none), ("2", some(needs_later_id)), ("1", some(needs_later_id))] {
@@ -257,6 +257,7 @@ fn broken_by_pin(pin_hash: List<u8>, pin_id: Str) -> Text? {
 }
 
 test "a PIN and its id change together" {
+  needs_later_id = "a new PIN has a later id"
   expect broken_by_pin([7], "6") is none
   expect broken_by_pin([], "6") == "only a new PIN gets a new id"
   expect broken_by_pin([7], "1") == needs_later_id
