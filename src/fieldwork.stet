@@ -92,63 +92,91 @@ pub fn start_link(
     succeeds
   }
 
-  if since > tx.now { fail error.bad_request("A link can't begin in the future.") }
-  if not state.farmers.has(account) { fail error.not_found() }
-  if state.reassignment(number, since) is not none {
-    fail error.conflict("The number has been reassigned since that date.", code: "reassigned")
-  }
+  previous = state.links.get((number, account))
+  check_new_link(state, number, account, role, since, previous, tx.now)
 
   var link = Link { id: tx.new_id(), role, since, user_since: since, last_heard: tx.now }
-  if state.links.get((number, account)) is some(previous) {
-    if not state.standing(number, account, previous, tx.now).is_over() {
-      fail error.conflict("End this farmer's link first.", code: "already_linked")
-    }
-
-    if previous.ended_at is some(end) and since < end {
-      fail error.conflict("This farmer's last link ended after that date.", code: "overlaps")
-    }
-
-    // If the clock was set back, the last link may have ended before it began.
-    if since < previous.user_since {
-      fail error.conflict("This farmer's last link began after that date.", code: "overlaps")
-    }
-
-    if state.reassignment(number, previous.user_since) is none {
-      link.user_since = previous.user_since
-    } else if not state.has_fresh_pin(number, account) {
-      // The number's new holder may have learned the old one.
-      fail error.conflict("An earlier user needs a new PIN first.", code: "needs_new_pin")
-    }
-
-    link.past = previous.past + [previous.as_past()]
-    link.total_wrong_pins = previous.total_wrong_pins
-    link.inherit_unlocks(previous)
-  }
-
-  // Someone who says that they own another's number may be its new holder, so the agent has to
-  // find out what became of the first owner.
-  if role is :owner and has_owner(state, number, tx.now) {
-    fail error.conflict("This number already has an owner.", code: "has_owner")
-  }
-
-  check_pin_is_usable(state, account, link)
-  if role is :owner and has_unchecked_links(state, number, account, tx.now) {
-    fail error.conflict(
-      "Confirm or end this number's other links first, since its last owner has left.",
-      code: "unchecked_links",
-    )
+  if previous is some(last) {
+    link.inherit(last, was_cut_off: state.reassignment(number, last.user_since) is not none)
   }
 
   state.links.put((number, account), link)
   log_visit(edit state, edit tx, number, account, :linked)
 }
 
-fn check_pin_is_usable(state: State, account: Account, link: Link) {
+// Every reason to refuse a link, in the order that an agent is told of them. `previous` is the
+// farmer's last link to this number.
+fn check_new_link(
+  state: State,
+  number: Number,
+  account: Account,
+  role: Role,
+  since: Moment,
+  previous: Link?,
+  now: Moment,
+) {
+  if since > now { fail error.bad_request("A link can't begin in the future.") }
+  if not state.farmers.has(account) { fail error.not_found() }
+  if state.reassignment(number, since) is not none {
+    fail error.conflict("The number has been reassigned since that date.", code: "reassigned")
+  }
+
+  if previous is some(last) {
+    check_can_be_replaced(state, number, account, last, since, now)
+  }
+
+  // Someone who says that they own another's number may be its new holder, so the agent has to
+  // find out what became of the first owner.
+  if role is :owner and has_owner(state, number, now) {
+    fail error.conflict("This number already has an owner.", code: "has_owner")
+  }
+
+  check_pin_is_usable(state, account, previous)
+  if role is :owner and has_unchecked_links(state, number, account, now) {
+    fail error.conflict(
+      "Confirm or end this number's other links first, since its last owner has left.",
+      code: "unchecked_links",
+    )
+  }
+}
+
+// Fails unless a link that begins at `since` may take the place of `last`.
+fn check_can_be_replaced(
+  state: State,
+  number: Number,
+  account: Account,
+  last: Link,
+  since: Moment,
+  now: Moment,
+) {
+  standing = state.standing(number, account, last, now)
+  if not standing.is_over() {
+    fail error.conflict("End this farmer's link first.", code: "already_linked")
+  }
+
+  if last.ended_at is some(end) and since < end {
+    fail error.conflict("This farmer's last link ended after that date.", code: "overlaps")
+  }
+
+  // If the clock was set back, the last link may have ended before it began.
+  if since < last.user_since {
+    fail error.conflict("This farmer's last link began after that date.", code: "overlaps")
+  }
+
+  // The number's new holder may have learned her PIN.
+  if standing is :reassigned and not state.has_fresh_pin(number, account) {
+    fail error.conflict("An earlier user needs a new PIN first.", code: "needs_new_pin")
+  }
+}
+
+// `link` is her latest to the number, if she has had one, and has that number's total of wrong
+// PINs.
+fn check_pin_is_usable(state: State, account: Account, link: Link?) {
   if state.exposed.has(account) {
     fail error.conflict("A stranger may know this farmer's PIN.", code: "needs_new_pin")
   }
 
-  if link.needs_new_pin() {
+  if link is some(latest) and latest.needs_new_pin() {
     fail error.conflict(
       "After so many wrong PINs, this farmer needs a new one.",
       code: "needs_new_pin",

@@ -137,6 +137,15 @@ pub fn Link.confirm(edit self, now: Moment) {
   @was_called_when_silent = false
 }
 
+// All that a new link takes over from its farmer's last one to the same number. Its silence, and
+// any pause or lock, start afresh.
+pub fn Link.inherit(edit self, previous: Link, was_cut_off: Bool) {
+  @past = previous.past + [previous.as_past()]
+  @total_wrong_pins = previous.total_wrong_pins
+  if not was_cut_off { @user_since = previous.user_since }
+  @inherit_unlocks(previous)
+}
+
 // 0 is this link, and 1 is the one that it replaced.
 pub fn Link.role_of(self, links_back: Size) -> Role {
   if links_back == 0 { @role } else { @past[@past.size - links_back].role }
@@ -156,7 +165,7 @@ pub fn Link.note_unlock(edit self, at: Moment) {
 }
 
 // Call this on a new link, once its `user_since` is settled.
-pub fn Link.inherit_unlocks(edit self, previous: Link) {
+fn Link.inherit_unlocks(edit self, previous: Link) {
   @last_unlocked_at = previous.last_unlocked_at
   @earlier_unlocks = previous.earlier_unlocks
   if @user_since != previous.user_since and previous.last_unlocked_at is some(last_unlocked_at) {
