@@ -112,7 +112,7 @@ fn check_new_link(
   account: Account,
   role: Role,
   since: Moment,
-  previous: Link?,
+  previous: read Link?,
   now: Moment,
 ) {
   if since > now { fail error.bad_request("A link can't begin in the future.") }
@@ -169,9 +169,8 @@ fn check_can_be_replaced(
   }
 }
 
-// `link` is her latest to the number, if she has had one, and has that number's total of wrong
-// PINs.
-fn check_pin_is_usable(state: State, account: Account, link: Link?) {
+// `link` is the farmer's latest to the number, if she has had one.
+fn check_pin_is_usable(state: State, account: Account, link: read Link?) {
   if state.exposed.has(account) {
     fail error.conflict("A stranger may know this farmer's PIN.", code: "needs_new_pin")
   }
@@ -206,22 +205,33 @@ fn has_owner(state: State, number: Number, now: Moment) -> Bool {
 // times, which may be equal or out of order.
 fn has_unchecked_links(state: State, number: Number, new_owner: Account, now: Moment) -> Bool {
   var unchecked = Set.of(state.linked_accounts(number, now))
-  var later_links = Map<Account, Size>()
+  var roles = RoleHistory {}
   for row in state.visits.all().under(number).reversed() {
     if unchecked.is_empty() { return false }
 
     // A link that's over gets no more visits, so the latest to any owner was to the last one.
     visit = row.value()
     link = state.links.get((number, visit.account)) else panic("a link is never forgotten")
-    if link.role_of(links_back: later_links.get(visit.account) else 0) is :owner {
+    if roles.step_back_to(visit, link) is :owner {
       return visit.finding is :ended and visit.account != new_owner
     }
 
     _ = unchecked.swap_remove(visit.account)
-    if visit.finding is :linked { later_links.get_or_insert(visit.account, 0) += 1 }
   }
 
   false
+}
+
+// Recovers a farmer's role at the time of each visit, which the visit doesn't record. Each of her
+// links began with a `linked` visit, so the number of those since tells which link a visit was to.
+type RoleHistory { links_made_since: Map<Account, Size> = Map() }
+
+// Returns the role that the visited farmer had then. Call it with each of a number's visits, newest
+// first, and her latest link to that number.
+fn RoleHistory.step_back_to(edit self, visit: Visit, latest: Link) -> Role {
+  role = latest.role_of(links_back: @links_made_since.get(visit.account) else 0)
+  if visit.finding is :linked { @links_made_since.get_or_insert(visit.account, 0) += 1 }
+  role
 }
 
 data NewVisit is Json { number: Text, account: Account, still_uses: Bool }
@@ -247,10 +257,17 @@ pub fn visit_farmer(
     fail error.conflict("This link is over. Make a new one if it's needed.", code: "link_over")
   }
 
-  if still_uses { check_pin_is_usable(state, account, link) }
-  if still_uses { link.confirm(tx.now) } else { link.ended_at = tx.now }
+  finding: Finding = if still_uses {
+    check_pin_is_usable(state, account, link)
+    link.confirm(tx.now)
+    :confirmed
+  } else {
+    link.ended_at = tx.now
+    :ended
+  }
+
   state.links.put((number, account), link)
-  log_visit(edit state, edit tx, number, account, if still_uses { :confirmed } else { :ended })
+  log_visit(edit state, edit tx, number, account, finding)
 }
 
 fn log_visit(edit state: State, edit tx: Tx, number: Number, account: Account, finding: Finding) {
