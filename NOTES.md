@@ -4,6 +4,8 @@
 None.
 
 ## Rules that must always hold
+These are in a farmer's words. README.md says how each is checked, under the same numbers.
+
 1. Once my old number is reported as reassigned, its new holder never sees my name or records.
 2. Wrong PINs under another account code, or on another phone, never pause or lock my link, or add
    to my counts.
@@ -36,8 +38,8 @@ None.
   or before the farmer began to use the number.
 - Neither a link nor a reassignment can be dated in the future, and a link can't be dated at or
   before a known reassignment of its number.
-- Silence is counted for each link, from its farmer's last right PIN or an agent's last visit. So a
-  new link starts with none, whatever its `since`.
+- Silence is counted for each link, from its farmer's last right PIN or an agent's last visit. Making
+  a link counts as one, whatever its `since`, so a new link isn't silent, paused or locked.
 - A confirming visit to a link that's over gets 409 `link_over`, whatever its total, and even if its
   farmer is exposed.
 
