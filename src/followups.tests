@@ -1,7 +1,7 @@
 // The agents' list, with two phones that three farmers share.
 import tasks
 import time
-import server/scenarios { day, kill, move_clock, start }
+import server/scenarios { kill, move_clock, start }
 import ./scenes {
   Person, access, add_record, agent, answer, close_followup, followups, give_pin, guess,
   guess_between_calls, link, listed, new_phone, now, office, on_day, otienos_phone, phone, session,

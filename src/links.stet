@@ -34,8 +34,7 @@ const pin_tries_in_all = 30
 // A link that the same farmer once had to the same number.
 pub data PastLink { role: Role, since: Moment, user_since: Moment, ended_at: Moment? }
 
-// From when a farmer began to use a number to the last time that a PIN unlocked her account from
-// it.
+// From when a farmer began to use a number, to the last time that it unlocked her account.
 pub data UnlockSpan { user_since: Moment, last_unlocked_at: Moment }
 pub UnlockSpan is store.Row { last_unlocked_at as "used_at" }
 
@@ -55,7 +54,7 @@ pub data Link {
   total_wrong_pins: Size = 0,  // since the farmer's PIN was set, counting their past links
   ended_at: Moment? = none,    // when an agent found that the farmer had stopped using the number
   past: List<PastLink> = [],
-  // Only the four methods on unlocks, below, should touch these two.
+  // Only the four methods on unlocks, below, should change these two.
   last_unlocked_at: Moment? = none,        // the end of the span that began at `user_since`
   earlier_unlocks: List<UnlockSpan> = [],  // the spans from before a notice cut the farmer off
   // Whether a call under the farmer's code has come since the allowed silence ran out.

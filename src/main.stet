@@ -14,7 +14,7 @@ import server/saved_state_disk
 import ./access
 import ./callers
 import ./calling
-import ./exposure_proofs
+import ./exposure_proofs  // only so that it's proved
 import ./farmers
 import ./fieldwork
 import ./followups
@@ -24,7 +24,7 @@ import ./notices
 import ./older_data
 import ./own_pin
 import ./pins
-import ./privacy
+import ./privacy  // only so that it's proved
 import ./records
 import ./state { database }
 import ./uploads

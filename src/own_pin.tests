@@ -1,10 +1,10 @@
 // A farmer changes her PIN in a call, on two phones that three farmers share.
 import tasks
 import time
-import server/scenarios { checkpoint, count_writes_containing, day, kill, move_clock, start }
+import server/scenarios { checkpoint, count_writes_containing, kill, move_clock, start }
 import ./scenes {
-  Listed, Person, access, agent, answer, change_pin, followups, gateway, give_pin, guess,
-  guess_between_calls, is_shut, link, listed, office, on_day, otienos_phone, phone, session,
+  Listed, access, agent, answer, change_pin, followups, gateway, give_pin, guess,
+  guess_between_calls, is_shut, listed, office, on_day, otienos_phone, phone, session,
   stop_clock_at, upload_late_notice, with_server, with_two_phones,
 }
 

@@ -1,7 +1,7 @@
 // Each scene runs twice, and only Wanjiku's name or records differ. Every call from her old number
 // comes through one gateway, which has to be sent the same bytes both times. She uses the other.
 import json
-import server/scenarios { Reply, TestClient, day, move_clock }
+import server/scenarios { Reply, TestClient, move_clock }
 import server/two_worlds
 import ./scenes {
   Person, add_record, agent, client, gateway, link, linked, now, other_phone, report_reassigned,
